@@ -1,0 +1,45 @@
+// What's known only while the server runs. None of it is saved, since none of it would still be
+// true after a restart.
+import shared_state { SharedState, Table, Visitor }
+import tasks
+
+// Wakes the connections, so that each can see whether it has something to tell its device.
+pub const news = tasks.Notify.new()
+
+pub shared port Live = SharedState<State>
+
+pub type State {
+  sessions: Table<Text, Int> = Table(),  // The id of each connected device's session, by its name.
+  last_session_id: Int = 0,
+}
+
+fn State.visit_tables(edit self, edit visitor: Visitor) { @sessions.visit(edit visitor) }
+
+pub fn new() -> SharedState<State> { shared_state.new(State {}, State.visit_tables) }
+
+// ## Sessions
+
+// A device counts as connected for as long as its latest Session exists.
+pub unique type Session { name: Text, id: Int } cleanup end_session(name, id)
+
+// Replaces any earlier session of the device, whose connection may have died without our noticing.
+pub fn begin_session(name: Str) -> Session {
+  id = shared_state.change(Live, (state, tx) => {
+    if state.sessions.has(name) { tx.wake_all(news) }
+    state.last_session_id += 1
+    state.sessions.put(name, state.last_session_id)
+    state.last_session_id
+  })
+
+  Session { name, id }
+}
+
+fn end_session(name: Str, id: Int) {
+  shared_state.change(Live, (state, _) => {
+    if state.sessions.get(name) == id { state.sessions.remove(name) }
+  })
+}
+
+pub fn Session.is_replaced(self) -> Bool {
+  shared_state.read(Live, state => state.sessions.get(@name) != @id)
+}

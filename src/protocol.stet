@@ -1,0 +1,18 @@
+// Parses the lines that devices send. README.md describes the protocol.
+import ./roster { Role }
+
+pub type Command = ping
+
+// Returns the token from a connection's first line.
+pub fn parse_hello(line: [u8]) -> Text? {
+  ["HELLO", token] = (try line.utf8()).words().list() else return none
+  token
+}
+
+// Returns none unless the line is a command that this role may give.
+pub fn parse_command(role: Role, line: [u8]) -> Command? {
+  match (role, (try line.utf8()).words().list()) {
+    (_, ["PING"]) => :ping
+    else => none
+  }
+}
