@@ -5,21 +5,28 @@ import system
 import tasks
 import server/config
 import server/listener
+import server/saved_state
 import ./live { Live }
 import ./roster { Roster }
+import ./saved { database }
 import ./talk
 
 data Options is cli.Cli {
   listen: net.Address,  // where devices connect
   devices: cli.File,    // the file that gives each device's name, role and token
+  data: cli.File?,      // the folder in which the line is saved (data by default)
 }
 
-// The exit code is 2 for a bad option, and 1 for any other failure.
+// The exit code is 2 for a bad option, 3 if the data is in use, 4 if it's damaged, and 1 for any
+// other failure.
 fn main() {
   system.private_file_modes()
   options = cli.read<Options>("commissary")
   roster = Roster(config.tokens_from_file(options.devices.path()))
-  with Live = live.new() { serve(options.listen, roster) }
+  data: Path = options.data?.path() else "data"
+  with saved_state.Store = database.open_in(data), Live = live.new() {
+    database.upkeep().run(() => serve(options.listen, roster))
+  }
 }
 
 fn serve(address: net.Address, roster: Roster) {

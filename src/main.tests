@@ -1,5 +1,10 @@
 // These tests run the real main on a simulated network, disk and clock.
-import server/scenarios { checkpoint, run_command, send_sigterm, wait, write_bytes, write_file }
+import tasks
+import time
+import server/scenarios {
+  checkpoint, close, power_loss, run_command, send_sigterm, set_disk_fault, start, wait,
+  write_bytes, write_file,
+}
 
 with scenarios
 
@@ -36,11 +41,31 @@ fn receive(connection: Str) -> Text { exchange(connection, "") }
 // Signs a device in, on a connection that has the device's name.
 fn sign_in(name: Str) -> Text { send(name, "HELLO {token_of(name)}") }
 
+// Replaces each time in the text with TIME.
+fn untimed(text: Str) -> Text {
+  text.lines()
+    .map(line => {
+      words: List<Text> = line.words().map(word => if is_time(word) { "TIME" } else { word })
+      "{words.join(" ")}\n"
+    })
+    .join("")
+}
+
+fn is_time(word: Str) -> Bool { time.parse(word) is not none }
+
+// Signs a truck in and puts it in line. Returns its check-in time.
+fn join_line(name: Str) -> Text {
+  _ = sign_in(name)
+  ["OK", "WAITING", checked_in, ..] =
+    send(name, "CHECKIN").words().list() else panic("{name} wasn't put in line")
+  checked_in
+}
+
 // ## Connections
 
 test "a token says who the device is" {
   with_server(() => {
-    expect sign_in("taco") == "OK truck taco\n"
+    expect sign_in("taco") == "OK truck taco\nOUT\n"
     expect sign_in("north/a") == "OK sensor north/a\n"
     expect sign_in("dana") == "OK dispatcher dana\n"
     expect exchange("taco", "PING\r\nPING\n") == "OK\nOK\n"
@@ -111,5 +136,65 @@ test "the server won't start with a mistake in the devices file" {
       expect result.exit_code == 2
       expect result.stderr.contains(problem)
     }
+  })
+}
+
+// ## The line
+
+test "trucks line up in order, and move up when one leaves" {
+  with_server(() => {
+    _ = join_line("taco")
+    _ = sign_in("pho")
+    expect untimed(send("pho", "CHECKIN")) == "OK\nWAITING TIME 2\n"
+    expect send("taco", "LEAVE") == "OK\nOUT\n"
+    expect untimed(receive("pho")) == "WAITING TIME 1\n"
+    expect send("taco", "LEAVE") == "ERR not-in-line\n"
+    expect untimed(send("taco", "CHECKIN")) == "OK\nWAITING TIME 2\n"
+  })
+}
+
+test "a truck keeps its place and time when it reconnects or checks in again" {
+  with_server(() => {
+    checked_in = join_line("taco")
+    close("taco")
+    _ = join_line("pho")
+    wait(30s)
+    expect sign_in("taco") == "OK truck taco\nWAITING {checked_in} 1\n"
+    expect send("taco", "CHECKIN") == "OK\n"
+  })
+}
+
+test "trucks that check in at once each get a place of their own" {
+  with_server(() => {
+    names = ["taco", "pho", "gyro"]
+    for name in names { _ = sign_in(name) }
+    replies = simulate(only: [], () => tasks.map(names, name => untimed(send(name, "CHECKIN"))))
+    expect replies.sorted() == List.filled_by(3, i => "OK\nWAITING TIME {i + 1}\n")
+  })
+}
+
+test "a check-in that can't be saved isn't confirmed" {
+  with_server(() => {
+    _ = sign_in("taco")
+    set_disk_fault(:full)
+    expect send("taco", "CHECKIN") == "ERR try-later\n"
+    set_disk_fault(:ok)
+    expect untimed(send("taco", "CHECKIN")) == "OK\nWAITING TIME 1\n"
+  })
+}
+
+test "whatever fails, a confirmed check-in is kept" {
+  with_server(() => {
+    checked_in = join_line("taco")
+    _ = sign_in("pho")
+    reply = simulate(() => send("pho", "CHECKIN"))
+
+    power_loss()
+    start([])
+    for name in ["taco", "pho"] { close(name) }
+    expect sign_in("taco") == "OK truck taco\nWAITING {checked_in} 1\n"
+    status = untimed(sign_in("pho"))
+    expect status == "OK truck pho\nWAITING TIME 2\n"
+      or (status == "OK truck pho\nOUT\n" and not reply.starts_with("OK"))
   })
 }

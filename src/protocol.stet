@@ -1,7 +1,7 @@
 // Parses the lines that devices send. README.md describes the protocol.
 import ./roster { Role }
 
-pub type Command = ping
+pub type Command = ping | check_in | leave
 
 // Returns the token from a connection's first line.
 pub fn parse_hello(line: [u8]) -> Text? {
@@ -13,6 +13,8 @@ pub fn parse_hello(line: [u8]) -> Text? {
 pub fn parse_command(role: Role, line: [u8]) -> Command? {
   match (role, (try line.utf8()).words().list()) {
     (_, ["PING"]) => :ping
+    (:truck, ["CHECKIN"]) => :check_in
+    (:truck, ["LEAVE"]) => :leave
     else => none
   }
 }

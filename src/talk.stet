@@ -1,10 +1,15 @@
-// Handles one connection: it signs the device in, and then answers its commands.
+// Handles one connection: it signs the device in, and then answers its commands and keeps its
+// screen up to date.
+import error
 import net
 import server/auth_throttle
 import server/listener
 import ./live
 import ./protocol { Command }
 import ./roster { Device, Roster }
+import ./saved
+import ./screens { Screen }
+import ./yard { Refusal }
 
 const max_line_size = 256
 const hello_timeout = 10s
@@ -34,9 +39,18 @@ fn serve_device(edit connection: listener.Connection, device: Device) {
   session = live.begin_session(device.name)
   connection.idle_timeout = quiet_timeout
   connection.send("OK {device.role.name} {device.name}\n")
+  var shown = Screen.blank
   loop {
+    latest = screens.current(device)
+    connection.send(screens.updates(shown, latest))
+    shown = latest
+
     connection.mark_idle()
-    input = connection.read_line_or(max_line_size, live.news, () => session.is_replaced())
+    input = connection.read_line_or(
+      max_line_size,
+      live.news,
+      () => session.is_replaced() or screens.current(device) != shown,
+    )
 
     // A line that straggles in on an old connection mustn't undo what the new one has said.
     if session.is_replaced() { return connection.send("BYE replaced\n") }
@@ -44,14 +58,29 @@ fn serve_device(edit connection: listener.Connection, device: Device) {
     line = input else continue
     command =
       protocol.parse_command(device.role, line) else return connection.send("BYE bad-command\n")
-    connection.send("{run(command)}\n")
+    connection.send("{reply_to(device, command)}\n")
   }
 }
 
-// Returns the reply.
-fn run(command: Command) -> Text {
+fn reply_to(device: Device, command: Command) -> Text {
+  run(device, command) catch e {
+    match e {
+      Refusal(:not_in_line) => return "ERR not-in-line"
+      error.Error(failure) => {
+        Log.line("can't save a change: {failure}")
+        return "ERR try-later"
+      }
+    }
+  }
+
+  "OK"
+}
+
+fn run(device: Device, command: Command) {
   match command {
-    :ping => "OK"
+    :ping => {}
+    :check_in => saved.change((yard, now) => yard.check_in(device.name, now))
+    :leave => saved.change((yard, _) => yard.remove(device.name))
   }
 }
 
