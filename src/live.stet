@@ -3,6 +3,8 @@
 import shared_state { SharedState, Table, Visitor }
 import tasks
 
+const news_interval = 250ms
+
 // Wakes the connections, so that each can see whether it has something to tell its device.
 pub const news = tasks.Notify.new()
 
@@ -16,6 +18,12 @@ pub type State {
 fn State.visit_tables(edit self, edit visitor: Visitor) { @sessions.visit(edit visitor) }
 
 pub fn new() -> SharedState<State> { shared_state.new(State {}, State.visit_tables) }
+
+// Waking on a timer, and not at each event, keeps a busy device from making work for all the
+// others.
+pub fn spread_news() {
+  while tasks.sleep(news_interval) is :woke { news.wake_all() }
+}
 
 // ## Sessions
 
@@ -42,4 +50,13 @@ fn end_session(name: Str, id: Int) {
 
 pub fn Session.is_replaced(self) -> Bool {
   shared_state.read(Live, state => state.sessions.get(@name) != @id)
+}
+
+// ## Snapshots
+
+// What the devices show of the yard, at one moment.
+pub data Snapshot { connected: Set<Text> }
+
+pub fn snapshot() -> Snapshot {
+  shared_state.read(Live, state => Snapshot { connected: Set.of(state.sessions.keys()) })
 }

@@ -37,6 +37,7 @@ fn serve(address: net.Address, roster: Roster) {
     port => Console.line("listening on {address.line_with_port(port)}"),
     connection => talk.handle_connection(edit connection, roster),
     talk.send_goodbye,
+    background: live.spread_news,
   )
   if not has_listened { tasks.quit(1) }
 }

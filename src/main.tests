@@ -198,3 +198,57 @@ test "whatever fails, a confirmed check-in is kept" {
       or (status == "OK truck pho\nOUT\n" and not reply.starts_with("OK"))
   })
 }
+
+// ## The dispatcher
+
+test "a dispatcher sees the line, and then each change to it" {
+  with_server(() => {
+    first = join_line("taco")
+    expect sign_in("dana") == "OK dispatcher dana\nTRUCK taco 1 {first} online waiting\n"
+    second = join_line("pho")
+    expect receive("dana") == "TRUCK pho 2 {second} online waiting\n"
+    close("taco")
+    expect receive("dana") == "TRUCK taco 1 {first} offline waiting\n"
+    _ = send("pho", "LEAVE")
+    expect receive("dana") == "GONE TRUCK pho\n"
+  })
+}
+
+test "a dispatcher can remove a truck, whose driver is told" {
+  with_server(() => {
+    _ = join_line("taco")
+    _ = sign_in("dana")
+    expect send("dana", "REMOVE taco") == "OK\nGONE TRUCK taco\n"
+    expect receive("taco") == "OUT\n"
+    expect send("dana", "REMOVE taco") == "ERR not-in-line\n"
+  })
+}
+
+test "a truck stays online when the connection that it replaced ends" {
+  with_server(() => {
+    _ = join_line("taco")
+    _ = sign_in("dana")
+    _ = send("new", "HELLO {token_of("taco")}")
+    close("taco")
+    expect receive("dana") == ""
+  })
+}
+
+test "a device can't give another role's commands" {
+  with_server(() => {
+    checked_in = join_line("taco")
+    for (name, line) in [
+      ("pho", "REMOVE taco"),
+      ("pho", "LEAVE taco"),
+      ("north/a", "REMOVE taco"),
+      ("north/a", "CHECKIN"),
+      ("dana", "CHECKIN"),
+    ] {
+      _ = sign_in(name)
+      expect send(name, line) == "BYE bad-command\n"
+      close(name)
+    }
+
+    expect sign_in("dana") == "OK dispatcher dana\nTRUCK taco 1 {checked_in} online waiting\n"
+  })
+}

@@ -1,7 +1,7 @@
 // Parses the lines that devices send. README.md describes the protocol.
 import ./roster { Role }
 
-pub type Command = ping | check_in | leave
+pub type Command = ping | check_in | leave | remove(truck: Text)
 
 // Returns the token from a connection's first line.
 pub fn parse_hello(line: [u8]) -> Text? {
@@ -15,6 +15,7 @@ pub fn parse_command(role: Role, line: [u8]) -> Command? {
     (_, ["PING"]) => :ping
     (:truck, ["CHECKIN"]) => :check_in
     (:truck, ["LEAVE"]) => :leave
+    (:dispatcher, ["REMOVE", truck]) => :remove(truck)
     else => none
   }
 }

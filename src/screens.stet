@@ -1,15 +1,20 @@
 // What each device is shown. A connection sends only what differs from what it sent before, so
 // there's no backlog to keep for a device that's slow or away.
+import ./live { Snapshot }
 import ./roster { Device }
 import ./saved { database }
 import ./yard { Yard }
 
-pub type Screen = blank | status(Text)
+// A board has a row for each subject, such as "TRUCK taco".
+type Board = Map<Text, Text>
+
+pub type Screen = blank | status(Text) | board(Board)
 
 pub fn current(device: Device) -> Screen {
   match device.role {
     :truck => :status(driver_status(database.state().yard, device.name))
-    :sensor | :dispatcher => :blank
+    :sensor => :blank
+    :dispatcher => :board(dispatcher_board(database.state().yard, live.snapshot()))
   }
 }
 
@@ -18,11 +23,35 @@ pub fn updates(shown: Screen, latest: Screen) -> Text {
   match latest {
     :blank => ""
     :status(line) => if latest == shown { "" } else { "{line}\n" }
+    :board(board) => board_updates(if shown is :board(earlier) { earlier } else { Map() }, board)
   }
+}
+
+fn board_updates(shown: Board, latest: Board) -> Text {
+  var lines = ""
+  for subject, _ in shown {
+    if not latest.has(subject) { lines.add("GONE {subject}\n") }
+  }
+
+  for subject, row in latest {
+    if shown.get(subject) != row { lines.add("{subject} {row}\n") }
+  }
+
+  lines
 }
 
 // A driver is shown one line.
 fn driver_status(yard: Yard, name: Str) -> Text {
   truck = yard.trucks.get(name) else return "OUT"
   "WAITING {truck.checked_in} {yard.place_of(truck)}"
+}
+
+fn dispatcher_board(yard: Yard, seen: Snapshot) -> Board {
+  var board: Board = Map()
+  for name, truck in yard.trucks {
+    signal = if seen.connected.has(name) { "online" } else { "offline" }
+    board["TRUCK {name}"] = "{truck.ticket} {truck.checked_in} {signal} waiting"
+  }
+
+  board
 }

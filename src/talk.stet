@@ -81,6 +81,10 @@ fn run(device: Device, command: Command) {
     :ping => {}
     :check_in => saved.change((yard, now) => yard.check_in(device.name, now))
     :leave => saved.change((yard, _) => yard.remove(device.name))
+    :remove(truck) => {
+      saved.change((yard, _) => yard.remove(truck))
+      Log.line("{device.name} removed {truck}")
+    }
   }
 }
 
