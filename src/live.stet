@@ -2,6 +2,8 @@
 // true after a restart.
 import shared_state { SharedState, Table, Visitor }
 import tasks
+import ./roster { Roster, bay_of }
+import ./sensors { Bay, Report, Sight, View }
 
 const news_interval = 250ms
 
@@ -13,11 +15,20 @@ pub shared port Live = SharedState<State>
 pub type State {
   sessions: Table<Text, Int> = Table(),  // The id of each connected device's session, by its name.
   last_session_id: Int = 0,
+  bays: Table<Text, Bay> = Table(),
+  stale_after: Duration,
 }
 
-fn State.visit_tables(edit self, edit visitor: Visitor) { @sessions.visit(edit visitor) }
+fn State.visit_tables(edit self, edit visitor: Visitor) {
+  @sessions.visit(edit visitor)
+  @bays.visit(edit visitor)
+}
 
-pub fn new() -> SharedState<State> { shared_state.new(State {}, State.visit_tables) }
+pub fn new(roster: Roster, stale_after: Duration) -> SharedState<State> {
+  var state = State { stale_after }
+  for bay, sensors in roster.bays() { state.bays.put(bay, Bay(sensors)) }
+  shared_state.new(state, State.visit_tables)
+}
 
 // Waking on a timer, and not at each event, keeps a busy device from making work for all the
 // others.
@@ -52,11 +63,32 @@ pub fn Session.is_replaced(self) -> Bool {
   shared_state.read(Live, state => state.sessions.get(@name) != @id)
 }
 
+// ## Sensors
+
+pub fn stale_after() -> Duration { shared_state.read(Live, state => state.stale_after) }
+
+pub fn record(sensor: Str, sight: Sight) {
+  report = Report { sight, at: Clock.monotonic() }
+  shared_state.change(Live, (state, _) => {
+    state.bays.at_to_edit(bay_of(sensor)).record(sensor, report)
+  })
+}
+
 // ## Snapshots
 
 // What the devices show of the yard, at one moment.
-pub data Snapshot { connected: Set<Text> }
+pub data Snapshot {
+  connected: Set<Text>,
+  bays: Map<Text, View>,  // In the order of their names.
+}
 
 pub fn snapshot() -> Snapshot {
-  shared_state.read(Live, state => Snapshot { connected: Set.of(state.sessions.keys()) })
+  now = Clock.monotonic()
+  shared_state.read(Live, state => Snapshot {
+    connected: Set.of(state.sessions.keys()),
+    bays: Map.of(
+      state.bays.keys().sorted(),
+      name => (name, state.bays.at(name).view(now, state.stale_after)),
+    ),
+  })
 }

@@ -11,10 +11,13 @@ import ./roster { Roster }
 import ./saved { database }
 import ./talk
 
+type Period = Duration where it >= 1s
+
 data Options is cli.Cli {
-  listen: net.Address,  // where devices connect
-  devices: cli.File,    // the file that gives each device's name, role and token
-  data: cli.File?,      // the folder in which the line is saved (data by default)
+  listen: net.Address,        // where devices connect
+  devices: cli.File,          // the file that gives each device's name, role and token
+  data: cli.File?,            // the folder in which the line is saved (data by default)
+  stale_after: Period = 30s,  // how long a sensor's report is believed
 }
 
 // The exit code is 2 for a bad option, 3 if the data is in use, 4 if it's damaged, and 1 for any
@@ -24,7 +27,7 @@ fn main() {
   options = cli.read<Options>("commissary")
   roster = Roster(config.tokens_from_file(options.devices.path()))
   data: Path = options.data?.path() else "data"
-  with saved_state.Store = database.open_in(data), Live = live.new() {
+  with saved_state.Store = database.open_in(data), Live = live.new(roster, options.stale_after) {
     database.upkeep().run(() => serve(options.listen, roster))
   }
 }

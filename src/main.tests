@@ -61,13 +61,38 @@ fn join_line(name: Str) -> Text {
   checked_in
 }
 
+// Each of these sensors connects, reports and hangs up.
+fn report(sensors: [Str], sight: Str) {
+  for name in sensors {
+    expect exchange(name, "HELLO {token_of(name)}\n{sight}\n") == "OK sensor {name}\nOK\n"
+    close(name)
+  }
+}
+
+const north = ["north/a", "north/b"]
+
+// The end of a dispatcher's board, before any sensor has reported.
+const silent_bays = """
+  BAY north held
+  ALERT north silent north/a north/b
+  BAY south held
+  ALERT south silent south/a south/b
+
+  """
+
+// Returns all that arrives within the next second, even if it comes in several bursts.
+fn heard_by(connection: Str) -> Text {
+  wait(1s)
+  receive(connection)
+}
+
 // ## Connections
 
 test "a token says who the device is" {
   with_server(() => {
     expect sign_in("taco") == "OK truck taco\nOUT\n"
     expect sign_in("north/a") == "OK sensor north/a\n"
-    expect sign_in("dana") == "OK dispatcher dana\n"
+    expect sign_in("dana") == "OK dispatcher dana\n{silent_bays}"
     expect exchange("taco", "PING\r\nPING\n") == "OK\nOK\n"
   })
 }
@@ -204,7 +229,8 @@ test "whatever fails, a confirmed check-in is kept" {
 test "a dispatcher sees the line, and then each change to it" {
   with_server(() => {
     first = join_line("taco")
-    expect sign_in("dana") == "OK dispatcher dana\nTRUCK taco 1 {first} online waiting\n"
+    expect sign_in("dana")
+      == "OK dispatcher dana\nTRUCK taco 1 {first} online waiting\n{silent_bays}"
     second = join_line("pho")
     expect receive("dana") == "TRUCK pho 2 {second} online waiting\n"
     close("taco")
@@ -243,12 +269,64 @@ test "a device can't give another role's commands" {
       ("north/a", "REMOVE taco"),
       ("north/a", "CHECKIN"),
       ("dana", "CHECKIN"),
+      ("dana", "EMPTY"),
+      ("pho", "EMPTY"),
+      ("north/a", "EMPTY north/b"),
     ] {
       _ = sign_in(name)
       expect send(name, line) == "BYE bad-command\n"
       close(name)
     }
 
-    expect sign_in("dana") == "OK dispatcher dana\nTRUCK taco 1 {checked_in} online waiting\n"
+    expect sign_in("dana")
+      == "OK dispatcher dana\nTRUCK taco 1 {checked_in} online waiting\n{silent_bays}"
+  })
+}
+
+// ## Sensors
+
+test "the dispatcher is told when a sensor goes silent, and when it's back" {
+  with_server(() => {
+    report(north, "EMPTY")
+    expect sign_in("dana").contains("BAY north free\nBAY south held\n")
+    wait(20s)
+    report(["north/a"], "EMPTY")
+    expect heard_by("dana") == ""
+    wait(10s)
+    expect heard_by("dana") == "BAY north held\nALERT north silent north/b\n"
+    report(["north/b"], "EMPTY")
+    expect heard_by("dana") == "GONE ALERT north silent\nBAY north free\n"
+  })
+}
+
+test "the dispatcher is told when sensors disagree, and when they agree again" {
+  with_server(() => {
+    report(north, "EMPTY")
+    _ = sign_in("dana")
+    report(["north/b"], "OCCUPIED")
+    expect heard_by("dana")
+      == "BAY north held\nALERT north disagree occupied=north/b empty=north/a\n"
+    report(["north/a"], "OCCUPIED")
+    expect heard_by("dana") == "GONE ALERT north disagree\nBAY north occupied\n"
+  })
+}
+
+test "a ping doesn't keep a sensor's report fresh" {
+  with_server(() => {
+    _ = sign_in("north/a")
+    expect send("north/a", "EMPTY") == "OK\n"
+    wait(20s)
+    expect send("north/a", "PING") == "OK\n"
+    wait(11s)
+    expect sign_in("dana") == "OK dispatcher dana\n{silent_bays}"
+  })
+}
+
+test "a report that's held up until it would be stale isn't believed" {
+  with_server(() => {
+    _ = sign_in("north/a")
+    wait(31s)
+    expect send("north/a", "EMPTY") == "BYE quiet\n"
+    expect sign_in("dana") == "OK dispatcher dana\n{silent_bays}"
   })
 }

@@ -1,7 +1,8 @@
 // Parses the lines that devices send. README.md describes the protocol.
 import ./roster { Role }
+import ./sensors { Sight }
 
-pub type Command = ping | check_in | leave | remove(truck: Text)
+pub type Command = ping | check_in | leave | report(Sight) | remove(truck: Text)
 
 // Returns the token from a connection's first line.
 pub fn parse_hello(line: [u8]) -> Text? {
@@ -15,6 +16,8 @@ pub fn parse_command(role: Role, line: [u8]) -> Command? {
     (_, ["PING"]) => :ping
     (:truck, ["CHECKIN"]) => :check_in
     (:truck, ["LEAVE"]) => :leave
+    (:sensor, ["OCCUPIED"]) => :report(:occupied)
+    (:sensor, ["EMPTY"]) => :report(:empty)
     (:dispatcher, ["REMOVE", truck]) => :remove(truck)
     else => none
   }

@@ -62,3 +62,15 @@ fn is_word(text: Str) -> Bool {
 pub fn Roster.device(self, name: Str) -> Device {
   Device { name, role: @roles.get(name) else panic("every token's owner has a role") }
 }
+
+// The names of the sensors at each bay. A bay exists because the file lists a sensor there.
+pub fn Roster.bays(self) -> Map<Text, List<Text>> {
+  var bays = Map<Text, List<Text>>()
+  for name, role in @roles {
+    if role is :sensor { bays.get_or_insert(bay_of(name), []).push(name) }
+  }
+
+  bays
+}
+
+pub fn bay_of(sensor: Str) -> Str { sensor.cut('/').0 }

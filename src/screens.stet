@@ -3,6 +3,7 @@
 import ./live { Snapshot }
 import ./roster { Device }
 import ./saved { database }
+import ./sensors { View }
 import ./yard { Yard }
 
 // A board has a row for each subject, such as "TRUCK taco".
@@ -53,5 +54,18 @@ fn dispatcher_board(yard: Yard, seen: Snapshot) -> Board {
     board["TRUCK {name}"] = "{truck.ticket} {truck.checked_in} {signal} waiting"
   }
 
+  for bay, view in seen.bays {
+    board["BAY {bay}"] = bay_row(view)
+    if not view.silent.is_empty() { board["ALERT {bay} silent"] = view.silent.join(" ") }
+    if view.has_disagreement() {
+      board["ALERT {bay} disagree"] =
+        "occupied={view.occupied.join(",")} empty={view.empty.join(",")}"
+    }
+  }
+
   board
+}
+
+fn bay_row(view: View) -> Text {
+  if view.is_clear { "free" } else if view.has_vehicle() { "occupied" } else { "held" }
 }

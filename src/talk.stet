@@ -37,7 +37,9 @@ pub fn handle_connection(edit connection: listener.Connection, roster: Roster) {
 
 fn serve_device(edit connection: listener.Connection, device: Device) {
   session = live.begin_session(device.name)
-  connection.idle_timeout = quiet_timeout
+
+  // A report is timed by its arrival, so one that was held up until it's stale must never be read.
+  connection.idle_timeout = if device.role is :sensor { live.stale_after() } else { quiet_timeout }
   connection.send("OK {device.role.name} {device.name}\n")
   var shown = Screen.blank
   loop {
@@ -81,6 +83,7 @@ fn run(device: Device, command: Command) {
     :ping => {}
     :check_in => saved.change((yard, now) => yard.check_in(device.name, now))
     :leave => saved.change((yard, _) => yard.remove(device.name))
+    :report(sight) => live.record(device.name, sight)
     :remove(truck) => {
       saved.change((yard, _) => yard.remove(truck))
       Log.line("{device.name} removed {truck}")

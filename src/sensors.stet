@@ -1,0 +1,63 @@
+// What a bay's sensors have reported, and what can be concluded from it.
+
+pub type Sight = occupied | empty
+
+pub data Report { sight: Sight, at: MonotonicTime }
+
+pub type Bay {
+  pub readonly reports: Map<Text, Report?>,  // Each sensor's latest, by its name.
+
+  // The sensors that have reported the bay empty since any of them last saw a vehicle. Another's
+  // `empty` may be recent, but it says nothing about whether that vehicle has gone.
+  pub readonly cleared_by: Set<Text> = Set(),
+}
+
+pub fn Bay.new(sensors: [Text]) -> Bay {
+  var reports = Map<Text, Report?>()
+  for sensor in sensors { reports[sensor] = none }
+  Bay { reports }
+}
+
+pub fn Bay.record(edit self, sensor: Str, report: Report) {
+  require @reports.has(sensor)
+
+  @reports[sensor] = report
+  match report.sight {
+    :occupied => @cleared_by.clear()
+    :empty => @cleared_by.add(sensor)
+  }
+}
+
+// A bay's sensors, by what they see at one moment.
+pub data View {
+  occupied: List<Text>,
+  empty: List<Text>,
+  silent: List<Text>,  // Their last report is stale, or they've made none.
+  is_clear: Bool,      // Every sensor has freshly reported that the bay is empty.
+}
+
+pub fn Bay.view(self, now: MonotonicTime, stale_after: Duration) -> View {
+  var view = View { occupied: [], empty: [], silent: [], is_clear: not @reports.is_empty() }
+  for sensor, report in @reports {
+    sight = fresh_sight(report, now, stale_after)
+    match sight {
+      some(:occupied) => view.occupied.push(sensor)
+      some(:empty) => view.empty.push(sensor)
+      none => view.silent.push(sensor)
+    }
+
+    if sight != :empty or not @cleared_by.has(sensor) { view.is_clear = false }
+  }
+
+  view
+}
+
+fn fresh_sight(latest: Report?, now: MonotonicTime, stale_after: Duration) -> Sight? {
+  report = try latest
+  if now - report.at < stale_after { report.sight } else { none }
+}
+
+// One sensor isn't believed against another, since it may only have seen someone walk by.
+pub fn View.has_vehicle(self) -> Bool { not @occupied.is_empty() and @empty.is_empty() }
+
+pub fn View.has_disagreement(self) -> Bool { not @occupied.is_empty() and not @empty.is_empty() }
