@@ -6,6 +6,7 @@ import tasks
 import server/config
 import server/listener
 import server/saved_state
+import ./calls
 import ./live { Live }
 import ./roster { Roster }
 import ./saved { database }
@@ -17,6 +18,7 @@ data Options is cli.Cli {
   listen: net.Address,        // where devices connect
   devices: cli.File,          // the file that gives each device's name, role and token
   data: cli.File?,            // the folder in which the line is saved (data by default)
+  call_time: Period = 5m,     // how long a call stands
   stale_after: Period = 30s,  // how long a sensor's report is believed
 }
 
@@ -28,11 +30,11 @@ fn main() {
   roster = Roster(config.tokens_from_file(options.devices.path()))
   data: Path = options.data?.path() else "data"
   with saved_state.Store = database.open_in(data), Live = live.new(roster, options.stale_after) {
-    database.upkeep().run(() => serve(options.listen, roster))
+    database.upkeep().run(() => serve(options.listen, roster, options.call_time))
   }
 }
 
-fn serve(address: net.Address, roster: Roster) {
+fn serve(address: net.Address, roster: Roster, call_time: Duration) {
   has_listened = listener.serve(
     address.host,
     address.port,
@@ -40,7 +42,7 @@ fn serve(address: net.Address, roster: Roster) {
     port => Console.line("listening on {address.line_with_port(port)}"),
     connection => talk.handle_connection(edit connection, roster),
     talk.send_goodbye,
-    background: live.spread_news,
+    background: () => _ = tasks.all(live.spread_news, () => calls.run(call_time)),
   )
   if not has_listened { tasks.quit(1) }
 }

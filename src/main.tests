@@ -70,6 +70,7 @@ fn report(sensors: [Str], sight: Str) {
 }
 
 const north = ["north/a", "north/b"]
+const south = ["south/a", "south/b"]
 
 // The end of a dispatcher's board, before any sensor has reported.
 const silent_bays = """
@@ -328,5 +329,122 @@ test "a report that's held up until it would be stale isn't believed" {
     wait(31s)
     expect send("north/a", "EMPTY") == "BYE quiet\n"
     expect sign_in("dana") == "OK dispatcher dana\n{silent_bays}"
+  })
+}
+
+// ## Calls
+
+test "a free bay goes to the truck that has waited longest, and to it alone" {
+  with_server(() => {
+    checked_in = join_line("taco")
+    _ = join_line("pho")
+    report(["north/a"], "EMPTY")
+    expect heard_by("taco") == ""
+    _ = sign_in("dana")
+
+    report(["north/b"], "EMPTY")
+    ["CALLED", since, "north", until] = heard_by("taco").words().list() else panic("no call")
+    expect since == checked_in
+    expect untimed(heard_by("pho")) == "WAITING TIME 1\n"
+    board = heard_by("dana")
+    expect board.contains("TRUCK taco 1 {checked_in} online called north {until}\n")
+    expect board.ends_with("BAY north called taco\n")
+
+    report(south, "EMPTY")
+    expect untimed(heard_by("pho")) == "CALLED TIME south TIME\n"
+    expect heard_by("taco") == ""
+  })
+}
+
+test "a truck with no signal is passed over, and is next once it's back" {
+  with_server(() => {
+    checked_in = join_line("taco")
+    for name in ["pho", "gyro"] { _ = join_line(name) }
+    close("taco")
+    report(north, "EMPTY")
+    expect untimed(heard_by("pho")) == "CALLED TIME north TIME\n"
+
+    expect sign_in("taco") == "OK truck taco\nWAITING {checked_in} 1\n"
+    report(south, "EMPTY")
+    expect heard_by("taco").starts_with("CALLED {checked_in} south ")
+    expect untimed(heard_by("gyro")) == "WAITING TIME 2\nWAITING TIME 1\n"
+  })
+}
+
+test "a call stands while its driver has no signal, and through a power failure" {
+  with_server(() => {
+    for name in ["taco", "pho"] { _ = join_line(name) }
+    report(north, "EMPTY")
+    call = heard_by("taco")
+    close("taco")
+    wait(10s)
+    expect sign_in("taco") == "OK truck taco\n{call}"
+
+    power_loss()
+    start([])
+    for name in ["taco", "pho"] { close(name) }
+    expect untimed(sign_in("pho")) == "OK truck pho\nWAITING TIME 1\n"
+    report(north, "EMPTY")
+    expect heard_by("pho") == ""
+    expect sign_in("taco") == "OK truck taco\n{call}"
+  })
+}
+
+test "removing a no-show passes its bay on" {
+  with_server(() => {
+    for name in ["taco", "pho"] { _ = join_line(name) }
+    report(north, "EMPTY")
+    _ = heard_by("pho")
+    _ = sign_in("dana")
+    expect send("dana", "REMOVE taco").starts_with("OK\n")
+    expect untimed(heard_by("taco")) == "CALLED TIME north TIME\nOUT\n"
+    expect untimed(heard_by("pho")) == "CALLED TIME north TIME\n"
+  })
+}
+
+test "when trucks check in at once for one free bay, just the first is called" {
+  with_server(() => {
+    names = ["taco", "pho", "gyro"]
+    for name in names { _ = sign_in(name) }
+    report(north, "EMPTY")
+    heard =
+      simulate(only: [], () => tasks.map(names, name => send(name, "CHECKIN") + heard_by(name)))
+
+    called = List.filled_by(3, i => i).filter(i => heard[i].contains("CALLED"))
+    expect called.size == 1
+    expect untimed(sign_in("dana")).contains("TRUCK {names[called[0]]} 1 TIME online called north")
+  })
+}
+
+test "whatever fails, a call that was heard isn't given to another truck" {
+  with_server(() => {
+    for name in ["taco", "pho"] { _ = join_line(name) }
+    report(["north/a"], "EMPTY")
+    _ = sign_in("north/b")
+    heard = simulate(() => {
+      _ = send("north/b", "EMPTY")
+      heard_by("taco")
+    })
+
+    power_loss()
+    start([])
+    for name in ["taco", "pho", "north/b"] { close(name) }
+    _ = sign_in("pho")
+    report(north, "EMPTY")
+    is_pho_called = heard_by("pho").contains("CALLED")
+    status = sign_in("taco")
+    expect is_pho_called != status.contains("CALLED")
+    if heard.contains("CALLED") { expect status == "OK truck taco\n{heard}" }
+  })
+}
+
+test "calls wait for a full disk, and then go on" {
+  with_server(() => {
+    _ = join_line("taco")
+    set_disk_fault(:full)
+    report(north, "EMPTY")
+    expect heard_by("taco") == ""
+    set_disk_fault(:ok)
+    expect untimed(heard_by("taco")) == "CALLED TIME north TIME\n"
   })
 }

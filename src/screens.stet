@@ -4,7 +4,7 @@ import ./live { Snapshot }
 import ./roster { Device }
 import ./saved { database }
 import ./sensors { View }
-import ./yard { Yard }
+import ./yard { Stage, Yard }
 
 // A board has a row for each subject, such as "TRUCK taco".
 type Board = Map<Text, Text>
@@ -44,18 +44,21 @@ fn board_updates(shown: Board, latest: Board) -> Text {
 // A driver is shown one line.
 fn driver_status(yard: Yard, name: Str) -> Text {
   truck = yard.trucks.get(name) else return "OUT"
-  "WAITING {truck.checked_in} {yard.place_of(truck)}"
+  match truck.stage {
+    :waiting => "WAITING {truck.checked_in} {yard.place_of(truck)}"
+    :called(bay, until) => "CALLED {truck.checked_in} {bay} {until}"
+  }
 }
 
 fn dispatcher_board(yard: Yard, seen: Snapshot) -> Board {
   var board: Board = Map()
   for name, truck in yard.trucks {
     signal = if seen.connected.has(name) { "online" } else { "offline" }
-    board["TRUCK {name}"] = "{truck.ticket} {truck.checked_in} {signal} waiting"
+    board["TRUCK {name}"] = "{truck.ticket} {truck.checked_in} {signal} {stage_words(truck.stage)}"
   }
 
   for bay, view in seen.bays {
-    board["BAY {bay}"] = bay_row(view)
+    board["BAY {bay}"] = bay_row(yard, bay, view)
     if not view.silent.is_empty() { board["ALERT {bay} silent"] = view.silent.join(" ") }
     if view.has_disagreement() {
       board["ALERT {bay} disagree"] =
@@ -66,6 +69,14 @@ fn dispatcher_board(yard: Yard, seen: Snapshot) -> Board {
   board
 }
 
-fn bay_row(view: View) -> Text {
+fn stage_words(stage: Stage) -> Text {
+  match stage {
+    :waiting => "waiting"
+    :called(bay, until) => "called {bay} {until}"
+  }
+}
+
+fn bay_row(yard: Yard, bay: Str, view: View) -> Text {
+  if yard.holder_of(bay) is some(name) { return "{yard.trucks[name].stage.name} {name}" }
   if view.is_clear { "free" } else if view.has_vehicle() { "occupied" } else { "held" }
 }

@@ -1,9 +1,20 @@
 // The line of trucks, and the rules for changing it. Nothing here waits or reads a clock.
 import server/store
+import ./sensors { View }
+
+pub type Stage = waiting | called(bay: Text, until: Moment)
 
 pub data Truck {
   ticket: Int,  // The lowest has waited longest. Times can't say that, since they tie or go back.
   checked_in: Moment,
+  stage: Stage = :waiting,
+}
+
+pub fn Truck.holds(self, bay: Str) -> Bool {
+  match @stage {
+    :waiting => false
+    :called(own, _) => own == bay
+  }
 }
 
 pub type Yard {
@@ -17,6 +28,8 @@ pub fn Yard.new() -> Yard { Yard {} }
 
 pub type Refusal = not_in_line
 
+// ## Commands
+
 // A truck that's already in line keeps its place, so a driver can safely repeat this.
 pub fn Yard.check_in(edit self, name: Str, now: Moment) {
   if @trucks.has(name) { return }
@@ -29,7 +42,45 @@ pub fn Yard.remove(edit self, name: Str) fails Refusal {
   @trucks.retain((other, _) => other != name)
 }
 
+// ## Calls
+
+// Calls a truck to each free bay.
+pub fn Yard.advance(
+  edit self,
+  connected: Set<Text>,
+  bays: Map<Text, View>,
+  now: Moment,
+  call_time: Duration,
+) {
+  for bay, view in bays {
+    if not view.is_clear or @holder_of(bay) is not none { continue }
+    name = @next_to_call(connected) else return
+    @trucks[name].stage = :called(bay, now + call_time)
+  }
+}
+
+fn Yard.next_to_call(self, connected: Set<Text>) -> Text? {
+  var next: Text? = none
+  for name, truck in @trucks {
+    if truck.stage is not :waiting or not connected.has(name) { continue }
+    if next is some(best) and @trucks[best].ticket <= truck.ticket { continue }
+    next = name
+  }
+
+  next
+}
+
+// ## Questions
+
+pub fn Yard.holder_of(self, bay: Str) -> Text? {
+  for name, truck in @trucks {
+    if truck.holds(bay) { return name }
+  }
+
+  none
+}
+
 // A waiting truck's place, counting from 1. Trucks that have lost their signal count too.
 pub fn Yard.place_of(self, truck: Truck) -> Int {
-  1 + @trucks.count((_, other) => other.ticket < truck.ticket)
+  1 + @trucks.count((_, other) => other.stage is :waiting and other.ticket < truck.ticket)
 }
