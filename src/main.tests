@@ -448,3 +448,96 @@ test "calls wait for a full disk, and then go on" {
     expect untimed(heard_by("taco")) == "CALLED TIME north TIME\n"
   })
 }
+
+// ## Loading
+
+// Leaves taco called to north and pho waiting, with nothing unread. Returns taco's check-in time.
+fn call_taco() -> Text {
+  checked_in = join_line("taco")
+  _ = join_line("pho")
+  report(north, "EMPTY")
+  for name in ["taco", "pho"] { _ = heard_by(name) }
+  checked_in
+}
+
+fn load_taco() -> Text {
+  checked_in = call_taco()
+  report(north, "OCCUPIED")
+  expect heard_by("taco") == "LOADING {checked_in} north\n"
+  checked_in
+}
+
+test "a bay stays taken until every sensor has reported it empty" {
+  with_server(() => {
+    _ = load_taco()
+    expect sign_in("dana").contains("BAY north loading taco\n")
+    report(["north/a"], "EMPTY")
+    expect heard_by("dana") == "ALERT north disagree occupied=north/b empty=north/a\n"
+    expect heard_by("pho") == ""
+
+    report(["north/b"], "EMPTY")
+    expect heard_by("taco") == "OUT\n"
+    expect untimed(heard_by("pho")) == "CALLED TIME north TIME\n"
+  })
+}
+
+test "a silent sensor holds a bay, however long the other says that it's empty" {
+  with_server(() => {
+    _ = load_taco()
+    for _ in 0..20 {
+      report(["north/a"], "EMPTY")
+      wait(20s)
+      expect send("pho", "PING") == "OK\n"
+    }
+
+    expect sign_in("dana").contains("BAY north loading taco\nALERT north silent north/b\n")
+  })
+}
+
+test "a bay stays taken when its truck leaves the line or is removed" {
+  with_server(() => {
+    _ = load_taco()
+    _ = sign_in("dana")
+    (name, line) = each(("taco", "LEAVE"), ("dana", "REMOVE taco"))
+    expect send(name, line).starts_with("OK\n")
+    expect heard_by("pho") == ""
+    report(north, "EMPTY")
+    expect untimed(heard_by("pho")) == "CALLED TIME north TIME\n"
+  })
+}
+
+test "a bay stays taken through a restart" {
+  with_server(() => {
+    checked_in = load_taco()
+    power_loss()
+    start([])
+    for name in ["taco", "pho"] { close(name) }
+    _ = sign_in("pho")
+    report(["north/a"], "EMPTY")
+    expect heard_by("pho") == ""
+    expect sign_in("taco") == "OK truck taco\nLOADING {checked_in} north\n"
+  })
+}
+
+test "a passer-by whom one sensor sees doesn't cost a truck its call" {
+  with_server(() => {
+    _ = call_taco()
+    report(["north/a"], "OCCUPIED")
+    wait(2s)
+    report(north, "EMPTY")
+    expect heard_by("taco") == ""
+    expect heard_by("pho") == ""
+  })
+}
+
+test "a restart without a bay withdraws the call to it" {
+  with_server(() => {
+    checked_in = call_taco()
+    send_sigterm()
+    write_file("devices", devices_file(south))
+    start([])
+    close("taco")
+    wait(1s)
+    expect sign_in("taco") == "OK truck taco\nWAITING {checked_in} 1\n"
+  })
+}

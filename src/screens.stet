@@ -47,6 +47,7 @@ fn driver_status(yard: Yard, name: Str) -> Text {
   match truck.stage {
     :waiting => "WAITING {truck.checked_in} {yard.place_of(truck)}"
     :called(bay, until) => "CALLED {truck.checked_in} {bay} {until}"
+    :loading(bay) => "LOADING {truck.checked_in} {bay}"
   }
 }
 
@@ -73,6 +74,7 @@ fn stage_words(stage: Stage) -> Text {
   match stage {
     :waiting => "waiting"
     :called(bay, until) => "called {bay} {until}"
+    :loading(bay) => "loading {bay}"
   }
 }
 

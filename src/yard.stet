@@ -2,7 +2,7 @@
 import server/store
 import ./sensors { View }
 
-pub type Stage = waiting | called(bay: Text, until: Moment)
+pub type Stage = waiting | called(bay: Text, until: Moment) | loading(bay: Text)
 
 pub data Truck {
   ticket: Int,  // The lowest has waited longest. Times can't say that, since they tie or go back.
@@ -13,8 +13,22 @@ pub data Truck {
 pub fn Truck.holds(self, bay: Str) -> Bool {
   match @stage {
     :waiting => false
-    :called(own, _) => own == bay
+    :called(own, _) | :loading(own) => own == bay
   }
+}
+
+fn Truck.has_left(self, bays: Map<Text, View>) -> Bool {
+  @stage is :loading(bay) and bays.get(bay) is some(view) and view.is_clear
+}
+
+fn Truck.follow_call(edit self, bays: Map<Text, View>) {
+  :called(bay, _) = @stage else return
+  view = bays.get(bay) else {
+    @stage = :waiting  // The server was restarted without this bay.
+    return
+  }
+
+  if view.has_vehicle() { @stage = :loading(bay) }
 }
 
 pub type Yard {
@@ -44,7 +58,7 @@ pub fn Yard.remove(edit self, name: Str) fails Refusal {
 
 // ## Calls
 
-// Calls a truck to each free bay.
+// Follows the trucks into and out of their bays, and then calls a truck to each free one.
 pub fn Yard.advance(
   edit self,
   connected: Set<Text>,
@@ -52,6 +66,9 @@ pub fn Yard.advance(
   now: Moment,
   call_time: Duration,
 ) {
+  @trucks.retain((_, truck) => not truck.has_left(bays))
+  for name in @trucks.keys() { @trucks[name].follow_call(bays) }
+
   for bay, view in bays {
     if not view.is_clear or @holder_of(bay) is not none { continue }
     name = @next_to_call(connected) else return
