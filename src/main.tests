@@ -20,10 +20,10 @@ fn devices_file(sensors: [Str]) -> Text {
 }
 
 // The server has three trucks, a dispatcher called dana, and two bays with two sensors each.
-fn with_server(scenario: fn()) {
+fn with_server(settings: [Str] = [], scenario: fn()) {
   scenarios.run(
     main,
-    settings: ["--listen", "127.0.0.1:8090", "--devices", "devices"],
+    settings: ["--listen", "127.0.0.1:8090", "--devices", "devices"] + settings,
     files: [("devices", devices_file(["north/a", "north/b", "south/a", "south/b"]))],
     scenario,
   )
@@ -231,11 +231,11 @@ test "a dispatcher sees the line, and then each change to it" {
   with_server(() => {
     first = join_line("taco")
     expect sign_in("dana")
-      == "OK dispatcher dana\nTRUCK taco 1 {first} online waiting\n{silent_bays}"
+      == "OK dispatcher dana\nTRUCK taco 1 {first} online 0 waiting\n{silent_bays}"
     second = join_line("pho")
-    expect receive("dana") == "TRUCK pho 2 {second} online waiting\n"
+    expect receive("dana") == "TRUCK pho 2 {second} online 0 waiting\n"
     close("taco")
-    expect receive("dana") == "TRUCK taco 1 {first} offline waiting\n"
+    expect receive("dana") == "TRUCK taco 1 {first} offline 0 waiting\n"
     _ = send("pho", "LEAVE")
     expect receive("dana") == "GONE TRUCK pho\n"
   })
@@ -280,7 +280,7 @@ test "a device can't give another role's commands" {
     }
 
     expect sign_in("dana")
-      == "OK dispatcher dana\nTRUCK taco 1 {checked_in} online waiting\n{silent_bays}"
+      == "OK dispatcher dana\nTRUCK taco 1 {checked_in} online 0 waiting\n{silent_bays}"
   })
 }
 
@@ -347,7 +347,7 @@ test "a free bay goes to the truck that has waited longest, and to it alone" {
     expect since == checked_in
     expect untimed(heard_by("pho")) == "WAITING TIME 1\n"
     board = heard_by("dana")
-    expect board.contains("TRUCK taco 1 {checked_in} online called north {until}\n")
+    expect board.contains("TRUCK taco 1 {checked_in} online 0 called north {until}\n")
     expect board.ends_with("BAY north called taco\n")
 
     report(south, "EMPTY")
@@ -412,7 +412,8 @@ test "when trucks check in at once for one free bay, just the first is called" {
 
     called = List.filled_by(3, i => i).filter(i => heard[i].contains("CALLED"))
     expect called.size == 1
-    expect untimed(sign_in("dana")).contains("TRUCK {names[called[0]]} 1 TIME online called north")
+    expect untimed(sign_in("dana"))
+      .contains("TRUCK {names[called[0]]} 1 TIME online 0 called north")
   })
 }
 
@@ -539,5 +540,61 @@ test "a restart without a bay withdraws the call to it" {
     close("taco")
     wait(1s)
     expect sign_in("taco") == "OK truck taco\nWAITING {checked_in} 1\n"
+  })
+}
+
+// ## Calls that lapse
+
+// Lets time pass, while these sensors go on reporting an empty bay and these trucks stay connected.
+// Returns what else the trucks heard.
+fn pass_time(period: Duration, sensors: [Str], trucks: [Str]) -> Text {
+  var heard = ""
+  end = Clock.monotonic() + period
+  while Clock.monotonic() < end {
+    wait(10s)
+    report(sensors, "EMPTY")
+    for name in trucks { heard.add(send(name, "PING").replace("OK\n", "")) }
+  }
+
+  untimed(heard)
+}
+
+test "a call lapses after five minutes, and its truck keeps its place" {
+  with_server(() => {
+    checked_in = call_taco()
+    close("taco")
+    expect pass_time(280s, north, ["pho"]) == ""
+    expect pass_time(30s, north, ["pho"]) == "CALLED TIME north TIME\n"
+    expect sign_in("dana").contains("TRUCK taco 1 {checked_in} offline 1 waiting\n")
+    expect sign_in("taco") == "OK truck taco\nWAITING {checked_in} 1\n"
+  })
+}
+
+test "a connected truck that misses its call is called again" {
+  with_server(() => {
+    checked_in = call_taco()
+    expect pass_time(310s, north, ["taco", "pho"]) == "CALLED TIME north TIME\n"
+    expect sign_in("dana").contains("TRUCK taco 1 {checked_in} online 1 called north ")
+  })
+}
+
+test "a call doesn't lapse while a sensor is silent" {
+  with_server(() => {
+    _ = call_taco()
+    close("taco")
+    expect pass_time(330s, ["north/a"], ["pho"]) == ""
+    report(north, "EMPTY")
+    expect untimed(heard_by("pho")) == "CALLED TIME north TIME\n"
+  })
+}
+
+test "the operator chooses how long calls stand and reports are believed" {
+  with_server(settings: ["--call-time", "20s", "--stale-after", "5s"], () => {
+    checked_in = call_taco()
+    wait(5s)
+    expect sign_in("dana").contains("ALERT north silent north/a north/b\n")
+    wait(15s)
+    report(north, "EMPTY")
+    expect heard_by("dana").contains("TRUCK taco 1 {checked_in} online 1 called north ")
   })
 }

@@ -55,7 +55,8 @@ fn dispatcher_board(yard: Yard, seen: Snapshot) -> Board {
   var board: Board = Map()
   for name, truck in yard.trucks {
     signal = if seen.connected.has(name) { "online" } else { "offline" }
-    board["TRUCK {name}"] = "{truck.ticket} {truck.checked_in} {signal} {stage_words(truck.stage)}"
+    board["TRUCK {name}"] =
+      "{truck.ticket} {truck.checked_in} {signal} {truck.missed_calls} {stage_words(truck.stage)}"
   }
 
   for bay, view in seen.bays {

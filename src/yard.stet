@@ -8,6 +8,7 @@ pub data Truck {
   ticket: Int,  // The lowest has waited longest. Times can't say that, since they tie or go back.
   checked_in: Moment,
   stage: Stage = :waiting,
+  missed_calls: Int = 0,
 }
 
 pub fn Truck.holds(self, bay: Str) -> Bool {
@@ -21,14 +22,19 @@ fn Truck.has_left(self, bays: Map<Text, View>) -> Bool {
   @stage is :loading(bay) and bays.get(bay) is some(view) and view.is_clear
 }
 
-fn Truck.follow_call(edit self, bays: Map<Text, View>) {
-  :called(bay, _) = @stage else return
+fn Truck.follow_call(edit self, bays: Map<Text, View>, now: Moment) {
+  :called(bay, until) = @stage else return
   view = bays.get(bay) else {
     @stage = :waiting  // The server was restarted without this bay.
     return
   }
 
-  if view.has_vehicle() { @stage = :loading(bay) }
+  if view.has_vehicle() {
+    @stage = :loading(bay)
+  } else if now >= until and view.is_clear {  // If it isn't clear, the truck may be in it.
+    @stage = :waiting
+    @missed_calls += 1
+  }
 }
 
 pub type Yard {
@@ -67,7 +73,7 @@ pub fn Yard.advance(
   call_time: Duration,
 ) {
   @trucks.retain((_, truck) => not truck.has_left(bays))
-  for name in @trucks.keys() { @trucks[name].follow_call(bays) }
+  for name in @trucks.keys() { @trucks[name].follow_call(bays, now) }
 
   for bay, view in bays {
     if not view.is_clear or @holder_of(bay) is not none { continue }
