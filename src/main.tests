@@ -543,6 +543,20 @@ test "a restart without a bay withdraws the call to it" {
   })
 }
 
+test "a driver who finds someone else in the bay keeps their place" {
+  with_server(() => {
+    checked_in = load_taco()
+    expect send("gyro", "HELLO {token_of("gyro")}\nBLOCKED north").ends_with("ERR not-in-line\n")
+    expect send("pho", "BLOCKED north") == "ERR not-your-bay\n"
+    expect send("taco", "BLOCKED south") == "ERR not-your-bay\n"
+    expect send("taco", "BLOCKED north") == "OK\nWAITING {checked_in} 1\n"
+    expect heard_by("taco") == ""
+
+    report(north, "EMPTY")
+    expect heard_by("taco").starts_with("CALLED {checked_in} north ")
+  })
+}
+
 // ## Calls that lapse
 
 // Lets time pass, while these sensors go on reporting an empty bay and these trucks stay connected.

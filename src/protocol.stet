@@ -2,7 +2,13 @@
 import ./roster { Role }
 import ./sensors { Sight }
 
-pub type Command = ping | check_in | leave | report(Sight) | remove(truck: Text)
+pub type Command =
+  | ping
+  | check_in
+  | leave
+  | blocked(bay: Text)
+  | report(Sight)
+  | remove(truck: Text)
 
 // Returns the token from a connection's first line.
 pub fn parse_hello(line: [u8]) -> Text? {
@@ -16,6 +22,7 @@ pub fn parse_command(role: Role, line: [u8]) -> Command? {
     (_, ["PING"]) => :ping
     (:truck, ["CHECKIN"]) => :check_in
     (:truck, ["LEAVE"]) => :leave
+    (:truck, ["BLOCKED", bay]) => :blocked(bay)
     (:sensor, ["OCCUPIED"]) => :report(:occupied)
     (:sensor, ["EMPTY"]) => :report(:empty)
     (:dispatcher, ["REMOVE", truck]) => :remove(truck)

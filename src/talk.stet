@@ -68,6 +68,7 @@ fn reply_to(device: Device, command: Command) -> Text {
   run(device, command) catch e {
     match e {
       Refusal(:not_in_line) => return "ERR not-in-line"
+      Refusal(:not_your_bay) => return "ERR not-your-bay"
       error.Error(failure) => {
         Log.line("can't save a change: {failure}")
         return "ERR try-later"
@@ -83,6 +84,7 @@ fn run(device: Device, command: Command) {
     :ping => {}
     :check_in => saved.change((yard, now) => yard.check_in(device.name, now))
     :leave => saved.change((yard, _) => yard.remove(device.name))
+    :blocked(bay) => saved.change((yard, _) => yard.give_back(device.name, bay))
     :report(sight) => live.record(device.name, sight)
     :remove(truck) => {
       saved.change((yard, _) => yard.remove(truck))

@@ -46,7 +46,7 @@ pub Yard is store.Row
 
 pub fn Yard.new() -> Yard { Yard {} }
 
-pub type Refusal = not_in_line
+pub type Refusal = not_in_line | not_your_bay
 
 // ## Commands
 
@@ -60,6 +60,14 @@ pub fn Yard.check_in(edit self, name: Str, now: Moment) {
 pub fn Yard.remove(edit self, name: Str) fails Refusal {
   if not @trucks.has(name) { fail Refusal.not_in_line }
   @trucks.retain((other, _) => other != name)
+}
+
+// For a driver who finds someone else in their bay, such as a truck whose call had lapsed. The
+// sensors go on holding the bay, and the truck waits in its old place.
+pub fn Yard.give_back(edit self, name: Str, bay: Str) fails Refusal {
+  edit truck = @trucks.get(name) else fail Refusal.not_in_line
+  if not truck.holds(bay) { fail Refusal.not_your_bay }
+  truck.stage = :waiting
 }
 
 // ## Calls
