@@ -1,11 +1,18 @@
 #!/usr/bin/env python3
-"""Drives the built server over real sockets. PROGRAM is its path, and PORT is a free port."""
+"""Drives the built server over real sockets, with as many trucks and sensors as it allows.
+
+PROGRAM is its path, and PORT is a free port.
+"""
+import contextlib
 import os
+import resource
 import socket
 import subprocess
+import time
 
 PORT = int(os.environ["PORT"])
-TRUCKS = [f"truck-{i}" for i in range(100)]
+TRUCKS = [f"truck-{i:026}" for i in range(1000)]
+BAYS = {f"bay-{i:028}": [f"bay-{i:028}/{j:032}" for j in range(4)] for i in range(250)}
 
 
 def token_of(name):
@@ -27,17 +34,98 @@ class Device:
         assert line.endswith("\n"), "the server hung up"
         return line[:-1]
 
+    def read_past_waiting(self):
+        """Returns the words of a driver's next line, apart from news of their place."""
+        while (words := self.read().split())[0] == "WAITING":
+            pass
+        return words
 
-with open("devices", "w") as file:
-    for name in TRUCKS:
-        print(name, 1, token_of(name), file=file)
 
-command = [os.environ["PROGRAM"], "--listen", f"127.0.0.1:{PORT}", "--devices", "devices"]
-server = subprocess.Popen(command, stdout=subprocess.PIPE, text=True)
-try:
-    assert server.stdout.readline().startswith("listening on")
-    trucks = [Device(name) for name in TRUCKS]
-    server.terminate()
-    assert server.wait(10) == 0
-finally:
-    server.kill()
+@contextlib.contextmanager
+def running_server():
+    options = ["--listen", f"127.0.0.1:{PORT}", "--devices", "devices", "--stale-after", "5m"]
+    server = subprocess.Popen([os.environ["PROGRAM"], *options], stdout=subprocess.PIPE, text=True)
+    try:
+        assert server.stdout.readline().startswith("listening on")
+        yield server
+    finally:
+        server.kill()
+        server.wait()
+
+
+@contextlib.contextmanager
+def timed(step):
+    start = time.monotonic()
+    yield
+    print(f"{step}: {time.monotonic() - start:.2f} s")
+
+
+def report(sensors, sight):
+    for sensor in sensors:
+        sensor.send(sight)
+    for sensor in sensors:
+        assert sensor.read() == "OK"
+
+
+def check_in_everyone():
+    """All the trucks check in at once. Returns their check-in times, longest waiting first."""
+    trucks = {name: Device(name) for name in TRUCKS}
+    for truck in trucks.values():
+        assert truck.read() == "OUT"
+        truck.send("CHECKIN")
+
+    places = []
+    for name, truck in trucks.items():
+        assert truck.read() == "OK"
+        status, checked_in, place = truck.read().split()
+        assert status == "WAITING"
+        places.append((int(place), name, checked_in))
+
+    places.sort()
+    assert [place for place, _, _ in places] == list(range(1, len(TRUCKS) + 1))
+    return {name: checked_in for _, name, checked_in in places}
+
+
+def serve_everyone(line):
+    """The trucks reconnect, and go through the bays in turn, a full set of bays at a time."""
+    trucks = {name: Device(name) for name in reversed(line)}
+    dispatcher = Device("dana")
+    assert [dispatcher.read().split()[1] for _ in line] == list(line)
+
+    # The dispatcher reads no more, which mustn't hold anyone else up.
+    sensors = [Device(name) for names in BAYS.values() for name in names]
+    report(sensors, "EMPTY")
+    for first in range(0, len(line), len(BAYS)):
+        turn = list(line)[first : first + len(BAYS)]
+        calls = {name: trucks[name].read_past_waiting() for name in turn}
+        assert all(call[:2] == ["CALLED", line[name]] for name, call in calls.items())
+        assert sorted(call[2] for call in calls.values()) == sorted(BAYS)
+
+        report(sensors, "OCCUPIED")
+        for name in turn:
+            assert trucks[name].read() == f"LOADING {line[name]} {calls[name][2]}"
+        report(sensors, "EMPTY")
+        for name in turn:
+            assert trucks[name].read() == "OUT"
+
+
+def main():
+    _, most_files = resource.getrlimit(resource.RLIMIT_NOFILE)
+    resource.setrlimit(resource.RLIMIT_NOFILE, (min(most_files, 8192), most_files))
+    with open("devices", "w") as file:
+        sensors = [name for names in BAYS.values() for name in names]
+        for role, names in [(1, TRUCKS), (2, sensors), (3, ["dana"])]:
+            for name in names:
+                print(name, role, token_of(name), file=file)
+
+    with running_server(), timed("checking in"):
+        line = check_in_everyone()
+
+    # That server was killed, so this one has only what was saved.
+    with running_server() as server, timed("calling and loading"):
+        serve_everyone(line)
+        server.terminate()
+        assert server.wait(10) == 0
+
+
+main()
