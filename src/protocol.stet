@@ -18,6 +18,10 @@ pub fn parse_hello(line: [u8]) -> Text? {
 
 // Returns none unless the line is a command that this role may give.
 pub fn parse_command(role: Role, line: [u8]) -> Command? {
+  claim if result is some(:check_in | :leave | :blocked(_)) { role is :truck }
+  claim if result is some(:report(_)) { role is :sensor }
+  claim if result is some(:remove(_)) { role is :dispatcher }
+
   match (role, (try line.utf8()).words().list()) {
     (_, ["PING"]) => :ping
     (:truck, ["CHECKIN"]) => :check_in

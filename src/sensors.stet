@@ -21,6 +21,18 @@ pub fn Bay.new(sensors: [Text]) -> Bay {
 pub fn Bay.record(edit self, sensor: Str, report: Report) {
   require @reports.has(sensor)
 
+  // A sensor speaks only for itself.
+  claim @reports.get(sensor) is some(latest) and latest == report
+  claim every other: Text {
+    other == sensor or @reports.get(other) == (old @reports).get(other)
+  }
+
+  // Once any sensor sees a vehicle, each of them has to report the bay empty again.
+  claim every any_sensor: Text {
+    @cleared_by.has(any_sensor)
+      == (report.sight is :empty and (any_sensor == sensor or (old @cleared_by).has(any_sensor)))
+  }
+
   @reports[sensor] = report
   match report.sight {
     :occupied => @cleared_by.clear()
@@ -37,6 +49,21 @@ pub data View {
 }
 
 pub fn Bay.view(self, now: MonotonicTime, stale_after: Duration) -> View {
+  claim result.is_clear
+    == (@reports.size > 0 and every sensor, latest in @reports {
+      freshly_says(latest, :empty, now, stale_after) and @cleared_by.has(sensor)
+    })
+
+  // Each sensor is listed under what it sees, or else as silent.
+  claim every sensor, latest in @reports {
+    result.occupied.has(sensor) == freshly_says(latest, :occupied, now, stale_after)
+      and result.empty.has(sensor) == freshly_says(latest, :empty, now, stale_after)
+      and result.silent.has(sensor) == not (result.occupied.has(sensor) or result.empty.has(sensor))
+  }
+
+  // A bay is never called clear while a sensor sees a vehicle or is silent.
+  claim if result.is_clear { result.occupied.is_empty() and result.silent.is_empty() }
+
   var view = View { occupied: [], empty: [], silent: [], is_clear: not @reports.is_empty() }
   for sensor, report in @reports {
     sight = fresh_sight(report, now, stale_after)
@@ -50,6 +77,15 @@ pub fn Bay.view(self, now: MonotonicTime, stale_after: Duration) -> View {
   }
 
   view
+}
+
+spec fn freshly_says(
+  latest: Report?,
+  sight: Sight,
+  now: MonotonicTime,
+  stale_after: Duration,
+) -> Bool {
+  latest is some(report) and report.sight == sight and now - report.at < stale_after
 }
 
 fn fresh_sight(latest: Report?, now: MonotonicTime, stale_after: Duration) -> Sight? {
