@@ -22,24 +22,43 @@ fn Truck.has_left(self, bays: Map<Text, View>) -> Bool {
   @stage is :loading(bay) and bays.get(bay) is some(view) and view.is_clear
 }
 
-fn Truck.follow_call(edit self, bays: Map<Text, View>, now: Moment) {
-  :called(bay, until) = @stage else return
-  view = bays.get(bay) else {
-    @stage = :waiting  // The server was restarted without this bay.
-    return
-  }
+// A call outlasts its time if the bay isn't clear, since the truck may be in it.
+fn Truck.has_missed_call(self, bays: Map<Text, View>, now: Moment) -> Bool {
+  @stage is :called(bay, until) and now >= until and bays.get(bay) is some(view) and view.is_clear
+}
 
-  if view.has_vehicle() {
-    @stage = :loading(bay)
-  } else if now >= until and view.is_clear {  // If it isn't clear, the truck may be in it.
-    @stage = :waiting
-    @missed_calls += 1
-  }
+fn Truck.next_stage(self, bays: Map<Text, View>, now: Moment) -> Stage {
+  :called(bay, _) = @stage else return @stage
+  view = bays.get(bay) else return :waiting  // The server was restarted without this bay.
+  if @has_missed_call(bays, now) { return :waiting }
+  if view.has_vehicle() { :loading(bay) } else { @stage }
 }
 
 pub type Yard {
   pub readonly trucks: Map<Text, Truck> = Map(),  // By name, in the order that they checked in.
   last_ticket: Int = 0,
+}
+  // No bay is held by two trucks.
+  // allow(slow-guard): the inner loop runs once for each bay, and the roster limits both.
+  claim every name, truck in @trucks {
+    if truck.stage is :called(bay, _) | :loading(bay) {
+      every other_name, other in @trucks { other_name == name or not other.holds(bay) }
+    }
+  }
+
+  claim every _, truck in @trucks { truck.ticket <= @last_ticket }
+
+  // Nothing changes a truck's ticket or check-in time while it's in line.
+  claim every method {
+    every name, was in old @trucks {
+      if @trucks.get(name) is some(truck) {
+        truck.ticket == was.ticket and truck.checked_in == was.checked_in
+      }
+    }
+  }
+
+spec fn same_apart_from(name: Str, trucks: Map<Text, Truck>, others: Map<Text, Truck>) -> Bool {
+  every key: Text { key == name or trucks.get(key) == others.get(key) }
 }
 
 pub Yard is store.Row
@@ -52,12 +71,25 @@ pub type Refusal = not_in_line | not_your_bay
 
 // A truck that's already in line keeps its place, so a driver can safely repeat this.
 pub fn Yard.check_in(edit self, name: Str, now: Moment) {
+  claim same_apart_from(name, @trucks, old @trucks)
+  claim if (old @trucks).has(name) {
+    @trucks == old @trucks
+  } else {
+    @trucks.get(name) is some(truck)
+      and truck.checked_in == now
+      and truck.stage is :waiting
+      and every _, earlier in old @trucks { earlier.ticket < truck.ticket }
+  }
+
   if @trucks.has(name) { return }
   @last_ticket += 1
   @trucks[name] = Truck { ticket: @last_ticket, checked_in: now }
 }
 
 pub fn Yard.remove(edit self, name: Str) fails Refusal {
+  claim succeeds == (old @trucks).has(name)
+  claim not @trucks.has(name) and same_apart_from(name, @trucks, old @trucks)
+
   if not @trucks.has(name) { fail Refusal.not_in_line }
   @trucks.retain((other, _) => other != name)
 }
@@ -65,6 +97,15 @@ pub fn Yard.remove(edit self, name: Str) fails Refusal {
 // For a driver who finds someone else in their bay, such as a truck whose call had lapsed. The
 // sensors go on holding the bay, and the truck waits in its old place.
 pub fn Yard.give_back(edit self, name: Str, bay: Str) fails Refusal {
+  claim succeeds == ((old @trucks).get(name) is some(was) and was.holds(bay))
+  claim if succeeds {
+    @trucks.get(name) is some(waiter) and waiter.stage is :waiting
+  } else {
+    @trucks == old @trucks
+  }
+
+  claim same_apart_from(name, @trucks, old @trucks)
+
   edit truck = @trucks.get(name) else fail Refusal.not_in_line
   if not truck.holds(bay) { fail Refusal.not_your_bay }
   truck.stage = :waiting
@@ -80,17 +121,105 @@ pub fn Yard.advance(
   now: Moment,
   call_time: Duration,
 ) {
-  @trucks.retain((_, truck) => not truck.has_left(bays))
-  for name in @trucks.keys() { @trucks[name].follow_call(bays, now) }
+  // A truck leaves the line exactly when it had pulled into a bay that's now clear.
+  claim every name, was in old @trucks {
+    @trucks.has(name) == not (was.stage is :loading(bay) and is_clear(bays, bay))
+  }
+
+  // A truck keeps its bay until that's clear, and its call until the time is up too.
+  claim every name, truck in @trucks {
+    (old @trucks).get(name) is some(was) and match was.stage {
+      :waiting => truck.stage is not :loading(_)
+      :loading(_) => truck.stage == was.stage
+      :called(bay, until) => if bays.get(bay) is some(view) and (now < until or not view.is_clear) {
+        truck.stage == if sees_vehicle(view) { :loading(bay) } else { was.stage }
+      } else {
+        truck.stage is not :loading(_)
+      }
+    }
+  }
+
+  // A new call is to a clear bay, for a connected truck. No connected truck that has waited longer
+  // is left waiting.
+  claim every name, truck in @trucks {
+    if truck.stage is :called(bay, _) and (old @trucks).get(name)?.stage != truck.stage {
+      is_clear(bays, bay) and connected.has(name) and is_next(truck, @trucks, connected)
+    }
+  }
+
+  // No clear bay stands idle while a connected truck waits.
+  claim every bay, view in bays {
+    if view.is_clear and (every _, truck in @trucks { not truck.holds(bay) }) {
+      every name, truck in @trucks { not (truck.stage is :waiting and connected.has(name)) }
+    }
+  }
+
+  @follow_trucks(bays, now)
+  @fill_bays(connected, bays, now + call_time)
+}
+
+spec fn is_clear(bays: Map<Text, View>, bay: Str) -> Bool {
+  bays.get(bay) is some(view) and view.is_clear
+}
+
+spec fn sees_vehicle(view: View) -> Bool { view.occupied.size > 0 and view.empty.size == 0 }
+
+spec fn is_next(truck: Truck, trucks: Map<Text, Truck>, connected: Set<Text>) -> Bool {
+  every name, other in trucks {
+    if other.stage is :waiting and connected.has(name) { truck.ticket <= other.ticket }
+  }
+}
+
+fn Yard.follow_trucks(edit self, bays: Map<Text, View>, now: Moment) {
+  claim every name, was in old @trucks { @trucks.has(name) == not was.has_left(bays) }
+  claim every name, truck in @trucks {
+    (old @trucks).get(name) is some(was) and truck.stage == was.next_stage(bays, now)
+  }
+
+  var staying = Map<Text, Truck>()
+  for name, truck in @trucks {
+    if truck.has_left(bays) { continue }
+    missed_calls = truck.missed_calls + if truck.has_missed_call(bays, now) { 1 } else { 0 }
+    staying[name] = Truck { ..truck, stage: truck.next_stage(bays, now), missed_calls }
+  }
+
+  @trucks = staying
+}
+
+fn Yard.fill_bays(edit self, connected: Set<Text>, bays: Map<Text, View>, until: Moment) {
+  claim every name: Text { @trucks.has(name) == (old @trucks).has(name) }
+  claim every name, truck in @trucks {
+    (old @trucks).get(name) is some(was)
+      and (truck == was
+        or (was.stage is :waiting
+          and truck.stage is :called(bay, _)
+          and is_clear(bays, bay)
+          and connected.has(name)
+          and is_next(truck, @trucks, connected)))
+  }
+
+  claim every bay, view in bays {
+    if view.is_clear and (every _, truck in @trucks { not truck.holds(bay) }) {
+      every name, truck in @trucks { not (truck.stage is :waiting and connected.has(name)) }
+    }
+  }
 
   for bay, view in bays {
     if not view.is_clear or @holder_of(bay) is not none { continue }
     name = @next_to_call(connected) else return
-    @trucks[name].stage = :called(bay, now + call_time)
+    @trucks[name].stage = :called(bay, until)
   }
 }
 
 fn Yard.next_to_call(self, connected: Set<Text>) -> Text? {
+  claim match result {
+    some(name) => @trucks.get(name) is some(truck)
+      and truck.stage is :waiting
+      and connected.has(name)
+      and is_next(truck, @trucks, connected)
+    none => every name, truck in @trucks { not (truck.stage is :waiting and connected.has(name)) }
+  }
+
   var next: Text? = none
   for name, truck in @trucks {
     if truck.stage is not :waiting or not connected.has(name) { continue }
@@ -104,6 +233,11 @@ fn Yard.next_to_call(self, connected: Set<Text>) -> Text? {
 // ## Questions
 
 pub fn Yard.holder_of(self, bay: Str) -> Text? {
+  claim match result {
+    some(name) => @trucks.get(name) is some(truck) and truck.holds(bay)
+    none => every _, truck in @trucks { not truck.holds(bay) }
+  }
+
   for name, truck in @trucks {
     if truck.holds(bay) { return name }
   }
