@@ -1,0 +1,147 @@
+// Compares the yard and the sensors with a slow model, which keeps every report that was ever made
+// and shares no code with them.
+import random
+import ./sensors { Bay, Report }
+
+// Both are in seconds.
+const call_seconds = 4
+const stale_seconds = 3
+
+const truck_names = ["taco", "pho", "gyro", "bao"]
+const bay_names = ["north", "south"]
+const sensor_names: [Text] = ["a", "b"]
+
+data Sighting { bay: Text, sensor: Text, is_occupied: Bool, second: Int }
+
+data Entry {
+  name: Text,
+  since: Int,
+  bay: Text? = none,
+  called_at: Int = 0,
+  has_pulled_in: Bool = false,
+  misses: Int = 0,
+}
+
+data Model { line: List<Entry> = [], history: List<Sighting> = [], second: Int = 0 }
+
+fn Model.fresh(self, bay: Str) -> List<Sighting> {
+  @history.filter(seen => seen.bay == bay and @second < seen.second + stale_seconds)
+}
+
+fn Model.is_empty(self, bay: Str) -> Bool {
+  fresh = @fresh(bay)
+  start = fresh.find_last_where(seen => seen.is_occupied).map(at => at + 1) else 0
+  sensor_names.all(sensor => fresh[start..].any(seen => seen.sensor == sensor))
+}
+
+fn Model.is_occupied(self, bay: Str) -> Bool {
+  fresh = @fresh(bay)
+  latest = sensor_names.filter_map(sensor => fresh.find_last_where(seen => seen.sensor == sensor))
+  latest.size > 0 and latest.all(at => fresh[at].is_occupied)
+}
+
+fn Model.advance(edit self, connected: Set<Text>) {
+  var line = List<Entry>()
+  for entry in @line {
+    bay = entry.bay else {
+      line.push(entry)
+      continue
+    }
+
+    if entry.has_pulled_in and @is_empty(bay) { continue }
+    line.push(
+      if @is_empty(bay) and @second >= entry.called_at + call_seconds {
+        Entry { ..entry, bay: none, misses: entry.misses + 1 }
+      } else {
+        Entry { ..entry, has_pulled_in: entry.has_pulled_in or @is_occupied(bay) }
+      }
+    )
+  }
+
+  for bay in bay_names {
+    if not @is_empty(bay) or line.any(entry => entry.bay == bay) { continue }
+    at = line.find_where(entry => entry.bay is none and connected.has(entry.name)) else break
+    line[at].bay = bay
+    line[at].called_at = @second
+  }
+
+  @line = line
+}
+
+fn moment(second: Int) -> Moment { Moment.epoch() + 1s * second }
+
+fn expect_same(yard: Yard, model: Model) {
+  expect yard.trucks.keys() == model.line.map(entry => entry.name)
+  var place = 0
+  for entry in model.line {
+    truck = yard.trucks[entry.name]
+    expect truck.checked_in == moment(entry.since) and truck.missed_calls == entry.misses
+    match entry.bay {
+      none => {
+        place += 1
+        expect truck.stage is :waiting and yard.place_of(truck) == place
+      }
+      some(bay) if entry.has_pulled_in => expect truck.stage == :loading(bay)
+      some(bay) => expect truck.stage == :called(bay, moment(entry.called_at + call_seconds))
+    }
+  }
+}
+
+test "a long morning goes as the model says" (seed: u64) {
+  var rng = random.new(seed), model = Model {}, yard = Yard(), connected = Set<Text>()
+  var bays = Map<Text, Bay>()
+  for bay in bay_names { bays[bay] = Bay(sensor_names) }
+
+  for _ in 0..300 {
+    (name, bay) = (truck_names[rng.below(4)], bay_names[rng.below(2)])
+    now = MonotonicTime.distant_past() + 1s * model.second
+    match rng.below(20) {
+      0..=2 => {
+        yard.check_in(name, moment(model.second))
+        if not model.line.any(entry => entry.name == name) {
+          model.line.push(Entry { name, since: model.second })
+        }
+      }
+      3 => {
+        yard.remove(name) catch _ {}
+        model.line.retain(entry => entry.name != name)
+      }
+      4 => {
+        yard.give_back(name, bay) catch _ {}
+        for edit entry in model.line {
+          if entry.name != name or entry.bay != bay { continue }
+          entry.bay = none
+          entry.has_pulled_in = false
+        }
+      }
+      5 | 6 => connected.add(name)
+      7 => connected.swap_remove(name)
+      8..=10 => model.second += 1
+      else => {
+        (sensor, is_occupied) = (sensor_names[rng.below(2)], rng.below(3) == 0)
+        sight: sensors.Sight = if is_occupied { :occupied } else { :empty }
+        bays[bay].record(sensor, Report { sight, at: now })
+        model.history.push(Sighting { bay, sensor, is_occupied, second: model.second })
+      }
+    }
+
+    // The server only looks now and then, so several things may happen in between.
+    if rng.below(2) == 0 {
+      later = MonotonicTime.distant_past() + 1s * model.second
+      views = Map.of_pairs(bays.map((key, value) => (key, value.view(later, 1s * stale_seconds))))
+      yard.advance(connected, views, moment(model.second), 1s * call_seconds)
+      model.advance(connected)
+    }
+
+    expect_same(yard, model)
+  }
+}
+
+test "a truck that checks in after the clock is set back doesn't jump the line" {
+  var yard = Yard()
+  yard.check_in("taco", moment(3600))
+  yard.check_in("pho", moment(0))
+  clear = View { occupied: [], empty: ["a"], silent: [], is_clear: true }
+  yard.advance(Set.of(["taco", "pho"]), Map.of_pairs([("north", clear)]), moment(1), 5m)
+  expect yard.holder_of("north") == "taco"
+}
