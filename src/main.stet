@@ -3,6 +3,7 @@ import cli
 import net
 import system
 import tasks
+import tls
 import server/config
 import server/listener
 import server/saved_state
@@ -20,6 +21,8 @@ data Options is cli.Cli {
   data: cli.File?,            // the folder in which the line is saved (data by default)
   call_time: Period = 5m,     // how long a call stands
   stale_after: Period = 30s,  // how long a sensor's report is believed
+  cert: cli.File?,            // a certificate chain in PEM, which makes every connection use TLS
+  key: cli.File?,             // its private key
 }
 
 // The exit code is 2 for a bad option, 3 if the data is in use, 4 if it's damaged, and 1 for any
@@ -28,19 +31,28 @@ fn main() {
   system.private_file_modes()
   options = cli.read<Options>("commissary")
   roster = Roster(config.tokens_from_file(options.devices.path()))
+  identity = load_identity(options)
   data: Path = options.data?.path() else "data"
   with saved_state.Store = database.open_in(data), Live = live.new(roster, options.stale_after) {
-    database.upkeep().run(() => serve(options.listen, roster, options.call_time))
+    database.upkeep().run(() => serve(options.listen, identity, roster, options.call_time))
   }
 }
 
-fn serve(address: net.Address, roster: Roster, call_time: Duration) {
+fn load_identity(options: Options) -> tls.Identity? {
+  match (options.cert, options.key) {
+    (some(cert), some(key)) => config.load_identity(cert.path(), key.path())
+    (none, none) => none
+    else => fail cli.invalid("commissary", "--cert and --key go together")
+  }
+}
+
+fn serve(address: net.Address, identity: tls.Identity?, roster: Roster, call_time: Duration) {
   has_listened = listener.serve(
     address.host,
     address.port,
     talk.options,
     port => Console.line("listening on {address.line_with_port(port)}"),
-    connection => talk.handle_connection(edit connection, roster),
+    connection => talk.handle_connection(edit connection, identity, roster),
     talk.send_goodbye,
     background: () => _ = tasks.all(live.spread_news, () => calls.run(call_time)),
   )

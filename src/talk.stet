@@ -2,6 +2,7 @@
 // screen up to date.
 import error
 import net
+import tls { Tls }
 import server/auth_throttle
 import server/listener
 import ./live
@@ -23,7 +24,15 @@ pub const options: listener.Options = listener.Options {
   shutdown_timeout: 4s,
 }
 
-pub fn handle_connection(edit connection: listener.Connection, roster: Roster) {
+pub fn handle_connection(
+  edit connection: listener.Connection,
+  identity: tls.Identity?,
+  roster: Roster,
+) {
+  if identity is some(own) {
+    connection.start_tls(socket => Tls.accept(socket, own, [], none) is :secured)
+  }
+
   connection.mark_idle()
   token = protocol.parse_hello(connection.read_line(max_line_size))
     else return connection.send("BYE bad-command\n")
