@@ -12,3 +12,20 @@
 4. Nobody is sent to a bay, and no truck's stay in one ends, until every sensor there has freshly reported it empty.
 5. The dispatcher is told of every silent or disagreeing sensor.
 6. A device can only speak for itself, and only a dispatcher can watch the line or remove another's truck.
+
+## Other rules
+- A truck has pulled in once every sensor that isn't silent sees a vehicle in the bay that it was called to. While they disagree, its call just stands.
+- A call lapses only when its time is up and the bay is known to be empty. The dispatcher sees a count of each truck's missed calls.
+- If the sensors never agreed that a truck was there, or the server was down for its whole visit, its call lapses and it's still in line. Its driver or the dispatcher takes it out.
+- A truck's visit ends when its bay is empty again. To come back, it checks in at the end of the line.
+- Nobody can override a sensor. To retire a broken one, or to add or revoke any device, edit the devices file and restart.
+- After a restart every sensor is silent until it reports. If a bay is gone from the file, a truck that was called to it waits again, and one that was loading there stays until it leaves or is removed.
+- Alerts have no grace period, so sensors that notice a truck a moment apart raise a brief one. A dispatcher who connects sees the alerts that stand, and not those that have ended.
+- The server looks at the sensors four times a second. A device is sent the latest state, so it may not hear of one that had already passed.
+- Of several free bays, the first by name goes first. A driver's place counts the waiting trucks ahead, even those with no signal.
+- A device has one connection, and a new one replaces the old. Each dispatcher's screen needs its own name and token.
+- A connection is closed after 10 s with no HELLO, or 60 s with no line. A sensor's is closed after `--stale-after`, and PING doesn't keep its report fresh. Hanging up doesn't withdraw a report.
+- A line that isn't one of the device's commands, or is over 256 bytes, closes the connection.
+- A call's end is a time on the server's clock, so setting that clock moves it. That doesn't affect the order of the line, or how fresh a report is.
+- While the disk can't be written, nobody is called and no bay changes hands.
+- The devices file may list 1,000 trucks and 1,000 sensors. A name, or each half of a sensor's, is up to 32 of a-z, 0-9 and `-`.
