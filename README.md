@@ -3,7 +3,7 @@
 A TCP server that calls waiting food trucks to a commissary's loading bays. It keeps their places across reconnects and restarts, and frees a bay only when its sensors agree. NOTES.md has its rules and the open questions.
 
 ## Running it
-`stet build` writes the server to tmp/main. It needs a file of devices, each with a name, a role (1 for a truck, 2 for a sensor, 3 for a dispatcher) and a secret token. A sensor is named BAY/SENSOR, and that's how the server learns its bays.
+`stet build` writes the server to tmp/main, beside a stet-tls file that has to be copied along with it. The server needs a file of devices, each with a name, a role (1 for a truck, 2 for a sensor, 3 for a dispatcher) and a secret token. A sensor is named BAY/SENSOR, and that's how the server learns its bays.
 
     for device in "taco 1" "pho 1" "north/floor 2" "north/beam 2" "dana 3"; do
       echo "$device $(openssl rand -hex 16)"
