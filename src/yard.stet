@@ -78,6 +78,7 @@ pub fn Yard.check_in(edit self, name: Str, now: Moment) {
     @trucks.get(name) is some(truck)
       and truck.checked_in == now
       and truck.stage is :waiting
+      and truck.missed_calls == 0
       and every _, earlier in old @trucks { earlier.ticket < truck.ticket }
   }
 
@@ -99,7 +100,7 @@ pub fn Yard.remove(edit self, name: Str) fails Refusal {
 pub fn Yard.give_back(edit self, name: Str, bay: Str) fails Refusal {
   claim succeeds == ((old @trucks).get(name) is some(was) and was.holds(bay))
   claim if succeeds {
-    @trucks.get(name) is some(waiter) and waiter.stage is :waiting
+    @trucks.get(name) == Truck { ..(old @trucks)[name], stage: :waiting }
   } else {
     @trucks == old @trucks
   }
@@ -139,11 +140,28 @@ pub fn Yard.advance(
     }
   }
 
-  // A new call is to a clear bay, for a connected truck. No connected truck that has waited longer
-  // is left waiting.
+  // Any other call ends, so a truck that had no call to keep either waits or has a new one. That's
+  // to a clear bay, for a connected truck, and for the whole call time. No connected truck that has
+  // waited longer is left waiting.
   claim every name, truck in @trucks {
-    if truck.stage is :called(bay, _) and (old @trucks).get(name)?.stage != truck.stage {
-      is_clear(bays, bay) and connected.has(name) and is_next(truck, @trucks, connected)
+    if truck.stage is :called(bay, until) and not keeps_call((old @trucks)[name], bays, now) {
+      is_clear(bays, bay)
+        and connected.has(name)
+        and until == now + call_time
+        and is_next(truck, @trucks, connected)
+    }
+  }
+
+  // A missed call is counted once, when it lapses, and nothing else counts as one.
+  claim every name, truck in @trucks {
+    (old @trucks).get(name) is some(was)
+      and truck.missed_calls == was.missed_calls + if lapses(was, bays, now) { 1 } else { 0 }
+  }
+
+  // A truck that has gone away can't keep an empty bay from the others past the end of its call.
+  claim every name, truck in @trucks {
+    if truck.stage is :called(bay, until) and is_clear(bays, bay) and not connected.has(name) {
+      now < until
     }
   }
 
@@ -162,6 +180,14 @@ spec fn is_clear(bays: Map<Text, View>, bay: Str) -> Bool {
   bays.get(bay) is some(view) and view.is_clear
 }
 
+spec fn lapses(truck: Truck, bays: Map<Text, View>, now: Moment) -> Bool {
+  truck.stage is :called(bay, until) and until <= now and is_clear(bays, bay)
+}
+
+spec fn keeps_call(truck: Truck, bays: Map<Text, View>, now: Moment) -> Bool {
+  truck.stage is :called(bay, _) and bays.has(bay) and not lapses(truck, bays, now)
+}
+
 spec fn sees_vehicle(view: View) -> Bool { view.occupied.size > 0 and view.empty.size == 0 }
 
 spec fn is_next(truck: Truck, trucks: Map<Text, Truck>, connected: Set<Text>) -> Bool {
@@ -173,7 +199,9 @@ spec fn is_next(truck: Truck, trucks: Map<Text, Truck>, connected: Set<Text>) ->
 fn Yard.follow_trucks(edit self, bays: Map<Text, View>, now: Moment) {
   claim every name, was in old @trucks { @trucks.has(name) == not was.has_left(bays) }
   claim every name, truck in @trucks {
-    (old @trucks).get(name) is some(was) and truck.stage == was.next_stage(bays, now)
+    (old @trucks).get(name) is some(was)
+      and truck.stage == was.next_stage(bays, now)
+      and truck.missed_calls == was.missed_calls + if lapses(was, bays, now) { 1 } else { 0 }
   }
 
   var staying = Map<Text, Truck>()
@@ -192,7 +220,9 @@ fn Yard.fill_bays(edit self, connected: Set<Text>, bays: Map<Text, View>, until:
     (old @trucks).get(name) is some(was)
       and (truck == was
         or (was.stage is :waiting
-          and truck.stage is :called(bay, _)
+          and truck.stage is :called(bay, end)
+          and end == until
+          and truck.missed_calls == was.missed_calls
           and is_clear(bays, bay)
           and connected.has(name)
           and is_next(truck, @trucks, connected)))
