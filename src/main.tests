@@ -19,12 +19,17 @@ fn devices_file(sensors: [Str]) -> Text {
   file
 }
 
-// The server has three trucks, a dispatcher called dana, and two bays with two sensors each.
-fn with_server(settings: [Str] = [], scenario: fn()) {
+// The server has three trucks, a dispatcher called dana, and usually two bays with two sensors
+// each.
+fn with_server(
+  settings: [Str] = [],
+  sensors: [Str] = ["north/a", "north/b", "south/a", "south/b"],
+  scenario: fn(),
+) {
   scenarios.run(
     main,
     settings: ["--listen", "127.0.0.1:8090", "--devices", "devices"] + settings,
-    files: [("devices", devices_file(["north/a", "north/b", "south/a", "south/b"]))],
+    files: [("devices", devices_file(sensors))],
     scenario,
   )
 }
@@ -309,6 +314,20 @@ test "the dispatcher is told when sensors disagree, and when they agree again" {
       == "BAY north held\nALERT north disagree occupied=north/b empty=north/a\n"
     report(["north/a"], "OCCUPIED")
     expect heard_by("dana") == "GONE ALERT north disagree\nBAY north occupied\n"
+  })
+}
+
+test "sensors that disagree are still reported when a third falls silent" {
+  with_server(sensors: ["north/a", "north/b", "north/c"], () => {
+    report(["north/c"], "EMPTY")
+    wait(20s)
+    report(["north/a"], "OCCUPIED")
+    report(["north/b"], "EMPTY")
+    expect sign_in("dana")
+      .ends_with("ALERT north disagree occupied=north/a empty=north/b,north/c\n")
+    wait(10s)
+    expect heard_by("dana")
+      == "ALERT north silent north/c\nALERT north disagree occupied=north/a empty=north/b\n"
   })
 }
 

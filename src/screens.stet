@@ -6,8 +6,10 @@ import ./saved { database }
 import ./sensors { View }
 import ./yard { Stage, Yard }
 
-// A board has a row for each subject, such as "TRUCK taco".
-type Board = Map<Text, Text>
+// What a row of the dispatcher's board is about.
+type Subject = truck(Text) | bay(Text) | silence(bay: Text) | disagreement(bay: Text)
+
+type Board = Map<Subject, Text>
 
 pub type Screen = blank | status(Text) | board(Board)
 
@@ -29,16 +31,34 @@ pub fn updates(shown: Screen, latest: Screen) -> Text {
 }
 
 fn board_updates(shown: Board, latest: Board) -> Text {
+  // The dispatcher is sent each row that's new or has changed, and is told of each that has ended.
+  claim every subject, row in latest {
+    shown.get(subject) == row or result.contains("{subject.words()} {row}\n")
+  }
+
+  claim every subject, _ in shown {
+    latest.has(subject) or result.contains("GONE {subject.words()}\n")
+  }
+
   var lines = ""
   for subject, _ in shown {
-    if not latest.has(subject) { lines.add("GONE {subject}\n") }
+    if not latest.has(subject) { lines.add("GONE {subject.words()}\n") }
   }
 
   for subject, row in latest {
-    if shown.get(subject) != row { lines.add("{subject} {row}\n") }
+    if shown.get(subject) != row { lines.add("{subject.words()} {row}\n") }
   }
 
   lines
+}
+
+fn Subject.words(self) -> Text {
+  match self {
+    :truck(name) => "TRUCK {name}"
+    :bay(name) => "BAY {name}"
+    :silence(bay) => "ALERT {bay} silent"
+    :disagreement(bay) => "ALERT {bay} disagree"
+  }
 }
 
 // A driver is shown one line.
@@ -52,23 +72,45 @@ fn driver_status(yard: Yard, name: Str) -> Text {
 }
 
 fn dispatcher_board(yard: Yard, seen: Snapshot) -> Board {
+  claim every bay, view in seen.bays { shows_alerts(result, bay, view) }
+
   var board: Board = Map()
   for name, truck in yard.trucks {
+    invariant every subject, _ in board { subject is :truck(_) }
+
     signal = if seen.connected.has(name) { "online" } else { "offline" }
-    board["TRUCK {name}"] =
+    board[:truck(name)] =
       "{truck.ticket} {truck.checked_in} {signal} {truck.missed_calls} {stage_words(truck.stage)}"
   }
 
   for bay, view in seen.bays {
-    board["BAY {bay}"] = bay_row(yard, bay, view)
-    if not view.silent.is_empty() { board["ALERT {bay} silent"] = view.silent.join(" ") }
+    invariant every name, its_view in seen.bays {
+      if _rest.has(name) {
+        not board.has(:silence(name)) and not board.has(:disagreement(name))
+      } else {
+        shows_alerts(board, name, its_view)
+      }
+    }
+
+    board[:bay(bay)] = bay_row(yard, bay, view)
+    if not view.silent.is_empty() { board[:silence(bay)] = view.silent.join(" ") }
     if view.has_disagreement() {
-      board["ALERT {bay} disagree"] =
-        "occupied={view.occupied.join(",")} empty={view.empty.join(",")}"
+      board[:disagreement(bay)] = "occupied={view.occupied.join(",")} empty={view.empty.join(",")}"
     }
   }
 
   board
+}
+
+// One alert names the silent sensors, exactly when there are some. The other names both sides
+// exactly when two sensors disagree, whatever the rest are doing.
+spec fn shows_alerts(board: Board, bay: Text, view: View) -> Bool {
+  board.has(:silence(bay)) == (view.silent.size > 0)
+    and board.has(:disagreement(bay)) == (view.occupied.size > 0 and view.empty.size > 0)
+    and (if board.get(:silence(bay)) is some(row) { row == view.silent.join(" ") })
+    and (if board.get(:disagreement(bay)) is some(row) {
+      row == "occupied={view.occupied.join(",")} empty={view.empty.join(",")}"
+    })
 }
 
 fn stage_words(stage: Stage) -> Text {

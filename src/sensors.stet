@@ -61,6 +61,12 @@ pub fn Bay.view(self, now: MonotonicTime, stale_after: Duration) -> View {
       and result.silent.has(sensor) == not (result.occupied.has(sensor) or result.empty.has(sensor))
   }
 
+  // Nobody else is listed.
+  claim every name: Text {
+    @reports.has(name)
+      or not (result.occupied.has(name) or result.empty.has(name) or result.silent.has(name))
+  }
+
   // A bay is never called clear while a sensor sees a vehicle or is silent.
   claim if result.is_clear { result.occupied.is_empty() and result.silent.is_empty() }
 
