@@ -14,6 +14,17 @@ type Board = Map<Subject, Text>
 pub type Screen = blank | status(Text) | board(Board)
 
 pub fn current(device: Device) -> Screen {
+  // Only a dispatcher is shown the board, a driver is shown their own status, and a sensor nothing.
+  claim match result {
+    :board(board) =>
+      device.role is :dispatcher and last dispatcher_board(_, _) returned made and made == board
+    :status(line) => device.role is :truck
+      and last driver_status(_, name) returned made
+      and name == device.name
+      and made == line
+    :blank => device.role is :sensor
+  }
+
   match device.role {
     :truck => :status(driver_status(database.state().yard, device.name))
     :sensor => :blank
@@ -23,6 +34,21 @@ pub fn current(device: Device) -> Screen {
 
 // Returns the lines that bring a device up to date.
 pub fn updates(shown: Screen, latest: Screen) -> Text {
+  claim match latest {
+    :blank => result == ""
+    :status(line) => result == if shown == latest { "" } else { "{line}\n" }
+    :board(board) => every subject, row in board {
+      (shown is :board(earlier) and earlier.get(subject) == row)
+        or result.contains("{subject.words()} {row}\n")
+    }
+  }
+
+  claim if (shown, latest) is (:board(earlier), :board(board)) {
+    every subject, _ in earlier {
+      board.has(subject) or result.contains("GONE {subject.words()}\n")
+    }
+  }
+
   match latest {
     :blank => ""
     :status(line) => if latest == shown { "" } else { "{line}\n" }
@@ -63,12 +89,28 @@ fn Subject.words(self) -> Text {
 
 // A driver is shown one line.
 fn driver_status(yard: Yard, name: Str) -> Text {
+  // A driver is sent to a bay exactly when the truck has a call, and is told which and until when.
+  claim result.starts_with("CALLED") == (yard.trucks.get(name)?.stage is some(:called(_, _)))
+  claim if yard.trucks.get(name) is some(own) and own.stage is :called(bay, until) {
+    result == "CALLED {own.checked_in} {bay} {until}"
+  }
+
   truck = yard.trucks.get(name) else return "OUT"
   match truck.stage {
     :waiting => "WAITING {truck.checked_in} {yard.place_of(truck)}"
     :called(bay, until) => "CALLED {truck.checked_in} {bay} {until}"
     :loading(bay) => "LOADING {truck.checked_in} {bay}"
   }
+}
+
+// All that a driver can learn of the other trucks is how many are waiting ahead.
+pub proof fn line_is_hidden_from_drivers(yard: Yard, other_yard: Yard, name: Text) {
+  require yard.trucks.get(name) == other_yard.trucks.get(name)
+  require if yard.trucks.get(name) is some(own) and own.stage is :waiting {
+    yard.place_of(own) == other_yard.place_of(own)
+  }
+
+  claim driver_status(yard, name) == driver_status(other_yard, name)
 }
 
 fn dispatcher_board(yard: Yard, seen: Snapshot) -> Board {

@@ -45,6 +45,21 @@ pub fn handle_connection(
 }
 
 fn serve_device(edit connection: listener.Connection, device: Device) {
+  // A new connection starts from a blank screen, so a driver who reconnects is sent any call again.
+  // After that, each update starts from the one before.
+  claim before screens.updates(from, to) {
+    (last screens.current(own) returned latest and own == device and identical(to, latest))
+      and ((screens.updates never called and from is :blank)
+        or (last screens.updates(_, sent) returned _ and identical(from, sent)))
+  }
+
+  // The server never waits for a device without having sent it the latest update.
+  claim before listener.Connection.read_line_or(_, _, _, _) {
+    (last screens.updates(_, _) returned lines
+      and last listener.Connection.send(_, bytes) returned _
+      and bytes == lines.bytes)
+  }
+
   session = live.begin_session(device.name)
 
   // A report is timed by its arrival, so one that was held up until it's stale must never be read.

@@ -277,5 +277,8 @@ pub fn Yard.holder_of(self, bay: Str) -> Text? {
 
 // A waiting truck's place, counting from 1. Trucks that have lost their signal count too.
 pub fn Yard.place_of(self, truck: Truck) -> Int {
+  claim result - 1
+    == @trucks.values().count(other => other.stage is :waiting and other.ticket < truck.ticket)
+
   1 + @trucks.count((_, other) => other.stage is :waiting and other.ticket < truck.ticket)
 }
