@@ -66,7 +66,6 @@ The errors are `not-in-line`, `not-your-bay` and `try-later`, which means that t
 STAGE is `waiting`, `called bay until` or `loading bay`. A bay that no truck has is `occupied` if the sensors see a vehicle, and `held` if they haven't all agreed either way. A row ends with `GONE TRUCK name`, `GONE ALERT bay silent` or `GONE ALERT bay disagree`.
 
 ## What's proved
-These are about the rules in src/yard.stet, src/sensors.stet, src/screens.stet, src/talk.stet and src/protocol.stet.
 - No bay is ever held by two trucks.
 - A new call is to a clear bay and for a connected truck, and no connected truck that checked in earlier is left waiting. After each round of calls, no clear bay is idle while a connected truck waits.
 - A truck's ticket and check-in time never change while it's in line. Checking in, leaving, being removed and giving a bay back each affect only the truck that's named.
@@ -76,9 +75,9 @@ These are about the rules in src/yard.stet, src/sensors.stet, src/screens.stet, 
 - The board has an alert that names a bay's silent sensors exactly when it has some, and another that names both sides exactly when two of them disagree. An update to the board includes every row that's new, changed or gone.
 - A driver's status says CALLED exactly when the truck has a call, and gives its bay and its end. Each connection is sent its whole screen before the server waits for a command, so a driver who reconnects hears the call again.
 - Only a dispatcher is shown the board. A sensor is shown nothing, and a driver's status depends on other trucks only by how many wait ahead.
-- Only a truck's line is read as a driver's command, only a sensor's as a report, and only a dispatcher's as a removal.
+- Only a truck's line is read as a driver's command, only a sensor's as a report, and only a dispatcher's as a removal. A connection acts only as its token's owner, in the role that the devices file gives it, and only a removal can name another device.
 
 ## What's only tested
-Everything around those rules: tokens and TLS, who counts as connected, that the rules are given the right devices and times, the rest of what drivers and dispatchers are sent, and that the line survives crashes and a full disk.
+Everything around those rules: checking a token, TLS, who counts as connected, that the rules are given the right devices and times, the rest of what drivers and dispatchers are sent, and that the line survives crashes and a full disk.
 
 src/main.tests runs the whole server on a simulated network and disk, and src/yard.tests compares the rules with a plain model. test/run.py puts 1,000 trucks through 250 bays on the built server, with a kill partway.

@@ -11,7 +11,9 @@ import ./calls
 import ./live { Live }
 import ./roster { Roster }
 import ./saved { database }
+import ./screens
 import ./talk
+import ./yard
 
 type Period = Duration where it >= 1s
 
@@ -24,6 +26,16 @@ data Options is cli.Cli {
   cert: cli.File?,            // a certificate chain in PEM, which makes every connection use TLS
   key: cli.File?,             // its private key
 }
+
+// There's no way around talk.stet's claims of who may do and see what.
+claim never uses live.record except [talk.run]
+claim never uses yard.Yard.check_in except [talk.run]
+claim never uses yard.Yard.remove except [talk.run]
+claim never uses yard.Yard.give_back except [talk.run]
+claim never uses talk.run except [talk.serve_device]
+claim never uses screens.dispatcher_board except [screens.current]
+claim never uses screens.current except [talk.serve_device]
+claim never uses talk.serve_device except [talk.handle_connection]
 
 // The exit code is 2 for a bad option, 3 if the data is in use, 4 if it's damaged, and 1 for any
 // other failure.

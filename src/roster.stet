@@ -19,6 +19,11 @@ pub data Device { name: Text, role: Role }
 pub type Roster { pub readonly tokens: config.Tokens, roles: Map<Text, Role> }
 
 pub fn Roster.new(take tokens: config.Tokens) -> Roster {
+  // Each device has the role that the file gives it.
+  claim if succeeds {
+    every name, role in result.roles { result.tokens.names_with(role.number).has(name) }
+  }
+
   var roles = Map<Text, Role>()
   for role in Role.all {
     for name in tokens.names_with(role.number) {
@@ -60,6 +65,8 @@ fn is_word(text: Str) -> Bool {
 
 // Returns the device that owns one of the roster's tokens.
 pub fn Roster.device(self, name: Str) -> Device {
+  claim result.name == name and @roles.get(name) == result.role
+
   Device { name, role: @roles.get(name) else panic("every token's owner has a role") }
 }
 

@@ -10,7 +10,7 @@ import ./protocol { Command }
 import ./roster { Device, Roster }
 import ./saved
 import ./screens { Screen }
-import ./yard { Refusal }
+import ./yard { Refusal, Yard }
 
 const max_line_size = 256
 const hello_timeout = 10s
@@ -29,6 +29,12 @@ pub fn handle_connection(
   identity: tls.Identity?,
   roster: Roster,
 ) {
+  // A connection is served as the device whose token it gave, and as no other.
+  claim before serve_device(_, device) {
+    last auth_throttle.verify_token_text(_, _, _) returned :valid(owner)
+      and device == roster.device(owner)
+  }
+
   if identity is some(own) {
     connection.start_tls(socket => Tls.accept(socket, own, [], none) is :secured)
   }
@@ -45,6 +51,17 @@ pub fn handle_connection(
 }
 
 fn serve_device(edit connection: listener.Connection, device: Device) {
+  // It acts only in that device's name, and runs only the commands of its role.
+  claim before live.begin_session(name) { name == device.name }
+  claim before run(sender, command) {
+    sender == device and match command {
+      :ping => true
+      :check_in | :leave | :blocked(_) => device.role is :truck
+      :report(_) => device.role is :sensor
+      :remove(_) => device.role is :dispatcher
+    }
+  }
+
   // A new connection starts from a blank screen, so a driver who reconnects is sent any call again.
   // After that, each update starts from the one before.
   claim before screens.updates(from, to) {
@@ -104,6 +121,14 @@ fn reply_to(device: Device, command: Command) -> Text {
 }
 
 fn run(device: Device, command: Command) {
+  // A device speaks only for itself, unless it's removing the truck that its command names.
+  claim before live.record(sensor, sight) { command == :report(sight) and sensor == device.name }
+  claim before Yard.check_in(_, name, _) { command is :check_in and name == device.name }
+  claim before Yard.give_back(_, name, bay) { command == :blocked(bay) and name == device.name }
+  claim before Yard.remove(_, name) {
+    command == :remove(name) or (command is :leave and name == device.name)
+  }
+
   match command {
     :ping => {}
     :check_in => saved.change((yard, now) => yard.check_in(device.name, now))
