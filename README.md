@@ -68,12 +68,13 @@ STAGE is `waiting`, `called bay until` or `loading bay`. A bay that no truck has
 ## What's proved
 - No bay is ever held by two trucks.
 - A new call is to a clear bay and for a connected truck, and no connected truck that checked in earlier is left waiting. After each round of calls, no clear bay is idle while a connected truck waits.
+- However long a call took to save, it's first shown only if a new look at the devices finds its bay clear, its truck connected and no earlier connected truck waiting. If a round's calls all pass, they're all shown. A call that has been shown is never withdrawn that way, and a truck isn't taken to have pulled in on one that hasn't.
 - A truck's ticket and check-in time never change while it's in line. Checking in, leaving, being removed and giving a bay back each affect only the truck that's named.
 - Unless it leaves or is removed, a truck drops out of line only when it had pulled into a bay that's now clear. Until then the bay stays its own, unless it gives the bay back.
 - A new call is for exactly the call time. A call to a bay that still exists lapses exactly when its time is up and the bay is clear. Each lapse adds one to the truck's missed calls, and nothing else does.
 - A bay is clear exactly when every sensor's latest report is fresh, says empty, and came after any of them last saw a vehicle.
 - The board has an alert that names a bay's silent sensors exactly when it has some, and another that names both sides exactly when two of them disagree. An update to the board includes every row that's new, changed or gone.
-- A driver's status says CALLED exactly when the truck has a call, and gives its bay and its end. Each connection is sent its whole screen before the server waits for a command, so a driver who reconnects hears the call again.
+- A driver's status says CALLED exactly when the truck has a call that has passed that look, and gives its bay and its end. Each connection is sent its whole screen before the server waits for a command, so a driver who reconnects hears the call again.
 - Only a dispatcher is shown the board. A sensor is shown nothing, and a driver's status depends on other trucks only by how many wait ahead.
 - Only a truck's line is read as a driver's command, only a sensor's as a report, and only a dispatcher's as a removal. A connection acts only as its token's owner, in the role that the devices file gives it, and only a removal can name another device.
 

@@ -1,7 +1,9 @@
 // Keeps the yard in step with the sensors, the connections and the clock.
 import tasks
 import ./live { Snapshot }
+import ./published { Published }
 import ./saved { database }
+import ./yard { Yard }
 
 const check_interval = 250ms
 
@@ -10,7 +12,7 @@ const check_interval = 250ms
 pub fn run(call_time: Duration) {
   var was_failing = false
   while tasks.sleep(check_interval) is :woke {
-    advance(live.snapshot(), call_time) catch e {
+    run_round(call_time) catch e {
       if not was_failing {
         Log.line("can't save a change, so no truck can be called: {e}")
       }
@@ -23,15 +25,46 @@ pub fn run(call_time: Duration) {
   }
 }
 
-fn advance(seen: Snapshot, call_time: Duration) {
-  if not is_due(seen, call_time) { return }
-  saved.change((yard, now) => yard.advance(seen.connected, seen.bays, now, call_time))
+fn run_round(call_time: Duration) {
+  Published.refresh(database.state().yard)  // A save that seemed to fail may have gone through.
+  shown = Published.yard()
+  seen = live.snapshot()
+
+  // The change may get its turn later, and a call mustn't lapse on what was seen before its end.
+  now = Moment.from_ms(Clock.now().ms())
+
+  // Usually there's nothing to do, and a trial on a copy shows that without a write to the disk.
+  var trial = copy database.state().yard
+  advance(edit trial, shown, seen, now, call_time)
+  if trial == database.state().yard { return }
+
+  // If this fails, nothing is announced, since it could yet turn out to have withdrawn a call.
+  saved.change((yard, _) => advance(edit yard, shown, seen, now, call_time))
+  announce_calls()
 }
 
-// Usually there's nothing to do, and a trial on a copy shows that without a write to the disk.
-fn is_due(seen: Snapshot, call_time: Duration) -> Bool {
-  state = database.state()
-  var trial = copy state.yard
-  trial.advance(seen.connected, seen.bays, Clock.now(), call_time)
-  trial != state.yard
+// A call that the last round didn't announce has to go first, or whoever is now in its bay would be
+// taken for its truck.
+fn advance(edit yard: Yard, shown: Yard, seen: Snapshot, now: Moment, call_time: Duration) {
+  // Only a truck whose driver has been shown a call is taken to have pulled in.
+  claim every name, truck in yard.trucks {
+    if truck.stage is :loading(bay) {
+      (old yard).trucks.get(name) is some(was)
+        and (was.stage == truck.stage
+          or (was.holds(bay) and shown.trucks.get(name)?.stage == was.stage))
+    }
+  }
+
+  yard.withdraw_unheard_calls(shown)
+  yard.advance(seen.connected, seen.bays, now, call_time)
+}
+
+// Looks at the devices again, since they may have changed during the save.
+fn announce_calls() {
+  claim before Published.announce(_, seen) {
+    last live.snapshot returned latest and identical(seen, latest)
+  }
+
+  Published.announce(database.state().yard, live.snapshot())
+  live.news.wake_all()
 }

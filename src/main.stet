@@ -9,6 +9,7 @@ import server/listener
 import server/saved_state
 import ./calls
 import ./live { Live }
+import ./published { Published }
 import ./roster { Roster }
 import ./saved { database }
 import ./screens
@@ -37,6 +38,10 @@ claim never uses screens.dispatcher_board except [screens.current]
 claim never uses screens.current except [talk.serve_device]
 claim never uses talk.serve_device except [talk.handle_connection]
 
+// Nor can a call be made, or reach a driver, by any other way than the ones in calls.stet.
+claim never uses yard.Yard.advance except [calls.advance]
+claim never uses Published.announce except [calls.announce_calls]
+
 // The exit code is 2 for a bad option, 3 if the data is in use, 4 if it's damaged, and 1 for any
 // other failure.
 fn main() {
@@ -46,7 +51,9 @@ fn main() {
   identity = load_identity(options)
   data: Path = options.data?.path() else "data"
   with saved_state.Store = database.open_in(data), Live = live.new(roster, options.stale_after) {
-    database.upkeep().run(() => serve(options.listen, identity, roster, options.call_time))
+    with Published = published.new(database.state().yard) {
+      database.upkeep().run(() => serve(options.listen, identity, roster, options.call_time))
+    }
   }
 }
 

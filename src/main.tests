@@ -631,3 +631,117 @@ test "the operator chooses how long calls stand and reports are believed" {
     expect heard_by("dana").contains("TRUCK taco 1 {checked_in} online 1 called north ")
   })
 }
+
+// ## A slow disk
+
+const sync_time = 5s
+
+// Leaves taco and pho in line, and a call for taco to north on its way to a slow disk. If the disk
+// is busy, that has to wait for another save first.
+fn begin_slow_call(is_disk_busy: Bool) -> Text {
+  checked_in = join_line("taco")
+  _ = join_line("pho")
+  _ = sign_in("gyro")
+  set_disk_fault(:slow(sync_time))
+  if is_disk_busy { expect send("gyro", "CHECKIN") == "" }
+  report(north, "EMPTY")
+  expect heard_by("taco") == ""
+  checked_in
+}
+
+fn wait_for_disk() { wait(sync_time * 4) }
+
+test "a call is made once a slow disk has saved it" {
+  with_server(() => {
+    checked_in = begin_slow_call(each(false, true))
+    wait_for_disk()
+    expect untimed(receive("taco")) == "CALLED TIME north TIME\n"
+    expect sign_in("dana").contains("TRUCK taco 1 {checked_in} online 0 called north ")
+  })
+}
+
+test "nobody is sent to a bay that a vehicle entered while the call was being saved" {
+  with_server(() => {
+    checked_in = begin_slow_call(each(false, true))
+    report(north[..each(1, 2)], "OCCUPIED")
+    wait_for_disk()
+    for name in ["taco", "pho"] { expect receive(name) == "" }
+    expect sign_in("dana").contains("TRUCK taco 1 {checked_in} online 0 waiting\n")
+
+    // That vehicle wasn't taco, so its leaving doesn't end taco's turn.
+    set_disk_fault(:ok)
+    report(north, "EMPTY")
+    expect untimed(heard_by("taco")) == "CALLED TIME north TIME\n"
+  })
+}
+
+test "nobody is sent to a bay whose reports went stale while the call was being saved" {
+  with_server(settings: ["--stale-after", "4s"], () => {
+    _ = begin_slow_call(each(false, true))
+    wait_for_disk()
+    expect receive("taco") == ""
+  })
+}
+
+test "a truck that hangs up while its call is being saved is passed over, and keeps its place" {
+  with_server(() => {
+    checked_in = begin_slow_call(each(false, true))
+    close("taco")
+    wait_for_disk()
+    expect untimed(receive("pho")) == "CALLED TIME north TIME\n"
+    expect sign_in("dana").contains("TRUCK taco 1 {checked_in} offline 0 waiting\n")
+  })
+}
+
+test "a truck that reconnects while a later truck's call is being saved gets the bay" {
+  with_server(() => {
+    checked_in = join_line("taco")
+    close("taco")
+    _ = join_line("pho")
+    set_disk_fault(:slow(sync_time))
+    report(north, "EMPTY")
+    wait(1s)
+    expect sign_in("taco") == "OK truck taco\nWAITING {checked_in} 1\n"
+    wait_for_disk()
+    expect untimed(receive("taco")) == "CALLED TIME north TIME\n"
+    expect untimed(receive("pho")) == "WAITING TIME 1\n"
+  })
+}
+
+test "a call that was heard stands, whatever happens while another is being saved" {
+  with_server(() => {
+    _ = call_taco()
+    set_disk_fault(:slow(sync_time))
+    report(south, "EMPTY")
+    wait(1s)
+    close("taco")
+    report(["north/a", "south/a"], "OCCUPIED")
+    wait_for_disk()
+    expect untimed(sign_in("taco")) == "OK truck taco\nCALLED TIME north TIME\n"
+    expect receive("pho") == ""
+  })
+}
+
+test "a call that can't be taken back on a full disk still isn't heard" {
+  with_server(() => {
+    _ = begin_slow_call(false)
+    report(north, "OCCUPIED")
+    set_disk_fault(:full)
+    wait_for_disk()
+    expect receive("taco") == ""
+    set_disk_fault(:ok)
+    expect heard_by("taco") == ""
+    report(north, "EMPTY")
+    expect untimed(heard_by("taco")) == "CALLED TIME north TIME\n"
+  })
+}
+
+test "alerts don't wait for a slow disk" {
+  with_server(() => {
+    _ = begin_slow_call(false)
+    _ = sign_in("dana")
+    report(["north/a"], "OCCUPIED")
+    expect heard_by("dana")
+      == "BAY north held\nALERT north disagree occupied=north/a empty=north/b\n"
+  })
+}

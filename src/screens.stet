@@ -1,8 +1,8 @@
 // What each device is shown. A connection sends only what differs from what it sent before, so
 // there's no backlog to keep for a device that's slow or away.
 import ./live { Snapshot }
+import ./published { Published }
 import ./roster { Device }
-import ./saved { database }
 import ./sensors { View }
 import ./yard { Stage, Yard }
 
@@ -25,10 +25,15 @@ pub fn current(device: Device) -> Screen {
     :blank => device.role is :sensor
   }
 
+  // A driver is shown only the calls that have been announced.
+  claim before driver_status(yard, _) {
+    last Published.yard returned published and identical(yard, published.value)
+  }
+
   match device.role {
-    :truck => :status(driver_status(database.state().yard, device.name))
+    :truck => :status(driver_status(Published.yard(), device.name))
     :sensor => :blank
-    :dispatcher => :board(dispatcher_board(database.state().yard, live.snapshot()))
+    :dispatcher => :board(dispatcher_board(Published.yard(), live.snapshot()))
   }
 }
 

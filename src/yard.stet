@@ -22,9 +22,13 @@ fn Truck.has_left(self, bays: Map<Text, View>) -> Bool {
   @stage is :loading(bay) and bays.get(bay) is some(view) and view.is_clear
 }
 
+fn Truck.has_clear_bay(self, bays: Map<Text, View>) -> Bool {
+  @stage is :called(bay, _) and bays.get(bay) is some(view) and view.is_clear
+}
+
 // A call outlasts its time if the bay isn't clear, since the truck may be in it.
 fn Truck.has_missed_call(self, bays: Map<Text, View>, now: Moment) -> Bool {
-  @stage is :called(bay, until) and now >= until and bays.get(bay) is some(view) and view.is_clear
+  @stage is :called(_, until) and now >= until and @has_clear_bay(bays)
 }
 
 fn Truck.next_stage(self, bays: Map<Text, View>, now: Moment) -> Stage {
@@ -258,6 +262,70 @@ fn Yard.next_to_call(self, connected: Set<Text>) -> Text? {
   }
 
   next
+}
+
+// ## Calls that nobody has heard yet
+
+// `shown` is the yard as drivers have been shown it.
+fn Truck.has_new_call(self, name: Str, shown: Yard) -> Bool {
+  @stage is :called(_, _) and shown.trucks.get(name)?.stage != @stage
+}
+
+pub spec fn is_unheard(name: Text, truck: Truck, shown: Yard) -> Bool {
+  truck.stage is :called(_, _)
+    and not (shown.trucks.get(name) is some(told) and told.stage == truck.stage)
+}
+
+pub spec fn is_right_call(
+  name: Text,
+  truck: Truck,
+  yard: Yard,
+  connected: Set<Text>,
+  bays: Map<Text, View>,
+) -> Bool {
+  truck.stage is :called(bay, _)
+    and is_clear(bays, bay)
+    and connected.has(name)
+    and is_next(truck, yard.trucks, connected)
+}
+
+// Every truck is as it was, except that one with an unheard call may be waiting in its old place.
+pub spec fn withholds_only_unheard_calls(after: Yard, before: Yard, shown: Yard) -> Bool {
+  (every name, _ in before.trucks { after.trucks.has(name) })
+    and every name, truck in after.trucks {
+      before.trucks.get(name) is some(was)
+        and (truck == was
+          or (is_unheard(name, was, shown) and truck == Truck { ..was, stage: :waiting }))
+    }
+}
+
+pub fn Yard.withdraw_unheard_calls(edit self, shown: Yard) {
+  claim withholds_only_unheard_calls(self, old self, shown)
+  claim every name, truck in @trucks { not is_unheard(name, truck, shown) }
+
+  for name, edit truck in @trucks {
+    if truck.has_new_call(name, shown) { truck.stage = :waiting }
+  }
+}
+
+// Withdraws just those unheard calls that `advance` wouldn't make now.
+pub fn Yard.withdraw_outdated_calls(
+  edit self,
+  shown: Yard,
+  connected: Set<Text>,
+  bays: Map<Text, View>,
+) {
+  for name, edit truck in @trucks {
+    if truck.has_new_call(name, shown) and not (connected.has(name) and truck.has_clear_bay(bays)) {
+      truck.stage = :waiting
+    }
+  }
+
+  next = @next_to_call(connected) else return
+  next_ticket = @trucks[next].ticket
+  for name, edit truck in @trucks {
+    if truck.has_new_call(name, shown) and truck.ticket > next_ticket { truck.stage = :waiting }
+  }
 }
 
 // ## Questions
