@@ -73,6 +73,7 @@ STAGE is `waiting`, `called bay until` or `loading bay`. A bay that no truck has
 - Unless it leaves or is removed, a truck drops out of line only when it had pulled into a bay that's now clear. Until then the bay stays its own, unless it gives the bay back.
 - A new call is for exactly the call time. A call to a bay that still exists lapses exactly when its time is up and the bay is clear. Each lapse adds one to the truck's missed calls, and nothing else does.
 - A bay is clear exactly when every sensor's latest report is fresh, says empty, and came after any of them last saw a vehicle.
+- Every sensor in the devices file is listed under its bay, and a new bay's sensors are silent until they report. A snapshot shows a bay as that bay's own reports have it.
 - The board has an alert that names a bay's silent sensors exactly when it has some, and another that names both sides exactly when two of them disagree. An update to the board includes every row that's new, changed or gone.
 - A driver's status says CALLED exactly when the truck has a call that has passed that look, and gives its bay and its end. Each connection is sent its whole screen before the server waits for a command, so a driver who reconnects hears the call again.
 - Only a dispatcher is shown the board. A sensor is shown nothing, and a driver's status depends on other trucks only by how many wait ahead.

@@ -68,6 +68,10 @@ pub fn Session.is_replaced(self) -> Bool {
 pub fn stale_after() -> Duration { shared_state.read(Live, state => state.stale_after) }
 
 pub fn record(sensor: Str, sight: Sight) {
+  claim before Bay.record(_, name, made) {
+    name == sensor and made.sight == sight and any Clock.monotonic() returned now { made.at == now }
+  }
+
   report = Report { sight, at: Clock.monotonic() }
   shared_state.change(Live, (state, _) => {
     state.bays.at_to_edit(bay_of(sensor)).record(sensor, report)
@@ -84,11 +88,14 @@ pub data Snapshot {
 
 pub fn snapshot() -> Snapshot {
   now = Clock.monotonic()
-  shared_state.read(Live, state => Snapshot {
-    connected: Set.of(state.sessions.keys()),
-    bays: Map.of(
-      state.bays.keys().sorted(),
-      name => (name, state.bays.at(name).view(now, state.stale_after)),
-    ),
-  })
+  shared_state.read(Live, state => state.snapshot(now))
+}
+
+fn State.snapshot(self, now: MonotonicTime) -> Snapshot {
+  claim every name, view in result.bays { view == @bays.at(name).view(now, @stale_after) }
+
+  Snapshot {
+    connected: Set.of(@sessions.keys()),
+    bays: Map.of(@bays.keys().sorted(), name => (name, @bays.at(name).view(now, @stale_after))),
+  }
 }

@@ -19,7 +19,11 @@ pub data Device { name: Text, role: Role }
 pub type Roster { pub readonly tokens: config.Tokens, roles: Map<Text, Role> }
 
 pub fn Roster.new(take tokens: config.Tokens) -> Roster {
-  // Each device has the role that the file gives it.
+  // Each device in the file is here, with the role that the file gives it.
+  claim if succeeds {
+    every name in result.tokens.names() { result.roles.has(name) }
+  }
+
   claim if succeeds {
     every name, role in result.roles { result.tokens.names_with(role.number).has(name) }
   }
@@ -72,6 +76,13 @@ pub fn Roster.device(self, name: Str) -> Device {
 
 // The names of the sensors at each bay. A bay exists because the file lists a sensor there.
 pub fn Roster.bays(self) -> Map<Text, List<Text>> {
+  // No sensor is left out of its bay, which could then be freed without it.
+  claim every name, role in @roles {
+    if role is :sensor {
+      result.get(name.cut('/').0) is some(sensors) and sensors.has(name)
+    }
+  }
+
   var bays = Map<Text, List<Text>>()
   for name, role in @roles {
     if role is :sensor { bays.get_or_insert(bay_of(name), []).push(name) }

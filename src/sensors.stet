@@ -13,6 +13,10 @@ pub type Bay {
 }
 
 pub fn Bay.new(sensors: [Text]) -> Bay {
+  // Every sensor is silent until it reports.
+  claim every sensor in sensors { result.reports.has(sensor) }
+  claim every _, latest in result.reports { latest is none }
+
   var reports = Map<Text, Report?>()
   for sensor in sensors { reports[sensor] = none }
   Bay { reports }
