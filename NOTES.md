@@ -24,7 +24,7 @@
 - The server looks at the sensors four times a second. A device is sent the latest state, so it may not hear of one that had already passed.
 - Of several free bays, the first by name goes first. A driver's place counts the waiting trucks ahead, even those with no signal.
 - A device has one connection, and a new one replaces the old. Each dispatcher's screen needs its own name and token.
-- A connection is closed after 10 s with no HELLO, or 60 s with no line. A sensor's is closed after `--stale-after`, and PING doesn't keep its report fresh. Hanging up doesn't withdraw a report.
+- A connection is closed after 10 s with no HELLO, or 60 s with no line. A sensor's is closed after `--stale-after`, even if the server was too busy to read it, and PING doesn't keep its report fresh. Hanging up doesn't withdraw a report.
 - A line that isn't one of the device's commands, or is over 256 bytes, closes the connection.
 - A call's end is a time on the server's clock, so setting that clock moves it. That doesn't affect the order of the line, or how fresh a report is.
 - A call is saved before anyone hears of it. If by then its bay isn't clear, its truck has hung up, or a truck that has waited longer is back, the call is withdrawn unheard and doesn't count as missed. If the server stops before it has saved that withdrawal, the call stands after the restart, since it might have been heard.

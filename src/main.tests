@@ -342,6 +342,16 @@ test "a ping doesn't keep a sensor's report fresh" {
   })
 }
 
+test "a sensor that keeps reporting keeps its connection" {
+  with_server(() => {
+    _ = sign_in("north/a")
+    for _ in 0..3 {
+      wait(29s)
+      expect send("north/a", "EMPTY") == "OK\n"
+    }
+  })
+}
+
 test "a report that's held up until it would be stale isn't believed" {
   with_server(() => {
     _ = sign_in("north/a")

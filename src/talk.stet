@@ -81,6 +81,7 @@ fn serve_device(edit connection: listener.Connection, device: Device) {
 
   // A report is timed by its arrival, so one that was held up until it's stale must never be read.
   connection.idle_timeout = if device.role is :sensor { live.stale_after() } else { quiet_timeout }
+  var last_line_at = Clock.monotonic()
   connection.send("OK {device.role.name} {device.name}\n")
   var shown = Screen.blank
   loop {
@@ -99,6 +100,14 @@ fn serve_device(edit connection: listener.Connection, device: Device) {
     if session.is_replaced() { return connection.send("BYE replaced\n") }
 
     line = input else continue
+
+    // The timeout misses a line that arrived while a slow disk had paused the whole server.
+    now = Clock.monotonic()
+    if device.role is :sensor and now - last_line_at >= live.stale_after() {
+      fail listener.EndReason.idle
+    }
+
+    last_line_at = now
     command =
       protocol.parse_command(device.role, line) else return connection.send("BYE bad-command\n")
     connection.send("{reply_to(device, command)}\n")
