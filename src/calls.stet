@@ -7,11 +7,15 @@ import ./yard { Yard }
 
 const check_interval = 250ms
 
+// The store makes some of its syncs on this thread, and no device's lines are read meanwhile. So
+// after a wait that took this long, the devices may have said things that we don't know yet.
+const long_wait = 1s
+
 // Only this one task acts on snapshots. If two did, an older snapshot could be applied after a
 // newer one, and free a bay that a truck had just pulled into.
 pub fn run(call_time: Duration) {
   var was_failing = false
-  while tasks.sleep(check_interval) is :woke {
+  while listen_to_devices() {
     run_round(call_time) catch e {
       if not was_failing {
         Log.line("can't save a change, so no truck can be called: {e}")
@@ -22,6 +26,15 @@ pub fn run(call_time: Duration) {
     }
 
     was_failing = false
+  }
+}
+
+// Gives the connections a turn that no long pause interrupts. Returns false at shutdown.
+fn listen_to_devices() -> Bool {
+  loop {
+    start = Clock.monotonic()
+    if tasks.sleep(check_interval) is not :woke { return false }
+    if Clock.monotonic() - start < long_wait { return true }
   }
 }
 
@@ -38,8 +51,11 @@ fn run_round(call_time: Duration) {
   advance(edit trial, shown, seen, now, call_time)
   if trial == database.state().yard { return }
 
+  start = Clock.monotonic()
+
   // If this fails, nothing is announced, since it could yet turn out to have withdrawn a call.
   saved.change((yard, _) => advance(edit yard, shown, seen, now, call_time))
+  if Clock.monotonic() - start >= long_wait and not listen_to_devices() { return }
   announce_calls()
 }
 
