@@ -28,7 +28,8 @@
 - A line that isn't one of the device's commands, or is over 256 bytes, closes the connection.
 - A call's end is a time on the server's clock, so setting that clock moves it. That doesn't affect the order of the line, or how fresh a report is.
 - A call is saved before anyone hears of it. If by then its bay isn't clear, its truck has hung up, or a truck that has waited longer is back, the call is withdrawn unheard and doesn't count as missed. If the server stops before it has saved that withdrawal, the call stands after the restart, since it might have been heard.
-- While a round of calls is being saved, the server doesn't follow trucks in or out of their bays. So on a very slow disk it can miss a whole visit, or a truck that pulls in after its call's end, and that truck stays in line. Alerts go on, except to a dispatcher whose own REMOVE is being saved.
-- Now and then the store pauses the whole server for a few syncs, which a slow disk makes noticeable. After a pause of a second or more, the server reads what has arrived before it calls anyone. A report is timed by when it's read, so one that's sent on a new connection during a pause counts as new.
+- While a round of calls is being saved, the server doesn't follow trucks in or out of their bays. So on a very slow disk it can miss a whole visit, or a truck that pulls in after its call's end, and that truck stays in line. Alerts go on.
+- While a device's own command is being saved, it's sent no news and counts as connected. So a driver can hear of a call late, as on a slow network, and the call stands.
+- Now and then the store pauses the whole server for a few syncs, which a slow disk makes noticeable. After a pause of a second or more, the server reads what has arrived before it calls anyone. A report is timed by when it's read, so one that's sent on a new connection during a pause counts as new. A pause also counts toward the 10 s for a HELLO.
 - While the disk can't be written, nobody is called and no bay changes hands.
 - The devices file may list 1,000 trucks and 1,000 sensors. A name, or each half of a sensor's, is up to 32 of a-z, 0-9 and `-`.
