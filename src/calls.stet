@@ -39,6 +39,9 @@ fn listen_to_devices() -> Bool {
 }
 
 fn run_round(call_time: Duration) {
+  // A save that failed could yet turn out to have withdrawn a call, so nothing is announced then.
+  claim before announce_calls() { last saved.change(_) returned _ }
+
   Published.refresh(database.state().yard)  // A save that seemed to fail may have gone through.
   shown = Published.yard()
   seen = live.snapshot()
@@ -52,8 +55,6 @@ fn run_round(call_time: Duration) {
   if trial == database.state().yard { return }
 
   start = Clock.monotonic()
-
-  // If this fails, nothing is announced, since it could yet turn out to have withdrawn a call.
   saved.change((yard, _) => advance(edit yard, shown, seen, now, call_time))
   if Clock.monotonic() - start >= long_wait and not listen_to_devices() { return }
   announce_calls()

@@ -41,6 +41,7 @@ claim never uses talk.serve_device except [talk.handle_connection]
 // Nor can a call be made, or reach a driver, by any other way than the ones in calls.stet.
 claim never uses yard.Yard.advance except [calls.advance]
 claim never uses Published.announce except [calls.announce_calls]
+claim never uses calls.announce_calls except [calls.run_round]
 
 // The exit code is 2 for a bad option, 3 if the data is in use, 4 if it's damaged, and 1 for any
 // other failure.

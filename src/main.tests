@@ -318,6 +318,16 @@ test "the dispatcher is told when sensors disagree, and when they agree again" {
   })
 }
 
+test "a bay is shown as held until each sensor has spoken since a vehicle was seen" {
+  with_server(() => {
+    report(north, "EMPTY")
+    for sight in ["OCCUPIED", "EMPTY"] { report(["north/a"], sight) }
+    expect sign_in("dana").contains("BAY north held\nBAY south held\n")
+    report(["north/b"], "EMPTY")
+    expect heard_by("dana") == "BAY north free\n"
+  })
+}
+
 test "sensors that disagree are still reported when a third falls silent" {
   with_server(sensors: ["north/a", "north/b", "north/c"], () => {
     report(["north/c"], "EMPTY")

@@ -62,6 +62,9 @@ fn serve_device(edit connection: listener.Connection, device: Device) {
     }
   }
 
+  // A connection that has been replaced runs no more commands.
+  claim before run(_, _) { last live.Session.is_replaced(_) returned false }
+
   // A new connection starts from a blank screen, so a driver who reconnects is sent any call again.
   // After that, each update starts from the one before.
   claim before screens.updates(from, to) {
@@ -115,6 +118,9 @@ fn serve_device(edit connection: listener.Connection, device: Device) {
 }
 
 fn reply_to(device: Device, command: Command) -> Text {
+  // A reply has no room to say anything of another truck.
+  claim result is "OK" | "ERR not-in-line" | "ERR not-your-bay" | "ERR try-later"
+
   run(device, command) catch e {
     match e {
       Refusal(:not_in_line) => return "ERR not-in-line"
