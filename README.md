@@ -66,20 +66,40 @@ The errors are `not-in-line`, `not-your-bay` and `try-later`, which means that t
 STAGE is `waiting`, `called bay until` or `loading bay`. A bay that no truck has is `occupied` if the sensors see a vehicle, and `held` if they haven't all agreed either way. A row ends with `GONE TRUCK name`, `GONE ALERT bay silent` or `GONE ALERT bay disagree`.
 
 ## What's proved
+**The line.** A *round* is one pass of the rules, on one snapshot of the sensors and connections.
 - No bay is ever held by two trucks.
-- A new call is to a clear bay and for a connected truck, and no connected truck that checked in earlier is left waiting. After each round of calls, no clear bay is idle while a connected truck waits.
-- However long a call took to save, it's first shown only if a new look at the devices finds its bay clear, its truck connected and no earlier connected truck waiting. If a round's calls all pass, they're all shown. A call that has been shown is never withdrawn that way, and a truck isn't taken to have pulled in on one that hasn't.
+- A new call is to a clear bay, for a connected truck and for exactly the call time, and no connected truck that checked in earlier is left waiting. After each round, no clear bay is idle while a connected truck waits.
+- In a round, a call to a bay that still exists lapses exactly when its time is up and the bay is clear. Each lapse adds one to the truck's missed calls, and no command or withdrawal does.
 - A truck's ticket and check-in time never change while it's in line. Checking in, leaving, being removed and giving a bay back each affect only the truck that's named.
 - Unless it leaves or is removed, a truck drops out of line only when it had pulled into a bay that's now clear. Until then the bay stays its own, unless it gives the bay back.
-- A new call is for exactly the call time. A call to a bay that still exists lapses exactly when its time is up and the bay is clear. Each lapse adds one to the truck's missed calls, and nothing else does.
+
+**A call that was slow to save.**
+- While the server runs, a new call is announced only after a save has succeeded, and only if another snapshot then has its bay clear, its truck connected and no earlier connected truck waiting. If the new calls all pass that check, they're all announced.
+- A call that has been announced is never withdrawn by that check, and a truck isn't taken to have pulled in on one that hasn't.
+
+**Sensors and alerts.**
 - A bay is clear exactly when every sensor's latest report is fresh, says empty, and came after any of them last saw a vehicle.
-- Every sensor in the devices file is listed under its bay, and a new bay's sensors are silent until they report. A snapshot shows a bay as that bay's own reports have it.
-- The board has an alert that names a bay's silent sensors exactly when it has some, and another that names both sides exactly when two of them disagree. An update to the board includes every row that's new, changed or gone.
-- A driver's status says CALLED exactly when the truck has a call that has passed that look, and gives its bay and its end. Each connection is sent its whole screen before the server waits for a command, so a driver who reconnects hears the call again.
-- Only a dispatcher is shown the board. A sensor is shown nothing, and a driver's status depends on other trucks only by how many wait ahead.
-- Only a truck's line is read as a driver's command, only a sensor's as a report, and only a dispatcher's as a removal. A connection acts only as its token's owner, in the role that the devices file gives it, and only a removal can name another device.
+- The roster lists each sensor of the devices file under its bay, and a bay's sensors start out silent.
+- For each bay in a snapshot, the board has an alert that names the silent sensors exactly when there are some, and another that names both sides exactly when two of them disagree. It calls the bay free exactly when it's clear and no truck has it.
+
+**What devices may do and see.**
+- A driver's status says CALLED exactly when the truck has an announced call, and gives its bay and its end.
+- A connection is sent its whole screen before the server waits for its first command, so a driver who reconnects hears the call again. Each later update has the status if it changed, or every row that's new, changed or gone.
+- Only a dispatcher's screen is the board, and a sensor's is blank. A driver's depends on other trucks only by how many wait ahead, and a command's reply is one of four fixed lines.
+- A connection acts only as its token's owner, and runs only the commands of the role that the devices file gives it. Only a dispatcher's REMOVE can name another device. A connection that's found to have been replaced runs nothing more.
+
+The proofs take the libraries on trust, including the store, the listener and the check of a token. None says that anything happens on time.
+
+## What's checked as it runs
+A saved line is refused as it's read if a bay has two trucks, or a ticket was never issued.
 
 ## What's only tested
-Everything around those rules: checking a token, TLS, who counts as connected, that the rules are given the right devices and times, the rest of what drivers and dispatchers are sent, and that the line survives crashes and a full disk.
+- Tokens, TLS, timeouts, and which connections count as live or replaced.
+- That a snapshot has every bay with all of its sensors, and just the connected devices. That it's up to date, even after a slow disk has paused the server, and that a report that went stale unread is refused.
+- That rounds run, with the right time and options, and that a connection wakes to send its news.
+- The wording of the lines, the board's rows for trucks, and that nothing else is sent.
+- That the line and its calls survive crashes and a full disk.
 
-src/main.tests runs the whole server on a simulated network and disk, and src/yard.tests compares the rules with a plain model. test/run.py puts 1,000 trucks through 250 bays on the built server, with a kill partway.
+src/main.tests runs the whole server on a simulated network and disk, including random mornings on a slow one, and src/yard.tests compares the rules with a plain model. On the built server, test/run.py puts 1,000 trucks through 250 bays with a kill partway, and test/pause.py holds up a report. slow/compaction.py races a call against the store's pauses. It needs strace and two minutes, so run it by hand:
+
+    stet build && PROGRAM=tmp/main PORT=7600 slow/compaction.py
