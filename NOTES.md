@@ -4,6 +4,7 @@
 - **Should a connected truck that ignores its call go on being called?** The spec gives a free bay to the connected truck that has waited longest, and has the dispatcher remove no-shows. So a lapsed call costs a truck nothing, and if it's still connected it's called again. With no dispatcher watching, it can tie up one bay for as long as it stays connected.
 - **Who pulled in?** A sensor can't tell one vehicle from another, so a vehicle in a bay is taken for the truck that was called there. If it's someone else, the called driver has to say so before that vehicle leaves, or their visit ends with it.
 - **Should the line be emptied overnight?** The spec doesn't say so, and it isn't. A truck that checked in and went home is first the next morning, unless the dispatcher removes it.
+- **Should a call that nobody heard survive a restart?** A saved call is withdrawn if it has become wrong before it's announced. If the server stops before it has saved that withdrawal, it can't tell the call from one that was heard. So the call stands, as rule 3 asks, and its driver may find the bay taken.
 
 ## Rules that must always hold
 1. A bay is never given to two trucks at once.
@@ -27,7 +28,7 @@
 - A connection is closed after 10 s with no HELLO, or 60 s with no line. A sensor's is closed after `--stale-after`, even if the server was too busy to read it, and PING doesn't keep its report fresh. Hanging up doesn't withdraw a report.
 - A line that isn't one of the device's commands, or is over 256 bytes, closes the connection.
 - A call's end is a time on the server's clock, so setting that clock moves it. That doesn't affect the order of the line, or how fresh a report is.
-- A call is saved before anyone hears of it. If by then its bay isn't clear, its truck has hung up, or a truck that has waited longer is back, the call is withdrawn unheard and doesn't count as missed. If the server stops before it has saved that withdrawal, the call stands after the restart, since it might have been heard.
+- A call is saved before anyone hears of it. If by then its bay isn't clear, its truck has hung up, or a truck that has waited longer is back, the call is withdrawn unheard and doesn't count as missed.
 - While a round of calls is being saved, the server doesn't follow trucks in or out of their bays. So on a very slow disk it can miss a whole visit, or a truck that pulls in after its call's end, and that truck stays in line. Alerts go on.
 - While a device's own command is being saved, it's sent no news and counts as connected. So a driver can hear of a call late, as on a slow network, and the call stands.
 - Now and then the store pauses the whole server for a few syncs, which a slow disk makes noticeable. After a pause of a second or more, the server reads what has arrived before it calls anyone. A report is timed by when it's read, so one that's sent on a new connection during a pause counts as new. A pause also counts toward the 10 s for a HELLO.

@@ -30,6 +30,11 @@ pub fn current(device: Device) -> Screen {
     last Published.yard returned published and identical(yard, published.value)
   }
 
+  // A dispatcher's board is made from a new snapshot.
+  claim before dispatcher_board(_, seen) {
+    last live.snapshot returned latest and identical(seen, latest)
+  }
+
   match device.role {
     :truck => :status(driver_status(Published.yard(), device.name))
     :sensor => :blank
@@ -120,6 +125,7 @@ pub proof fn line_is_hidden_from_drivers(yard: Yard, other_yard: Yard, name: Tex
 
 fn dispatcher_board(yard: Yard, seen: Snapshot) -> Board {
   claim every bay, view in seen.bays { shows_alerts(result, bay, view) }
+  claim every bay, view in seen.bays { result.get(:bay(bay)) == bay_row(yard, bay, view) }
 
   var board: Board = Map()
   for name, truck in yard.trucks {
