@@ -522,6 +522,23 @@ test "a bay stays taken until every sensor has reported it empty" {
   })
 }
 
+test "a report that straggles in with its HELLO doesn't free a bay that a truck has pulled into" {
+  with_server(sensors: ["north/a"], () => {
+    checked_in = join_line("taco")
+    _ = join_line("pho")
+    report(["north/a"], "EMPTY")
+    for name in ["taco", "pho"] { _ = heard_by(name) }
+
+    // The sensor's lines are held up on one connection, so it gives up and opens another.
+    _ = receive("old")
+    report(["north/a"], "OCCUPIED")
+    expect heard_by("taco") == "LOADING {checked_in} north\n"
+    reply = send("old", "HELLO {token_of("north/a")}\nEMPTY")
+    for name in ["pho", "taco"] { expect heard_by(name) == "" }
+    expect reply == "BYE replaced\n"
+  })
+}
+
 test "a silent sensor holds a bay, however long the other says that it's empty" {
   with_server(() => {
     _ = load_taco()
