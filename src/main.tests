@@ -129,6 +129,33 @@ test "a device's new connection replaces its old one" {
   })
 }
 
+// The device opens three connections in turn. On each it says HELLO, gives a command and hangs up.
+test "however its lines are held up, a device's newest connection has the last word" (seed: u64) {
+  with_server(sensors: ["north/a"], () => {
+    var rng = random.new(seed)
+    (name, commands, rows) = [
+      ("north/a", ["OCCUPIED", "EMPTY"], ["BAY north occupied", "BAY north free"]),
+      ("taco", ["CHECKIN", "LEAVE"], ["TRUCK taco", "OK dispatcher dana\nBAY"]),
+    ][rng.below(2)]
+    choices = List.filled_by(3, _ => rng.below(2))
+    for i in 0..3 { _ = receive("{i}") }
+
+    var arrivals: List<Int> = [0, 0, 0, 1, 1, 1, 2, 2, 2], steps_taken = List.filled(3, 0)
+    rng.shuffle(edit arrivals)
+    for i in arrivals {
+      match steps_taken[i] {
+        0 => _ = write_bytes("{i}", "HELLO {token_of(name)}\n", 50ms)
+        1 => _ = write_bytes("{i}", "{commands[choices[i]]}\n", 50ms)
+        else => close("{i}")
+      }
+
+      steps_taken[i] += 1
+    }
+
+    expect sign_in("dana").contains(rows[choices[2]])
+  })
+}
+
 test "a connection that stays quiet is closed" {
   with_server(() => {
     _ = sign_in("taco")
