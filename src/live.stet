@@ -13,14 +13,14 @@ pub const news = tasks.Notify.new()
 pub shared port Live = SharedState<State>
 
 pub type State {
-  sessions: Table<Text, Int> = Table(),  // The id of each connected device's session, by its name.
-  last_session_id: Int = 0,
+  links: Table<Text, Link> = Table(),  // By the device's name.
+  last_connection_id: Int = 0,
   bays: Table<Text, Bay> = Table(),
   stale_after: Duration,
 }
 
 fn State.visit_tables(edit self, edit visitor: Visitor) {
-  @sessions.visit(edit visitor)
+  @links.visit(edit visitor)
   @bays.visit(edit visitor)
 }
 
@@ -38,29 +38,46 @@ pub fn spread_news() {
 
 // ## Sessions
 
-// A device counts as connected for as long as its latest Session exists.
-pub unique type Session { name: Text, id: Int } cleanup end_session(name, id)
+// The newest connection that a device has signed in on. It's remembered once it has closed, since
+// an older one's lines may still be on their way.
+data Link { connection_id: Int, is_open: Bool }
 
-// Replaces any earlier session of the device, whose connection may have died without our noticing.
-pub fn begin_session(name: Str) -> Session {
-  id = shared_state.change(Live, (state, tx) => {
-    if state.sessions.has(name) { tx.wake_all(news) }
-    state.last_session_id += 1
-    state.sessions.put(name, state.last_session_id)
-    state.last_session_id
+// Call this as a connection opens. A later connection gets a higher id.
+pub fn new_connection_id() -> Int {
+  shared_state.change(Live, (state, _) => {
+    state.last_connection_id += 1
+    state.last_connection_id
   })
-
-  Session { name, id }
 }
 
-fn end_session(name: Str, id: Int) {
+// A device counts as connected for as long as its newest connection's Session exists.
+pub unique type Session { name: Text, connection_id: Int } cleanup end_session(name, connection_id)
+
+// Replaces the device's older connection, which may have died without our noticing. Returns none if
+// the device has already signed in on a newer one.
+pub fn begin_session(name: Str, connection_id: Int) -> Session? {
+  is_newest = shared_state.change(Live, (state, tx) => {
+    if state.links.get(name) is some(link) {
+      if link.connection_id > connection_id { return false }
+      if link.is_open { tx.wake_all(news) }
+    }
+
+    state.links.put(name, Link { connection_id, is_open: true })
+    true
+  })
+
+  if is_newest { Session { name, connection_id } } else { none }
+}
+
+fn end_session(name: Str, connection_id: Int) {
   shared_state.change(Live, (state, _) => {
-    if state.sessions.get(name) == id { state.sessions.remove(name) }
+    edit link = state.links.at_to_edit(name)
+    if link.connection_id == connection_id { link.is_open = false }
   })
 }
 
 pub fn Session.is_replaced(self) -> Bool {
-  shared_state.read(Live, state => state.sessions.get(@name) != @id)
+  shared_state.read(Live, state => state.links.at(@name).connection_id != @connection_id)
 }
 
 // ## Sensors
@@ -95,7 +112,7 @@ fn State.snapshot(self, now: MonotonicTime) -> Snapshot {
   claim every name, view in result.bays { view == @bays.at(name).view(now, @stale_after) }
 
   Snapshot {
-    connected: Set.of(@sessions.keys()),
+    connected: Set.of(@links.keys().filter(name => @links.at(name).is_open)),
     bays: Map.of(@bays.keys().sorted(), name => (name, @bays.at(name).view(now, @stale_after))),
   }
 }

@@ -30,11 +30,12 @@ pub fn handle_connection(
   roster: Roster,
 ) {
   // A connection is served as the device whose token it gave, and as no other.
-  claim before serve_device(_, device) {
+  claim before serve_device(_, _, device) {
     last auth_throttle.verify_token_text(_, _, _) returned :valid(owner)
       and device == roster.device(owner)
   }
 
+  id = live.new_connection_id()
   if identity is some(own) {
     connection.start_tls(socket => Tls.accept(socket, own, [], none) is :secured)
   }
@@ -44,15 +45,15 @@ pub fn handle_connection(
     else return connection.send("BYE bad-command\n")
 
   match auth_throttle.verify_token_text(connection.socket, token, roster.tokens) {
-    :valid(name) => serve_device(edit connection, roster.device(name))
+    :valid(name) => serve_device(edit connection, id, roster.device(name))
     :invalid => connection.send("BYE bad-token\n")
     :try_later => connection.send("BYE try-later\n")
   }
 }
 
-fn serve_device(edit connection: listener.Connection, device: Device) {
+fn serve_device(edit connection: listener.Connection, id: Int, device: Device) {
   // It acts only in that device's name, and runs only the commands of its role.
-  claim before live.begin_session(name) { name == device.name }
+  claim before live.begin_session(name, _) { name == device.name }
   claim before run(sender, command) {
     sender == device and match command {
       :ping => true
@@ -80,7 +81,7 @@ fn serve_device(edit connection: listener.Connection, device: Device) {
       and bytes == lines.bytes)
   }
 
-  session = live.begin_session(device.name)
+  session = live.begin_session(device.name, id) else return connection.send("BYE replaced\n")
 
   // A report is timed by its arrival, so one that was held up until it's stale must never be read.
   connection.idle_timeout = if device.role is :sensor { live.stale_after() } else { quiet_timeout }
