@@ -399,6 +399,15 @@ test "a report that's held up until it would be stale isn't believed" {
   })
 }
 
+test "nor is a report that's held up along with its HELLO" {
+  with_server(settings: ["--stale-after", "5s"], () => {
+    _ = receive("north/a")
+    wait(5s)
+    expect send("north/a", "HELLO {token_of("north/a")}\nEMPTY") == "OK sensor north/a\nBYE quiet\n"
+    expect sign_in("dana") == "OK dispatcher dana\n{silent_bays}"
+  })
+}
+
 // ## Calls
 
 test "a free bay goes to the truck that has waited longest, and to it alone" {

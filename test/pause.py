@@ -43,6 +43,20 @@ try:
     _, board = sign_in("dana")
     assert board.readline() == "BAY north held\n"
     assert board.readline() == "ALERT north silent north/a\n"
+
+    # The system accepts a connection, and what's sent on it, even while the server is paused.
+    server.send_signal(signal.SIGSTOP)
+    os.waitpid(server.pid, os.WUNTRACED)
+    sensor = socket.create_connection(ADDRESS, 30)
+    sensor.sendall(b"HELLO secret-token-of-north/a\nEMPTY\n")
+    time.sleep(STALE_SECONDS + 0.5)
+    server.send_signal(signal.SIGCONT)
+    replies = sensor.makefile("r")
+    assert replies.readline() == "OK sensor north/a\n"
+    replies.readline()
+
+    _, board = sign_in("dana")
+    assert board.readline() == "BAY north held\n"
 finally:
     server.kill()
     server.wait()
