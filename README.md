@@ -95,11 +95,11 @@ A saved line is refused as it's read if a bay has two trucks, or a ticket was ne
 
 ## What's only tested
 - Tokens, TLS, timeouts, and which connections count as live or replaced.
-- That a snapshot has every bay with all of its sensors, and just the connected devices. That it's up to date, even after a slow disk has paused the server, and that a report that went stale unread is refused.
+- That a snapshot has every bay with all of its sensors, and just the connected devices. That it's up to date, even after a slow disk has paused the server, and that a report goes stale on time even if it waited unread.
 - That rounds run, with the right time and options, and that a connection wakes to send its news.
 - The wording of the lines, the board's rows for trucks, and that nothing else is sent.
 - That the line and its calls survive crashes and a full disk.
 
-src/main.tests runs the whole server on a simulated network and disk, including random mornings on a slow one, and src/yard.tests compares the rules with a plain model. On the built server, test/run.py puts 1,000 trucks through 250 bays with a kill partway, and test/pause.py holds up a report. slow/compaction.py races a call against the store's pauses. It needs strace and two minutes, so run it by hand:
+src/main.tests runs the whole server on a simulated network and disk, including random mornings on a slow one, and src/yard.tests compares the rules with a plain model. On the built server, test/run.py puts 1,000 trucks through 250 bays with a kill partway, and test/pause.py holds up reports. slow/compaction.py races a call against the store's pauses. It needs strace and two minutes, so run it by hand:
 
     stet build && PROGRAM=tmp/main PORT=7600 slow/compaction.py

@@ -1,15 +1,11 @@
 // Keeps the yard in step with the sensors, the connections and the clock.
 import tasks
-import ./live { Snapshot }
+import ./live { Snapshot, long_wait }
 import ./published { Published }
 import ./saved { database }
 import ./yard { Yard }
 
 const check_interval = 250ms
-
-// The store makes some of its syncs on this thread, and no device's lines are read meanwhile. So
-// after a wait that took this long, the devices may have said things that we don't know yet.
-const long_wait = 1s
 
 // Only this one task acts on snapshots. If two did, an older snapshot could be applied after a
 // newer one, and free a bay that a truck had just pulled into.

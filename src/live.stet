@@ -7,6 +7,10 @@ import ./sensors { Bay, Report, Sight, View }
 
 const news_interval = 250ms
 
+// The store makes some of its syncs on this thread, and no device's lines are read meanwhile. So
+// after a wait that took this long, the devices may have said things that we don't know yet.
+pub const long_wait = 1s
+
 // Wakes the connections, so that each can see whether it has something to tell its device.
 pub const news = tasks.Notify.new()
 
@@ -17,6 +21,7 @@ pub type State {
   last_connection_id: Int = 0,
   bays: Table<Text, Bay> = Table(),
   stale_after: Duration,
+  caught_up_at: MonotonicTime,  // All that had arrived by then has been read.
 }
 
 fn State.visit_tables(edit self, edit visitor: Visitor) {
@@ -25,15 +30,23 @@ fn State.visit_tables(edit self, edit visitor: Visitor) {
 }
 
 pub fn new(roster: Roster, stale_after: Duration) -> SharedState<State> {
-  var state = State { stale_after }
+  var state = State { stale_after, caught_up_at: Clock.monotonic() }
   for bay, sensors in roster.bays() { state.bays.put(bay, Bay(sensors)) }
   shared_state.new(state, State.visit_tables)
 }
 
 // Waking on a timer, and not at each event, keeps a busy device from making work for all the
-// others.
-pub fn spread_news() {
-  while tasks.sleep(news_interval) is :woke { news.wake_all() }
+// others. The timer also shows when the connections last had a turn that no pause interrupted.
+pub fn keep_time() {
+  loop {
+    start = Clock.monotonic()
+    if tasks.sleep(news_interval) is not :woke { return }
+    if Clock.monotonic() - start < long_wait {
+      shared_state.change(Live, (state, _) => state.caught_up_at = start)
+    }
+
+    news.wake_all()
+  }
 }
 
 // ## Sessions
@@ -42,12 +55,16 @@ pub fn spread_news() {
 // an older one's lines may still be on their way.
 data Link { connection_id: Int, is_open: Bool }
 
-// Call this as a connection opens. A later connection gets a higher id.
-pub fn new_connection_id() -> Int {
-  shared_state.change(Live, (state, _) => {
+// A connection that opens later gets a higher id, even if their times tie.
+pub data Opening { connection_id: Int, at: MonotonicTime }
+
+pub fn note_opening() -> Opening {
+  connection_id = shared_state.change(Live, (state, _) => {
     state.last_connection_id += 1
     state.last_connection_id
   })
+
+  Opening { connection_id, at: Clock.monotonic() }
 }
 
 // A device counts as connected for as long as its newest connection's Session exists.
@@ -86,13 +103,22 @@ pub fn stale_after() -> Duration { shared_state.read(Live, state => state.stale_
 
 pub fn record(sensor: Str, sight: Sight) {
   claim before Bay.record(_, name, made) {
-    name == sensor and made.sight == sight and any Clock.monotonic() returned now { made.at == now }
+    name == sensor and made.sight == sight and last arrival_time() returned at and made.at == at
   }
 
-  report = Report { sight, at: Clock.monotonic() }
+  report = Report { sight, at: arrival_time() }
   shared_state.change(Live, (state, _) => {
     state.bays.at_to_edit(bay_of(sensor)).record(sensor, report)
   })
+}
+
+// When a line that has just been read arrived. After a pause, it may have been waiting throughout.
+fn arrival_time() -> MonotonicTime {
+  claim any Clock.monotonic() returned now { result == now or now - result >= long_wait }
+
+  now = Clock.monotonic()
+  caught_up_at = shared_state.read(Live, state => state.caught_up_at)
+  if now - caught_up_at < long_wait { now } else { caught_up_at }
 }
 
 // ## Snapshots

@@ -74,7 +74,7 @@ fn serve(address: net.Address, identity: tls.Identity?, roster: Roster, call_tim
     port => Console.line("listening on {address.line_with_port(port)}"),
     connection => talk.handle_connection(edit connection, identity, roster),
     talk.send_goodbye,
-    background: () => _ = tasks.all(live.spread_news, () => calls.run(call_time)),
+    background: () => _ = tasks.all(live.keep_time, () => calls.run(call_time)),
   )
   if not has_listened { tasks.quit(1) }
 }

@@ -35,7 +35,7 @@ pub fn handle_connection(
       and device == roster.device(owner)
   }
 
-  id = live.new_connection_id()
+  opening = live.note_opening()
   if identity is some(own) {
     connection.start_tls(socket => Tls.accept(socket, own, [], none) is :secured)
   }
@@ -45,13 +45,13 @@ pub fn handle_connection(
     else return connection.send("BYE bad-command\n")
 
   match auth_throttle.verify_token_text(connection.socket, token, roster.tokens) {
-    :valid(name) => serve_device(edit connection, id, roster.device(name))
+    :valid(name) => serve_device(edit connection, opening, roster.device(name))
     :invalid => connection.send("BYE bad-token\n")
     :try_later => connection.send("BYE try-later\n")
   }
 }
 
-fn serve_device(edit connection: listener.Connection, id: Int, device: Device) {
+fn serve_device(edit connection: listener.Connection, opening: live.Opening, device: Device) {
   // It acts only in that device's name, and runs only the commands of its role.
   claim before live.begin_session(name, _) { name == device.name }
   claim before run(sender, command) {
@@ -81,11 +81,12 @@ fn serve_device(edit connection: listener.Connection, id: Int, device: Device) {
       and bytes == lines.bytes)
   }
 
-  session = live.begin_session(device.name, id) else return connection.send("BYE replaced\n")
+  session = live.begin_session(device.name, opening.connection_id)
+    else return connection.send("BYE replaced\n")
 
   // A report is timed by its arrival, so one that was held up until it's stale must never be read.
   connection.idle_timeout = if device.role is :sensor { live.stale_after() } else { quiet_timeout }
-  var last_line_at = Clock.monotonic()
+  var last_line_at = opening.at
   connection.send("OK {device.role.name} {device.name}\n")
   var shown = Screen.blank
   loop {
@@ -105,7 +106,8 @@ fn serve_device(edit connection: listener.Connection, id: Int, device: Device) {
 
     line = input else continue
 
-    // The timeout misses a line that arrived while a slow disk had paused the whole server.
+    // The timeout misses a line that was held up with the HELLO, or that arrived while a slow disk
+    // had paused the whole server.
     now = Clock.monotonic()
     if device.role is :sensor and now - last_line_at >= live.stale_after() {
       fail listener.EndReason.idle
