@@ -820,6 +820,35 @@ test "alerts don't wait for a slow disk" {
   })
 }
 
+// ## Shutting down
+
+fn restart() {
+  send_sigterm()
+  set_disk_fault(:ok)
+  start([])
+  for name in ["taco", "pho"] { close(name) }
+}
+
+test "a shutdown doesn't give a bay to the truck that it's slowest to hang up on" {
+  with_server(sensors: ["north/a"], () => {
+    for name in ["taco", "pho"] { _ = join_line(name) }
+    _ = sign_in("north/a")
+    _ = exchange("pho", "PI")  // The shutdown waits for the rest of this line.
+    _ = write_bytes("north/a", "EMPTY\n", 1ms)
+    restart()
+    expect not sign_in("pho").contains("CALLED")
+  })
+}
+
+test "a call that nobody heard doesn't outlast a shutdown" {
+  with_server(() => {
+    checked_in = begin_slow_call(false)
+    report(north, "OCCUPIED")
+    restart()
+    expect sign_in("taco") == "OK truck taco\nWAITING {checked_in} 1\n"
+  })
+}
+
 // ## A random morning
 
 const morning_trucks = ["taco", "pho", "gyro"]
