@@ -822,8 +822,7 @@ test "alerts don't wait for a slow disk" {
 
 // ## Shutting down
 
-fn restart() {
-  send_sigterm()
+fn start_again() {
   set_disk_fault(:ok)
   start([])
   for name in ["taco", "pho"] { close(name) }
@@ -835,7 +834,8 @@ test "a shutdown doesn't give a bay to the truck that it's slowest to hang up on
     _ = sign_in("north/a")
     _ = exchange("pho", "PI")  // The shutdown waits for the rest of this line.
     _ = write_bytes("north/a", "EMPTY\n", 1ms)
-    restart()
+    send_sigterm()
+    start_again()
     expect not sign_in("pho").contains("CALLED")
   })
 }
@@ -844,8 +844,32 @@ test "a call that nobody heard doesn't outlast a shutdown" {
   with_server(() => {
     checked_in = begin_slow_call(false)
     report(north, "OCCUPIED")
-    restart()
+    send_sigterm()
+    start_again()
     expect sign_in("taco") == "OK truck taco\nWAITING {checked_in} 1\n"
+  })
+}
+
+test "whenever a shutdown begins, just the calls that were heard stand after it" (seed: u64) {
+  with_server(sensors: ["north/a"], () => {
+    var rng = random.new(seed)
+    for name in ["taco", "pho"] { _ = join_line(name) }
+    _ = sign_in("north/a")
+    for name in ["taco", "pho"] {
+      if rng.below(2) == 0 { _ = exchange(name, "PI") }
+    }
+
+    set_disk_fault(:slow([1ms, 300ms, 2s][rng.below(3)]), optional: true)
+    for sight in ["EMPTY", "OCCUPIED"][..1 + rng.below(2)] {
+      _ = write_bytes("north/a", "{sight}\n", 1ms)
+      wait(10ms * rng.below([30, 300][rng.below(2)]))
+    }
+
+    send_sigterm()
+    was_called = receive("taco").contains("CALLED")
+    start_again()
+    expect sign_in("taco").contains("WAITING") == not was_called
+    expect sign_in("pho").contains("WAITING")
   })
 }
 
