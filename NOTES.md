@@ -4,7 +4,7 @@
 - **Should a connected truck that ignores its call go on being called?** The spec gives a free bay to the connected truck that has waited longest, and has the dispatcher remove no-shows. So a lapsed call costs a truck nothing, and if it's still connected it's called again. With no dispatcher watching, it can tie up one bay for as long as it stays connected.
 - **Who pulled in?** A sensor can't tell one vehicle from another, so a vehicle in a bay is taken for the truck that was called there. If it's someone else, the called driver has to say so before that vehicle leaves, or their visit ends with it.
 - **Should the line be emptied overnight?** The spec doesn't say so, and it isn't. A truck that checked in and went home is first the next morning, unless the dispatcher removes it.
-- **Should a call that nobody heard survive a restart?** A saved call is withdrawn if it has become wrong before it's announced. If the server stops before it has saved that withdrawal, it can't tell the call from one that was heard. So the call stands, as rule 3 asks, and its driver may find the bay taken.
+- **Should a call that nobody heard survive a crash?** A saved call is withdrawn if it has become wrong before it's announced, or if the server is shut down. If the server crashes first, or can't save that withdrawal, it can't tell the call from one that was heard. So the call stands, as rule 3 asks, and its driver may find the bay taken.
 
 ## Rules that must always hold
 1. A bay is never given to two trucks at once.
@@ -32,5 +32,6 @@
 - While a round of calls is being saved, the server doesn't follow trucks in or out of their bays. So on a very slow disk it can miss a whole visit, or a truck that pulls in after its call's end, and that truck stays in line. Alerts go on.
 - While a device's own command is being saved, it's sent no news and counts as connected. So a driver can hear of a call late, as on a slow network, and the call stands.
 - Now and then the store pauses the whole server for a few syncs, which a slow disk makes noticeable. After a pause of a second or more, the server reads what has arrived before it calls anyone. A report that's read just after such a pause counts as made just before it, so its sensor may be silent until it reports again. A pause also counts toward the 10 s for a HELLO.
+- Nobody is called once a shutdown has begun. On a slow disk, it takes up to 10 s longer, to withdraw any call that wasn't announced.
 - While the disk can't be written, nobody is called and no bay changes hands.
 - The devices file may list 1,000 trucks and 1,000 sensors. A name, or each half of a sensor's, is up to 32 of a-z, 0-9 and `-`.

@@ -1,11 +1,13 @@
 // Keeps the yard in step with the sensors, the connections and the clock.
 import tasks
+import server/listener
 import ./live { Snapshot, long_wait }
 import ./published { Published }
 import ./saved { database }
 import ./yard { Yard }
 
 const check_interval = 250ms
+const last_save_timeout = 10s
 
 // Only this one task acts on snapshots. If two did, an older snapshot could be applied after a
 // newer one, and free a bay that a truck had just pulled into.
@@ -23,13 +25,26 @@ pub fn run(call_time: Duration) {
 
     was_failing = false
   }
+
+  withdraw_unheard_calls()
 }
 
-// Gives the connections a turn that no long pause interrupts. Returns false at shutdown.
+// The next server lets every saved call stand, since it can't tell which were heard.
+fn withdraw_unheard_calls() {
+  shown = Published.yard()
+  tasks.uncanceled(last_save_timeout, () => {
+    saved.change((yard, _) => yard.withdraw_unheard_calls(shown))
+  }) catch e {
+    Log.line("can't save a change, so a call that nobody heard may stand: {e}")
+  }
+}
+
+// Gives the connections a turn that no long pause interrupts. Returns false once a shutdown has
+// begun, since who's connected then depends on whom the server hangs up on first.
 fn listen_to_devices() -> Bool {
   loop {
     start = Clock.monotonic()
-    if tasks.sleep(check_interval) is not :woke { return false }
+    if tasks.sleep(check_interval) is not :woke or listener.is_stopping() { return false }
     if Clock.monotonic() - start < long_wait { return true }
   }
 }
@@ -37,6 +52,7 @@ fn listen_to_devices() -> Bool {
 fn run_round(call_time: Duration) {
   // A save that failed could yet turn out to have withdrawn a call, so nothing is announced then.
   claim before announce_calls() { last saved.change(_) returned _ }
+  claim before announce_calls() { last listener.is_stopping() returned false }
 
   Published.refresh(database.state().yard)  // A save that seemed to fail may have gone through.
   shown = Published.yard()
@@ -53,7 +69,7 @@ fn run_round(call_time: Duration) {
   start = Clock.monotonic()
   saved.change((yard, _) => advance(edit yard, shown, seen, now, call_time))
   if Clock.monotonic() - start >= long_wait and not listen_to_devices() { return }
-  announce_calls()
+  if not listener.is_stopping() { announce_calls() }
 }
 
 // A call that the last round didn't announce has to go first, or whoever is now in its bay would be
