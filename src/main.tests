@@ -810,6 +810,31 @@ test "a call that can't be taken back on a full disk still isn't heard" {
   })
 }
 
+test "a driver who reconnects and checks in at once hears their call, though the disk is busy" {
+  with_server(() => {
+    _ = call_taco()
+    close("taco")
+    _ = sign_in("gyro")
+    set_disk_fault(:slow(sync_time))
+    expect send("gyro", "CHECKIN") == ""
+    expect untimed(send("taco", "HELLO {token_of("taco")}\nCHECKIN"))
+      == "OK truck taco\nCALLED TIME north TIME\n"
+  })
+}
+
+test "a dispatcher who removes several trucks at once hears an alert before they're all saved" {
+  with_server(() => {
+    for name in ["taco", "pho", "gyro"] { _ = join_line(name) }
+    _ = sign_in("dana")
+    set_disk_fault(:slow(sync_time))
+    expect send("dana", "REMOVE taco\nREMOVE pho\nREMOVE gyro") == ""
+    report(["north/a"], "OCCUPIED")
+    report(["north/b"], "EMPTY")
+    wait(sync_time)
+    expect receive("dana").contains("ALERT north disagree")
+  })
+}
+
 test "alerts don't wait for a slow disk" {
   with_server(() => {
     _ = begin_slow_call(false)
