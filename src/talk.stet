@@ -81,6 +81,11 @@ fn serve_device(edit connection: listener.Connection, opening: live.Opening, dev
       and bytes == lines.bytes)
   }
 
+  // Nor does it wait for the disk while `send` is holding anything back.
+  claim before saved.change(_) {
+    after listener.Connection.send(_, _) returned _ { listener.Connection.flush(_) returned _ }
+  }
+
   session = live.begin_session(device.name, opening.connection_id)
     else return connection.send("BYE replaced\n")
 
