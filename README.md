@@ -84,7 +84,7 @@ STAGE is `waiting`, `called bay until` or `loading bay`. A bay that no truck has
 
 **What devices may do and see.**
 - A driver's status says CALLED exactly when the truck has an announced call, and gives its bay and its end.
-- A connection is sent its whole screen before the server waits for its first command, so a driver who reconnects hears the call again. Each later update has the status if it changed, or every row that's new, changed or gone.
+- A connection is sent its whole screen before the server waits for its first command, so a driver who reconnects hears the call again. Each later update has the status if it changed, or every row that's new, changed or gone. None of it is held back while the device's next command is saved.
 - Only a dispatcher's screen is the board, and a sensor's is blank. A driver's depends on other trucks only by how many wait ahead, and a command's reply is one of four fixed lines.
 - A connection acts only as its token's owner, and runs only the commands of the role that the devices file gives it. Only a dispatcher's REMOVE can name another device. A connection that's found to have been replaced runs nothing more.
 

@@ -121,6 +121,9 @@ fn serve_device(edit connection: listener.Connection, opening: live.Opening, dev
     last_line_at = now
     command =
       protocol.parse_command(device.role, line) else return connection.send("BYE bad-command\n")
+
+    // A sensor never waits for the disk, and its last reports have to count even if it has hung up.
+    if command is not :ping | :report(_) { connection.flush() }
     connection.send("{reply_to(device, command)}\n")
   }
 }
