@@ -757,6 +757,16 @@ test "nobody is sent to a bay whose reports went stale while the call was being 
   })
 }
 
+test "a call that ends while it's being saved isn't announced, and doesn't count as missed" {
+  with_server(settings: ["--call-time", "4s"], () => {
+    checked_in = begin_slow_call(false)
+    set_disk_fault(:ok)
+    wait(sync_time)
+    expect untimed(receive("taco")) == "CALLED TIME north TIME\n"
+    expect sign_in("dana").contains("TRUCK taco 1 {checked_in} online 0 called north ")
+  })
+}
+
 test "a truck that hangs up while its call is being saved is passed over, and keeps its place" {
   with_server(() => {
     checked_in = begin_slow_call(each(false, true))
