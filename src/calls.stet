@@ -88,12 +88,13 @@ fn advance(edit yard: Yard, shown: Yard, seen: Snapshot, now: Moment, call_time:
   yard.advance(seen.connected, seen.bays, now, call_time)
 }
 
-// Looks at the devices again, since they may have changed during the save.
+// Looks at the devices and the clock again, since they may have changed during the save.
 fn announce_calls() {
-  claim before Published.announce(_, seen) {
-    last live.snapshot returned latest and identical(seen, latest)
+  claim before Published.announce(_, seen, now) {
+    (last live.snapshot returned latest and identical(seen, latest))
+      and (last Clock.now() returned time and now == time)
   }
 
-  Published.announce(database.state().yard, live.snapshot())
+  Published.announce(database.state().yard, live.snapshot(), Clock.now())
   live.news.wake_all()
 }

@@ -22,21 +22,21 @@ fn Bulletin.refresh(edit self, take saved: Yard) {
 }
 
 // Shows the new calls too, if they're still right.
-fn Bulletin.announce(edit self, take saved: Yard, seen: Snapshot) {
+fn Bulletin.announce(edit self, take saved: Yard, seen: Snapshot, now: Moment) {
   claim withholds_only_unheard_calls(@shown, old saved, old @shown)
 
   // Nobody is sent to a bay that isn't clear now, or ahead of a connected truck that has waited
-  // longer. No call is wasted on a truck that has hung up.
+  // longer. No call is wasted on a truck that has hung up, or is over before it's heard.
   claim every name, truck in @shown.trucks {
     if is_unheard(name, truck, old @shown) {
-      is_right_call(name, truck, @shown, seen.connected, seen.bays)
+      is_right_call(name, truck, @shown, seen.connected, seen.bays, now)
     }
   }
 
   // If the new calls are all still right, they're all shown.
   claim if (every name, truck in (old saved).trucks {
     if is_unheard(name, truck, old @shown) {
-      is_right_call(name, truck, old saved, seen.connected, seen.bays)
+      is_right_call(name, truck, old saved, seen.connected, seen.bays, now)
     }
   }) {
     @shown.trucks == (old saved).trucks

@@ -282,8 +282,10 @@ pub spec fn is_right_call(
   yard: Yard,
   connected: Set<Text>,
   bays: Map<Text, View>,
+  now: Moment,
 ) -> Bool {
-  truck.stage is :called(bay, _)
+  truck.stage is :called(bay, until)
+    and now < until
     and is_clear(bays, bay)
     and connected.has(name)
     and is_next(truck, yard.trucks, connected)
