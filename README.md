@@ -74,7 +74,7 @@ STAGE is `waiting`, `called bay until` or `loading bay`. A bay that no truck has
 - Unless it leaves or is removed, a truck drops out of line only when it had pulled into a bay that's now clear. Until then the bay stays its own, unless it gives the bay back.
 
 **A call that was slow to save.**
-- While the server runs, a new call is announced only after a save has succeeded, and only if another snapshot then has its bay clear, its truck connected and no earlier connected truck waiting. If the new calls all pass that check, they're all announced.
+- While the server runs, a new call is announced only after a save has succeeded, before its end and before any shutdown has begun, and only if another snapshot then has its bay clear, its truck connected and no earlier connected truck waiting. If the new calls all pass that check, they're all announced.
 - A call that has been announced is never withdrawn by that check, and a truck isn't taken to have pulled in on one that hasn't.
 
 **Sensors and alerts.**

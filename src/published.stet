@@ -42,6 +42,6 @@ fn Bulletin.announce(edit self, take saved: Yard, seen: Snapshot, now: Moment) {
     @shown.trucks == (old saved).trucks
   }
 
-  saved.withdraw_outdated_calls(@shown, seen.connected, seen.bays)
+  saved.withdraw_outdated_calls(@shown, seen.connected, seen.bays, now)
   @shown = Frozen.of(saved)
 }

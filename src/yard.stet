@@ -26,9 +26,11 @@ fn Truck.has_clear_bay(self, bays: Map<Text, View>) -> Bool {
   @stage is :called(bay, _) and bays.get(bay) is some(view) and view.is_clear
 }
 
+fn Truck.is_out_of_time(self, now: Moment) -> Bool { @stage is :called(_, until) and now >= until }
+
 // A call outlasts its time if the bay isn't clear, since the truck may be in it.
 fn Truck.has_missed_call(self, bays: Map<Text, View>, now: Moment) -> Bool {
-  @stage is :called(_, until) and now >= until and @has_clear_bay(bays)
+  @is_out_of_time(now) and @has_clear_bay(bays)
 }
 
 fn Truck.next_stage(self, bays: Map<Text, View>, now: Moment) -> Stage {
@@ -310,17 +312,17 @@ pub fn Yard.withdraw_unheard_calls(edit self, shown: Yard) {
   }
 }
 
-// Withdraws just those unheard calls that `advance` wouldn't make now.
+// Withdraws just those unheard calls that have ended, or that `advance` wouldn't make now.
 pub fn Yard.withdraw_outdated_calls(
   edit self,
   shown: Yard,
   connected: Set<Text>,
   bays: Map<Text, View>,
+  now: Moment,
 ) {
   for name, edit truck in @trucks {
-    if truck.has_new_call(name, shown) and not (connected.has(name) and truck.has_clear_bay(bays)) {
-      truck.stage = :waiting
-    }
+    can_come = connected.has(name) and truck.has_clear_bay(bays) and not truck.is_out_of_time(now)
+    if truck.has_new_call(name, shown) and not can_come { truck.stage = :waiting }
   }
 
   next = @next_to_call(connected) else return
