@@ -624,6 +624,20 @@ test "a passer-by whom one sensor sees doesn't cost a truck its call" {
   })
 }
 
+test "a restart doesn't make one sensor's word enough to cost a truck its place" {
+  with_server(() => {
+    checked_in = call_taco()
+    report(["north/a"], "OCCUPIED")
+    send_sigterm()
+    start_again()
+    report(["north/a"], "OCCUPIED")
+    wait(1s)
+    report(north, "EMPTY")
+    wait(1s)
+    expect sign_in("taco").starts_with("OK truck taco\nCALLED {checked_in} north ")
+  })
+}
+
 test "a restart without a bay withdraws the call to it" {
   with_server(() => {
     checked_in = call_taco()
