@@ -638,6 +638,38 @@ test "a restart doesn't make one sensor's word enough to cost a truck its place"
   })
 }
 
+test "a restart changes no driver's status, in whatever order the sensors return" (seed: u64) {
+  sensors = ["north/a", "north/b", "north/c"]
+  with_server(sensors: sensors, () => {
+    var rng = random.new(seed)
+    for name in ["taco", "pho"] { _ = join_line(name) }
+    report(sensors, "EMPTY")
+    var sights: Map<Text, Text> = Map.of(sensors, name => (name, "EMPTY"))
+    for _ in 0..rng.below(6) {
+      name = sensors[rng.below(3)]
+      sights[name] = ["OCCUPIED", "OCCUPIED", "EMPTY"][rng.below(3)]
+      report([name], sights[name])
+    }
+
+    // A sensor repeats its report every few seconds.
+    var names = sights.keys()
+    for name in names { report([name], sights[name]) }
+    for name in ["taco", "pho"] { _ = heard_by(name) }
+    for name in ["taco", "pho"] { close(name) }
+    statuses = ["taco", "pho"].map(name => sign_in(name))
+
+    if rng.below(2) == 0 { send_sigterm() } else { power_loss() }
+    start_again()
+    rng.shuffle(edit names)
+    for name in names {
+      report([name], sights[name])
+      wait(1s)
+    }
+
+    expect ["taco", "pho"].map(name => sign_in(name)) == statuses
+  })
+}
+
 test "a restart without a bay withdraws the call to it" {
   with_server(() => {
     checked_in = call_taco()
