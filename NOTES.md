@@ -15,7 +15,7 @@
 6. A device can only speak for itself, and only a dispatcher can watch the line or remove another's truck.
 
 ## Other rules
-- A truck has pulled in once every sensor that isn't silent sees a vehicle in the bay that it was called to. While they disagree, its call just stands.
+- A truck has pulled in once every sensor that isn't silent sees a vehicle in the bay that it was called to. While they disagree, or one hasn't reported since the server started, its call just stands.
 - A call lapses only when its time is up and the bay is known to be empty. The dispatcher sees a count of each truck's missed calls.
 - If the sensors never agreed that a truck was there, or the server was down for its whole visit, its call lapses and it's still in line. Its driver or the dispatcher takes it out.
 - A truck's visit ends when its bay is empty again. To come back, it checks in at the end of the line.

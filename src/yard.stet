@@ -194,7 +194,9 @@ spec fn keeps_call(truck: Truck, bays: Map<Text, View>, now: Moment) -> Bool {
   truck.stage is :called(bay, _) and bays.has(bay) and not lapses(truck, bays, now)
 }
 
-spec fn sees_vehicle(view: View) -> Bool { view.occupied.size > 0 and view.empty.size == 0 }
+spec fn sees_vehicle(view: View) -> Bool {
+  view.have_all_reported and view.occupied.size > 0 and view.empty.size == 0
+}
 
 spec fn is_next(truck: Truck, trucks: Map<Text, Truck>, connected: Set<Text>) -> Bool {
   every name, other in trucks {
