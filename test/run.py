@@ -41,10 +41,17 @@ class Device:
         return words
 
 
+def limit_files():
+    """These are Linux's default limits."""
+    resource.setrlimit(resource.RLIMIT_NOFILE, (1024, 4096))
+
+
 @contextlib.contextmanager
 def running_server():
     options = ["--listen", f"127.0.0.1:{PORT}", "--devices", "devices", "--stale-after", "5m"]
-    server = subprocess.Popen([os.environ["PROGRAM"], *options], stdout=subprocess.PIPE, text=True)
+    server = subprocess.Popen(
+        [os.environ["PROGRAM"], *options], stdout=subprocess.PIPE, text=True, preexec_fn=limit_files
+    )
     try:
         assert server.stdout.readline().startswith("listening on")
         yield server
