@@ -22,6 +22,7 @@ pub const options: listener.Options = listener.Options {
   idle_timeout: hello_timeout,
   request_read_timeout: 10s,
   shutdown_timeout: 4s,
+  files_per_connection: 0,
 }
 
 pub fn handle_connection(
