@@ -71,6 +71,7 @@ STAGE is `waiting`, `called bay until` or `loading bay`. A bay that no truck has
 - A new call is to a clear bay, for a connected truck and for exactly the call time, and no connected truck that checked in earlier is left waiting. After each round, no clear bay is idle while a connected truck waits.
 - In a round, a call to a bay that still exists lapses exactly when its time is up and the bay is clear. Each lapse adds one to the truck's missed calls, and no command or withdrawal does.
 - A truck's ticket and check-in time never change while it's in line. Checking in, leaving, being removed and giving a bay back each affect only the truck that's named.
+- Only a device's command, a round or a shutdown changes the saved line.
 - Unless it leaves or is removed, a truck drops out of line only when it had pulled into a bay that's now clear. Until then the bay stays its own, unless it gives the bay back.
 
 **A call that was slow to save.**
@@ -79,7 +80,7 @@ STAGE is `waiting`, `called bay until` or `loading bay`. A bay that no truck has
 
 **Sensors and alerts.**
 - A bay is clear exactly when every sensor's latest report is fresh, says empty, and came after any of them last saw a vehicle.
-- The roster lists each sensor of the devices file under its bay, and a bay's sensors start out silent.
+- The roster lists each sensor of the devices file under its bay, a bay's sensors start out silent, and a snapshot has every bay that the server keeps.
 - For each bay in a snapshot, the board has an alert that names the silent sensors exactly when there are some, and another that names both sides exactly when two of them disagree. It calls the bay free exactly when it's clear and no truck has it.
 
 **What devices may do and see.**
@@ -94,9 +95,10 @@ The proofs take the libraries on trust, including the store, the listener and th
 A saved line is refused as it's read if a bay has two trucks, or a ticket was never issued.
 
 ## What's only tested
-- Tokens, TLS, timeouts, and which connections count as live or replaced.
-- That a snapshot has every bay with all of its sensors, and just the connected devices. That it's up to date, even after a slow disk has paused the server, and that a report goes stale on time even if it waited unread.
-- That rounds run, with the right time and options, and that a connection wakes to send its news.
+- Tokens, TLS, timeouts, and which connections count as live or replaced, in whatever order their lines arrive.
+- That the server keeps each of the roster's bays with all of its sensors, and that a snapshot has just the connected devices. That it's up to date, even after a slow disk has paused the server, and that a report goes stale on time even if it waited unread.
+- That rounds run, with the right time, options, snapshot and list of announced calls, and that a connection wakes to send its news.
+- That a shutdown withdraws just the calls that weren't announced.
 - The wording of the lines, the board's rows for trucks, and that nothing else is sent.
 - That the line and its calls survive crashes and a full disk.
 

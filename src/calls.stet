@@ -54,7 +54,10 @@ fn run_round(call_time: Duration) {
   claim before announce_calls() { last saved.change(_) returned _ }
   claim before announce_calls() { last listener.is_stopping() returned false }
 
-  Published.refresh(database.state().yard)  // A save that seemed to fail may have gone through.
+  // A save that seemed to fail may have gone through, so each round first refreshes what's shown.
+  claim before Published.yard() { Published.refresh(_) called }
+
+  Published.refresh(database.state().yard)
   shown = Published.yard()
   seen = live.snapshot()
 

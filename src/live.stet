@@ -135,6 +135,7 @@ pub fn snapshot() -> Snapshot {
 }
 
 fn State.snapshot(self, now: MonotonicTime) -> Snapshot {
+  claim every name in @bays.keys() { result.bays.has(name) }
   claim every name, view in result.bays { view == @bays.at(name).view(now, @stale_after) }
 
   Snapshot {

@@ -43,6 +43,10 @@ claim never uses yard.Yard.advance except [calls.advance]
 claim never uses Published.announce except [calls.announce_calls]
 claim never uses calls.announce_calls except [calls.run_round]
 
+// Nothing else changes the saved line.
+claim never uses saved.change except [talk.run, calls.run_round, calls.withdraw_unheard_calls]
+claim never uses saved_state.Database.change except [saved.change]
+
 // The exit code is 2 for a bad option, 3 if the data is in use, 4 if it's damaged, and 1 for any
 // other failure.
 fn main() {

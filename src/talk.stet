@@ -69,10 +69,13 @@ fn serve_device(edit connection: listener.Connection, opening: live.Opening, dev
 
   // A new connection starts from a blank screen, so a driver who reconnects is sent any call again.
   // After that, each update starts from the one before.
-  claim before screens.updates(from, to) {
-    (last screens.current(own) returned latest and own == device and identical(to, latest))
-      and ((screens.updates never called and from is :blank)
-        or (last screens.updates(_, sent) returned _ and identical(from, sent)))
+  claim before screens.updates(from, _) {
+    (screens.updates never called and from is :blank)
+      or (last screens.updates(_, sent) returned _ and identical(from, sent))
+  }
+
+  claim before screens.updates(_, to) {
+    last screens.current(own) returned latest and own == device and identical(to, latest)
   }
 
   // The server never waits for a device without having sent it the latest update.
