@@ -2,9 +2,11 @@
 
 ## Open questions about the spec
 - **Should a connected truck that ignores its call go on being called?** The spec gives a free bay to the connected truck that has waited longest, and has the dispatcher remove no-shows. So a lapsed call costs a truck nothing, and if it's still connected it's called again. With no dispatcher watching, it can tie up one bay for as long as it stays connected.
-- **Who pulled in?** A sensor can't tell one vehicle from another, so a vehicle in a bay is taken for the truck that was called there. If it's someone else, the called driver has to say so before that vehicle leaves, or their visit ends with it.
+- **Who pulled in?** A sensor can't tell one vehicle from another, so a vehicle in a bay is taken for the truck that was called there. If it's someone else, the called driver has to say so before that vehicle leaves, or their visit ends with it. A driver with no signal can't, and comes back to find their place gone. The alternative is to keep such a truck in line, even though it may have loaded. BLOCKED is taken on trust too, so a driver who has loaded can use it to keep their place.
+- **Should a truck count as pulled in while one of its bay's sensors is silent?** It does if all the others see a vehicle, so a passer-by can then cost it its place. The alternative is to need every sensor, and then a truck that loads while one is down stays in line and is called again.
 - **Should the line be emptied overnight?** The spec doesn't say so, and it isn't. A truck that checked in and went home is first the next morning, unless the dispatcher removes it.
 - **Should a call that nobody heard survive a crash?** A saved call is withdrawn if it has become wrong before it's announced, or if the server is shut down. If the server crashes first, or can't save that withdrawal, it can't tell the call from one that was heard. So the call stands, as rule 3 asks, and its driver may find the bay taken.
+- **Does the server have to keep up while its disk takes seconds to save, or is full?** It can miss a whole visit then, and a device isn't attended to while its own command is saved (see Other rules). No bay is freed early, but one can stand idle for a call's length, and a brief alert can go unseen. The alternative is to follow visits in memory, and to save commands beside the connection, so that news could come before their OK.
 
 ## Rules that must always hold
 1. A bay is never given to two trucks at once.
@@ -30,7 +32,7 @@
 - A call's end is a time on the server's clock, so setting that clock moves it. That doesn't affect the order of the line, or how fresh a report is.
 - A call is saved before anyone hears of it. If by then it has ended, its bay isn't clear, its truck has hung up, or a truck that has waited longer is back, the call is withdrawn unheard and doesn't count as missed. Its time runs from before the save, so `--call-time` has to be longer than a save takes.
 - While a round of calls is being saved, the server doesn't follow trucks in or out of their bays. So on a very slow disk it can miss a whole visit, or a truck that pulls in after its call's end, and that truck stays in line. Alerts go on.
-- While a device's own command is being saved, it's sent no news and counts as connected. So a driver can hear of a call late, as on a slow network, and the call stands.
+- While a device's own command is being saved, it's sent no news and counts as connected. So a driver can hear of a call late, or be called just after hanging up, and the call stands. A dispatcher hears an alert late, or not at all if it has ended.
 - Now and then the store pauses the whole server for a few syncs, which a slow disk makes noticeable. After a pause of a second or more, the server reads what has arrived before it calls anyone. A report that's read just after such a pause counts as made just before it, so its sensor may be silent until it reports again. A pause also counts toward the 10 s for a HELLO.
 - Nobody is called once a shutdown has begun. On a slow disk, it takes up to 10 s longer, to withdraw any call that wasn't announced.
 - While the disk can't be written, nobody is called and no bay changes hands.

@@ -35,7 +35,7 @@ It prints:
     CALLED 2027-01-06T06:00:00.120Z north 2027-01-06T06:05:00.250Z
 
 ## The protocol
-Each message is one line of words. A device begins with `HELLO token`, and is answered `OK role name`. After that, each command gets `OK` or `ERR reason`, in order, and news may arrive between the replies. Times are in UTC.
+Each message is one line of words. A device begins with `HELLO token`, and is answered `OK role name`. After that, each command gets `OK` or `ERR reason`, in order, and news may arrive between the replies. Times are in UTC. A sensor should wait for that answer before it reports, since the server can't know how long a connection took to reach it.
 
 | Who | Command | Meaning |
 |-|-|-|
