@@ -500,7 +500,7 @@ test "whatever fails, a call that was heard isn't given to another truck" {
     _ = sign_in("north/b")
     heard = simulate(() => {
       _ = send("north/b", "EMPTY")
-      heard_by("taco")
+      heard_by("taco").replace("BYE shutdown\n", "")  // One of the faults is a SIGTERM.
     })
 
     power_loss()
