@@ -696,6 +696,71 @@ test "a driver who finds someone else in the bay keeps their place" {
   })
 }
 
+// ## A vehicle that may not be the called truck
+
+test "a van that comes and goes doesn't cost a driver with no signal their call" {
+  with_server(() => {
+    checked_in = call_taco()
+    close("taco")
+    call = sign_in("taco")
+    close("taco")
+    report(north, "OCCUPIED")
+    wait(1s)
+    board = sign_in("dana")
+    expect board.contains("TRUCK taco 1 {checked_in} offline 0 called north ")
+    expect board.contains("BAY north called taco\n")
+
+    report(north, "EMPTY")
+    expect heard_by("pho") == ""
+    expect sign_in("taco") == call
+  })
+}
+
+test "a driver who reconnects while a vehicle is in their bay is loading, and can give it back" {
+  with_server(() => {
+    checked_in = call_taco()
+    close("taco")
+    report(north, "OCCUPIED")
+    wait(1s)
+    expect untimed(sign_in("taco") + heard_by("taco"))
+      == "OK truck taco\nCALLED TIME north TIME\nLOADING TIME north\n"
+    expect send("taco", "BLOCKED north") == "OK\nWAITING {checked_in} 1\n"
+
+    report(north, "EMPTY")
+    expect heard_by("taco").starts_with("CALLED {checked_in} north ")
+    expect untimed(heard_by("pho")) == "WAITING TIME 2\nWAITING TIME 1\n"
+  })
+}
+
+// Leaves a vehicle in north, past the end of the call to taco, who has hung up. Returns taco's
+// check-in time.
+fn outstay_call() -> Text {
+  checked_in = call_taco()
+  close("taco")
+  report(north, "OCCUPIED")
+  wait(5s)
+  board = sign_in("dana")
+  expect board.contains("TRUCK taco 1 {checked_in} offline 0 called north ")
+  expect board.contains("BAY north called taco\n")
+  checked_in
+}
+
+test "a call to a driver with no signal lapses only once the vehicle in the bay has gone" {
+  with_server(settings: ["--call-time", "3s"], () => {
+    checked_in = outstay_call()
+    report(north, "EMPTY")
+    expect untimed(heard_by("pho")) == "CALLED TIME north TIME\n"
+    expect heard_by("dana").contains("TRUCK taco 1 {checked_in} offline 1 waiting\n")
+  })
+}
+
+test "a driver who reconnects after their call's end is loading if the vehicle is still there" {
+  with_server(settings: ["--call-time", "3s"], () => {
+    checked_in = outstay_call()
+    expect (sign_in("taco") + heard_by("taco")).ends_with("LOADING {checked_in} north\n")
+  })
+}
+
 // ## Calls that lapse
 
 // Lets time pass, while these sensors go on reporting an empty bay and these trucks stay connected.
