@@ -87,6 +87,14 @@ fn advance(edit yard: Yard, shown: Yard, seen: Snapshot, now: Moment, call_time:
     }
   }
 
+  // Whatever the sensors say, a driver with no signal who wasn't loading stays in line, and doesn't
+  // begin a visit whose end would take them out of it.
+  claim every name, was in (old yard).trucks {
+    if was.stage is not :loading(_) and not seen.connected.has(name) {
+      yard.trucks.get(name) is some(truck) and truck.stage is not :loading(_)
+    }
+  }
+
   yard.withdraw_unheard_calls(shown)
   yard.advance(seen.connected, seen.bays, now, call_time)
 }

@@ -139,7 +139,8 @@ pub fn Yard.advance(
       :waiting => truck.stage is not :loading(_)
       :loading(_) => truck.stage == was.stage
       :called(bay, until) => if bays.get(bay) is some(view) and (now < until or not view.is_clear) {
-        truck.stage == if sees_vehicle(view) { :loading(bay) } else { was.stage }
+        truck.stage
+          == if sees_vehicle(view) and connected.has(name) { :loading(bay) } else { was.stage }
       } else {
         truck.stage is not :loading(_)
       }

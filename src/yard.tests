@@ -53,7 +53,8 @@ fn Model.advance(edit self, connected: Set<Text>) {
       if @is_empty(bay) and @second >= entry.called_at + call_seconds {
         Entry { ..entry, bay: none, misses: entry.misses + 1 }
       } else {
-        Entry { ..entry, has_pulled_in: entry.has_pulled_in or @is_occupied(bay) }
+        pulls_in = @is_occupied(bay) and connected.has(entry.name)
+        Entry { ..entry, has_pulled_in: entry.has_pulled_in or pulls_in }
       }
     )
   }
