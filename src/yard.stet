@@ -33,11 +33,13 @@ fn Truck.has_missed_call(self, bays: Map<Text, View>, now: Moment) -> Bool {
   @is_out_of_time(now) and @has_clear_bay(bays)
 }
 
-fn Truck.next_stage(self, bays: Map<Text, View>, now: Moment) -> Stage {
+// The sensors can't say whose vehicle they see, and a driver with no signal can't say that it's
+// someone else's.
+fn Truck.next_stage(self, is_connected: Bool, bays: Map<Text, View>, now: Moment) -> Stage {
   :called(bay, _) = @stage else return @stage
   view = bays.get(bay) else return :waiting  // The server was restarted without this bay.
   if @has_missed_call(bays, now) { return :waiting }
-  if view.has_vehicle() { :loading(bay) } else { @stage }
+  if is_connected and view.has_vehicle() { :loading(bay) } else { @stage }
 }
 
 pub type Yard {
@@ -179,7 +181,7 @@ pub fn Yard.advance(
     }
   }
 
-  @follow_trucks(bays, now)
+  @follow_trucks(connected, bays, now)
   @fill_bays(connected, bays, now + call_time)
 }
 
@@ -205,11 +207,11 @@ spec fn is_next(truck: Truck, trucks: Map<Text, Truck>, connected: Set<Text>) ->
   }
 }
 
-fn Yard.follow_trucks(edit self, bays: Map<Text, View>, now: Moment) {
+fn Yard.follow_trucks(edit self, connected: Set<Text>, bays: Map<Text, View>, now: Moment) {
   claim every name, was in old @trucks { @trucks.has(name) == not was.has_left(bays) }
   claim every name, truck in @trucks {
     (old @trucks).get(name) is some(was)
-      and truck.stage == was.next_stage(bays, now)
+      and truck.stage == was.next_stage(connected.has(name), bays, now)
       and truck.missed_calls == was.missed_calls + if lapses(was, bays, now) { 1 } else { 0 }
   }
 
@@ -217,7 +219,8 @@ fn Yard.follow_trucks(edit self, bays: Map<Text, View>, now: Moment) {
   for name, truck in @trucks {
     if truck.has_left(bays) { continue }
     missed_calls = truck.missed_calls + if truck.has_missed_call(bays, now) { 1 } else { 0 }
-    staying[name] = Truck { ..truck, stage: truck.next_stage(bays, now), missed_calls }
+    stage = truck.next_stage(connected.has(name), bays, now)
+    staying[name] = Truck { ..truck, stage, missed_calls }
   }
 
   @trucks = staying
