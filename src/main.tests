@@ -761,6 +761,56 @@ test "a driver who reconnects after their call's end is loading if the vehicle i
   })
 }
 
+// Lets north/a's report go stale, while north/b goes on reporting this sight.
+fn silence_north_a(sight: Str) {
+  for _ in 0..3 {
+    wait(10s)
+    report(["north/b"], sight)
+  }
+}
+
+test "a passer-by doesn't cost a truck its call while the other sensor is silent" {
+  with_server(() => {
+    _ = call_taco()
+    silence_north_a("EMPTY")
+    for sight in ["OCCUPIED", "EMPTY"] {
+      report(["north/b"], sight)
+      wait(1s)
+    }
+
+    expect sign_in("dana").contains("BAY north called taco\nALERT north silent north/a\n")
+    report(north, "EMPTY")
+    for name in ["taco", "pho"] { expect heard_by(name) == "" }
+  })
+}
+
+test "a truck is loading once a silent sensor returns and sees it too" {
+  with_server(settings: ["--call-time", each("5m", "10s")], () => {
+    checked_in = call_taco()
+    report(["north/b"], "OCCUPIED")
+    silence_north_a("OCCUPIED")
+    expect heard_by("taco") == ""
+    report(["north/a"], "OCCUPIED")
+    expect heard_by("taco") == "LOADING {checked_in} north\n"
+
+    report(north, "EMPTY")
+    expect heard_by("taco") == "OUT\n"
+    expect untimed(heard_by("pho")) == "CALLED TIME north TIME\n"
+  })
+}
+
+test "a bay that no truck has is shown as held, and not occupied, while a sensor is silent" {
+  with_server(() => {
+    _ = call_taco()
+    for name in ["pho", "taco"] { _ = send(name, "LEAVE") }
+    silence_north_a("EMPTY")
+    report(["north/b"], "OCCUPIED")
+    expect sign_in("dana").contains("BAY north held\n")
+    report(["north/a"], "OCCUPIED")
+    expect heard_by("dana") == "GONE ALERT north silent\nBAY north occupied\n"
+  })
+}
+
 // ## Calls that lapse
 
 // Lets time pass, while these sensors go on reporting an empty bay and these trucks stay connected.
