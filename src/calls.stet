@@ -95,6 +95,13 @@ fn advance(edit yard: Yard, shown: Yard, seen: Snapshot, now: Moment, call_time:
     }
   }
 
+  // Whatever the other sensors say, the same goes for a driver whose bay has a silent one.
+  claim every name, was in (old yard).trucks {
+    if was.stage is :called(bay, _) and seen.bays.get(bay) is some(view) and view.silent.size > 0 {
+      yard.trucks.get(name) is some(truck) and truck.stage is not :loading(_)
+    }
+  }
+
   yard.withdraw_unheard_calls(shown)
   yard.advance(seen.connected, seen.bays, now, call_time)
 }

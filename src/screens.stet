@@ -178,6 +178,11 @@ fn bay_row(yard: Yard, bay: Str, view: View) -> Text {
   claim (result == "free")
     == (view.is_clear and every _, truck in yard.trucks { not truck.holds(bay) })
 
+  claim (result == "occupied")
+    == (view.has_vehicle()
+      and not view.is_clear
+      and every _, truck in yard.trucks { not truck.holds(bay) })
+
   if yard.holder_of(bay) is some(name) { return "{yard.trucks[name].stage.name} {name}" }
   if view.is_clear { "free" } else if view.has_vehicle() { "occupied" } else { "held" }
 }

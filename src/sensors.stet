@@ -59,6 +59,10 @@ pub fn Bay.view(self, now: MonotonicTime, stale_after: Duration) -> View {
       freshly_says(latest, :empty, now, stale_after) and @cleared_by.has(sensor)
     })
 
+  claim result.has_vehicle()
+    == (@reports.size > 0
+      and every _, latest in @reports { freshly_says(latest, :occupied, now, stale_after) })
+
   claim result.have_all_reported == (every _, latest in @reports { latest is not none })
 
   // Each sensor is listed under what it sees, or else as silent.

@@ -30,10 +30,12 @@ test "an `empty` from before the last sight of a vehicle doesn't count, even in 
   expect bay.view(at(5), stale_after).is_clear
 }
 
-test "a vehicle is there once the sensors that are still reporting all see it" {
-  bay = bay_after([("b", :empty, 0), ("a", :occupied, 10)])
+test "a vehicle is there only while every sensor freshly sees it" {
+  var bay = bay_after([("b", :empty, 0), ("a", :occupied, 10)])
   expect bay.view(at(10), stale_after).has_disagreement()
   expect not bay.view(at(10), stale_after).has_vehicle()
-  expect bay.view(at(30), stale_after).has_vehicle()
+  expect not bay.view(at(30), stale_after).has_vehicle()
+  bay.record("b", Report { sight: :occupied, at: at(30) })
+  expect bay.view(at(40) - 1us, stale_after).has_vehicle()
   expect not bay.view(at(40), stale_after).has_vehicle()
 }

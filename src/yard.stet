@@ -198,7 +198,7 @@ spec fn keeps_call(truck: Truck, bays: Map<Text, View>, now: Moment) -> Bool {
 }
 
 spec fn sees_vehicle(view: View) -> Bool {
-  view.have_all_reported and view.occupied.size > 0 and view.empty.size == 0
+  view.occupied.size > 0 and view.empty.size == 0 and view.silent.size == 0
 }
 
 spec fn is_next(truck: Truck, trucks: Map<Text, Truck>, connected: Set<Text>) -> Bool {

@@ -36,8 +36,7 @@ fn Model.is_empty(self, bay: Str) -> Bool {
 
 fn Model.is_occupied(self, bay: Str) -> Bool {
   fresh = @fresh(bay)
-  latest = sensor_names.filter_map(sensor => fresh.find_last_where(seen => seen.sensor == sensor))
-  latest.size > 0 and latest.all(at => fresh[at].is_occupied)
+  sensor_names.all(sensor => fresh.last_where(seen => seen.sensor == sensor)?.is_occupied == true)
 }
 
 fn Model.advance(edit self, connected: Set<Text>) {
