@@ -3,7 +3,6 @@
 ## Open questions about the spec
 - **Should a connected truck that ignores its call go on being called?** The spec gives a free bay to the connected truck that has waited longest, and has the dispatcher remove no-shows. So a lapsed call costs a truck nothing, and if it's still connected it's called again. With no dispatcher watching, it can tie up one bay for as long as it stays connected.
 - **Should BLOCKED be taken on trust?** It is, so a driver who has loaded can use it to keep their place.
-- **Should a truck count as pulled in while one of its bay's sensors is silent?** It does if all the others see a vehicle, so a passer-by can then cost it its place. The alternative is to need every sensor, and then a truck that loads while one is down stays in line and is called again.
 - **Should the line be emptied overnight?** The spec doesn't say so, and it isn't. A truck that checked in and went home is first the next morning, unless the dispatcher removes it.
 - **Should a call that nobody heard survive a crash?** A saved call is withdrawn if it has become wrong before it's announced, or if the server is shut down. If the server crashes first, or can't save that withdrawal, it can't tell the call from one that was heard. So the call stands, as rule 3 asks, and its driver may find the bay taken.
 - **Does the server have to keep up while its disk takes seconds to save, or is full?** It can miss a whole visit then, and a device isn't attended to while its own command is saved (see Other rules). No bay is freed early, but one can stand idle for a call's length, and a brief alert can go unseen. The alternative is to follow visits in memory, and to save commands beside the connection, so that news could come before their OK.
@@ -15,12 +14,13 @@
 4. Nobody is sent to a bay, and no truck's stay in one ends, until every sensor there has freshly reported it empty.
 5. The dispatcher is told of every silent or disagreeing sensor.
 6. A device can only speak for itself, and only a dispatcher can watch the line or remove another's truck.
-7. My call never turns into LOADING while I'm disconnected.
+7. My call never turns into LOADING while I'm disconnected, or while a sensor at my bay is silent.
 
 ## Other rules
-- A truck has pulled in once every sensor that isn't silent sees a vehicle in the bay that it was called to, while its device is connected. Until then its call just stands, even past its end. While a sensor hasn't reported since the server started, no truck pulls in.
+- A called truck has pulled in only when every sensor of its bay freshly sees a vehicle and its device is connected, both at once. Until then its call just stands, and the bay goes to nobody else. It can pull in past the call's end.
+- A truck that's loading stays so if it loses signal, a sensor goes silent or the server restarts.
 - A call lapses only when its time is up and the bay is known to be empty. The dispatcher sees a count of each truck's missed calls.
-- If the sensors never agreed that a truck was there, or the server was down for its whole visit, its call lapses and it's still in line. Its driver or the dispatcher takes it out.
+- If a truck loads without being taken to have pulled in, or the server was down for its whole visit, its call lapses and it's still in line. Its driver or the dispatcher takes it out.
 - A truck's visit ends when its bay is empty again. To come back, it checks in at the end of the line.
 - Nobody can override a sensor. To retire a broken one, or to add or revoke any device, edit the devices file and restart.
 - After a restart every sensor is silent until it reports. If a bay is gone from the file, a truck that was called to it waits again, and one that was loading there stays until it leaves or is removed.

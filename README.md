@@ -63,7 +63,7 @@ The errors are `not-in-line`, `not-your-bay` and `try-later`, which means that t
     ALERT bay silent sensor…
     ALERT bay disagree occupied=sensor,… empty=sensor,…
 
-STAGE is `waiting`, `called bay until` or `loading bay`. A bay that no truck has is `occupied` if the sensors see a vehicle, and `held` if they haven't all agreed either way. A row ends with `GONE TRUCK name`, `GONE ALERT bay silent` or `GONE ALERT bay disagree`.
+STAGE is `waiting`, `called bay until` or `loading bay`. A bay that no truck has is `occupied` if every sensor there freshly sees a vehicle, and `held` if one is silent or they haven't all agreed either way. A row ends with `GONE TRUCK name`, `GONE ALERT bay silent` or `GONE ALERT bay disagree`.
 
 ## What's proved
 **The line.** A *round* is one pass of the rules, on one snapshot of the sensors and connections.

@@ -48,9 +48,8 @@ pub fn Bay.record(edit self, sensor: Str, report: Report) {
 pub data View {
   occupied: List<Text>,
   empty: List<Text>,
-  silent: List<Text>,       // Their last report is stale, or they've made none.
-  is_clear: Bool,           // Every sensor has freshly reported that the bay is empty.
-  have_all_reported: Bool,  // Every sensor has reported since the server started.
+  silent: List<Text>,  // Their last report is stale, or they've made none.
+  is_clear: Bool,      // Every sensor has freshly reported that the bay is empty.
 }
 
 pub fn Bay.view(self, now: MonotonicTime, stale_after: Duration) -> View {
@@ -62,8 +61,6 @@ pub fn Bay.view(self, now: MonotonicTime, stale_after: Duration) -> View {
   claim result.has_vehicle()
     == (@reports.size > 0
       and every _, latest in @reports { freshly_says(latest, :occupied, now, stale_after) })
-
-  claim result.have_all_reported == (every _, latest in @reports { latest is not none })
 
   // Each sensor is listed under what it sees, or else as silent.
   claim every sensor, latest in @reports {
@@ -81,14 +78,7 @@ pub fn Bay.view(self, now: MonotonicTime, stale_after: Duration) -> View {
   // A bay is never called clear while a sensor sees a vehicle or is silent.
   claim if result.is_clear { result.occupied.is_empty() and result.silent.is_empty() }
 
-  var view = View {
-    occupied: [],
-    empty: [],
-    silent: [],
-    is_clear: not @reports.is_empty(),
-    have_all_reported: true,
-  }
-
+  var view = View { occupied: [], empty: [], silent: [], is_clear: not @reports.is_empty() }
   for sensor, report in @reports {
     sight = fresh_sight(report, now, stale_after)
     match sight {
@@ -98,7 +88,6 @@ pub fn Bay.view(self, now: MonotonicTime, stale_after: Duration) -> View {
     }
 
     if sight != :empty or not @cleared_by.has(sensor) { view.is_clear = false }
-    if report is none { view.have_all_reported = false }
   }
 
   view
@@ -118,10 +107,9 @@ fn fresh_sight(latest: Report?, now: MonotonicTime, stale_after: Duration) -> Si
   if now - report.at < stale_after { report.sight } else { none }
 }
 
-// One sensor isn't believed against another, since it may only have seen someone walk by. Nor is
-// it believed for being the first to reconnect after a restart.
+// No sensor is believed without all the others, since it may only have seen someone walk by.
 pub fn View.has_vehicle(self) -> Bool {
-  @have_all_reported and not @occupied.is_empty() and @empty.is_empty()
+  not @occupied.is_empty() and @empty.is_empty() and @silent.is_empty()
 }
 
 pub fn View.has_disagreement(self) -> Bool { not @occupied.is_empty() and not @empty.is_empty() }

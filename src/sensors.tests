@@ -20,7 +20,7 @@ test "a report goes stale exactly at the limit" {
   bay = bay_after([("a", :empty, 0), ("b", :empty, 10)])
   expect bay.view(at(30) - 1us, stale_after).is_clear
   expect bay.view(at(30), stale_after)
-    == View { occupied: [], empty: ["b"], silent: ["a"], is_clear: false, have_all_reported: true }
+    == View { occupied: [], empty: ["b"], silent: ["a"], is_clear: false }
 }
 
 test "an `empty` from before the last sight of a vehicle doesn't count, even in the same instant" {

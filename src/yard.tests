@@ -141,7 +141,7 @@ test "a truck that checks in after the clock is set back doesn't jump the line" 
   var yard = Yard()
   yard.check_in("taco", moment(3600))
   yard.check_in("pho", moment(0))
-  clear = View { occupied: [], empty: ["a"], silent: [], is_clear: true, have_all_reported: true }
+  clear = View { occupied: [], empty: ["a"], silent: [], is_clear: true }
   yard.advance(Set.of(["taco", "pho"]), Map.of_pairs([("north", clear)]), moment(1), 5m)
   expect yard.holder_of("north") == "taco"
 }
