@@ -3,7 +3,7 @@ import random
 import tasks
 import time
 import server/scenarios {
-  checkpoint, close, power_loss, run_command, send_sigterm, set_disk_fault, start, wait,
+  checkpoint, close, kill, power_loss, run_command, send_sigterm, set_disk_fault, start, wait,
   write_bytes, write_bytes_until, write_file,
 }
 
@@ -630,11 +630,11 @@ test "a restart doesn't make one sensor's word enough to cost a truck its place"
     report(["north/a"], "OCCUPIED")
     send_sigterm()
     start_again()
+    expect sign_in("taco").starts_with("OK truck taco\nCALLED {checked_in} north ")
     report(["north/a"], "OCCUPIED")
     wait(1s)
     report(north, "EMPTY")
-    wait(1s)
-    expect sign_in("taco").starts_with("OK truck taco\nCALLED {checked_in} north ")
+    expect heard_by("taco") == ""
   })
 }
 
@@ -660,12 +660,15 @@ test "a restart changes no driver's status, in whatever order the sensors return
 
     if rng.below(2) == 0 { send_sigterm() } else { power_loss() }
     start_again()
+    connected = ["taco", "pho"].filter(_ => rng.below(2) == 0)
+    for name in connected { _ = sign_in(name) }
     rng.shuffle(edit names)
     for name in names {
       report([name], sights[name])
       wait(1s)
     }
 
+    for name in connected { close(name) }
     expect ["taco", "pho"].map(name => sign_in(name)) == statuses
   })
 }
@@ -808,6 +811,47 @@ test "a bay that no truck has is shown as held, and not occupied, while a sensor
     expect sign_in("dana").contains("BAY north held\n")
     report(["north/a"], "OCCUPIED")
     expect heard_by("dana") == "GONE ALERT north silent\nBAY north occupied\n"
+  })
+}
+
+fn expect_visit_to_end() {
+  report(north, "EMPTY")
+  expect untimed(heard_by("pho")) == "CALLED TIME north TIME\n"
+  expect heard_by("dana").contains("GONE TRUCK taco\n")
+}
+
+test "a truck that's loading stays so when it loses signal and a sensor goes silent" {
+  with_server(() => {
+    _ = load_taco()
+    close("taco")
+    silence_north_a("OCCUPIED")
+    expect sign_in("dana").contains("BAY north loading taco\nALERT north silent north/a\n")
+    expect_visit_to_end()
+  })
+}
+
+test "a truck that's loading stays so after a crash, though it doesn't reconnect" {
+  with_server(() => {
+    _ = load_taco()
+    kill()
+    start_again()
+    _ = sign_in("pho")
+    report(north, "OCCUPIED")
+    wait(1s)
+    expect sign_in("dana").contains("BAY north loading taco\n")
+    expect_visit_to_end()
+  })
+}
+
+test "a van is taken for a truck only until its device has been quiet for a minute" {
+  with_server(settings: ["--stale-after", "5m"], () => {
+    _ = call_taco()
+    expect send("taco", "PING") == "OK\n"
+    (quiet_for, stage) = each((58s, "loading"), (60s, "called"))
+    wait(quiet_for)
+    report(north, "OCCUPIED")
+    wait(1s)
+    expect sign_in("dana").contains("BAY north {stage} taco\n")
   })
 }
 
