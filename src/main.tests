@@ -1037,6 +1037,23 @@ test "a driver who reconnects and checks in at once hears their call, though the
   })
 }
 
+test "a van doesn't cost a driver their place who hung up while their command was being saved" {
+  with_server(() => {
+    checked_in = call_taco()
+    _ = sign_in("gyro")
+    set_disk_fault(:slow(sync_time))
+    expect send("gyro", "CHECKIN") == ""
+    expect send("taco", "CHECKIN") == ""
+    close("taco")
+    report(north, "OCCUPIED")
+    set_disk_fault(:ok)
+    wait_for_disk()
+    report(north, "EMPTY")
+    expect heard_by("pho") == ""
+    expect sign_in("taco").starts_with("OK truck taco\nCALLED {checked_in} north ")
+  })
+}
+
 test "a dispatcher who removes several trucks at once hears an alert before they're all saved" {
   with_server(() => {
     for name in ["taco", "pho", "gyro"] { _ = join_line(name) }
