@@ -1054,6 +1054,38 @@ test "a van doesn't cost a driver their place who hung up while their command wa
   })
 }
 
+test "whatever is being saved, a call outlasts a van that comes after a hang-up" (seed: u64) {
+  with_server(settings: ["--stale-after", "10m"], () => {
+    var rng = random.new(seed)
+    _ = call_taco()
+    for name in ["gyro", "north/a", "north/b"] { _ = sign_in(name) }
+    close("taco")
+    call = sign_in("taco")
+
+    set_disk_fault(:slow([1ms, 700ms, 3s][rng.below(3)]), optional: true)
+    for _ in 0..rng.below(6) {
+      (name, line) = [
+        ("gyro", "CHECKIN"),
+        ("gyro", "LEAVE"),
+        ("taco", "CHECKIN"),
+        ("taco", "BLOCKED south"),
+        ("taco", "PING"),
+      ][rng.below(5)]
+      _ = write_bytes(name, "{line}\n", 50ms)
+    }
+
+    close("taco")
+    for sight in ["OCCUPIED", "EMPTY"] {
+      wait(10ms * rng.below(600))
+      for name in north { expect ask(name, sight) == "OK\n" }
+    }
+
+    set_disk_fault(:ok)
+    wait_for_disk()
+    expect sign_in("taco") == call
+  })
+}
+
 test "a dispatcher who removes several trucks at once hears an alert before they're all saved" {
   with_server(() => {
     for name in ["taco", "pho", "gyro"] { _ = join_line(name) }
