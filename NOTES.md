@@ -33,7 +33,7 @@
 - A call's end is a time on the server's clock, so setting that clock moves it. That doesn't affect the order of the line, or how fresh a report is.
 - A call is saved before anyone hears of it. If by then it has ended, its bay isn't clear, its truck has hung up, or a truck that has waited longer is back, the call is withdrawn unheard and doesn't count as missed. Its time runs from before the save, so `--call-time` has to be longer than a save takes.
 - While a round of calls is being saved, the server doesn't follow trucks in or out of their bays. So on a very slow disk it can miss a whole visit, or a truck that pulls in after its call's end, and that truck stays in line. Alerts go on.
-- While a device's own command is being saved, it's sent no news and counts as connected. So a driver can hear of a call late, or be called just after hanging up, and the call stands. A dispatcher hears an alert late, or not at all if it has ended.
+- While a device's own command is being saved, it's sent no news and counts as connected. So a driver can hear of a call late, or be called just after hanging up, and the call stands. But their truck isn't taken to have pulled in until that save is over. A dispatcher hears an alert late, or not at all if it has ended.
 - Now and then the store pauses the whole server for a few syncs, which a slow disk makes noticeable. After a pause of a second or more, the server reads what has arrived before it calls anyone. A report that's read just after such a pause counts as made just before it, so its sensor may be silent until it reports again. A pause also counts toward the 10 s for a HELLO.
 - Nobody is called once a shutdown has begun. On a slow disk, it takes up to 10 s longer, to withdraw any call that wasn't announced.
 - While the disk can't be written, nobody is called and no bay changes hands.

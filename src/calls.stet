@@ -87,10 +87,10 @@ fn advance(edit yard: Yard, shown: Yard, seen: Snapshot, now: Moment, call_time:
     }
   }
 
-  // Whatever the sensors say, a driver with no signal who wasn't loading stays in line, and doesn't
-  // begin a visit whose end would take them out of it.
+  // Whatever the sensors say, a driver who may have no signal and wasn't loading stays in line, and
+  // doesn't begin a visit whose end would take them out of it.
   claim every name, was in (old yard).trucks {
-    if was.stage is not :loading(_) and not seen.connected.has(name) {
+    if was.stage is not :loading(_) and (seen.saving.has(name) or not seen.connected.has(name)) {
       yard.trucks.get(name) is some(truck) and truck.stage is not :loading(_)
     }
   }
@@ -103,7 +103,7 @@ fn advance(edit yard: Yard, shown: Yard, seen: Snapshot, now: Moment, call_time:
   }
 
   yard.withdraw_unheard_calls(shown)
-  yard.advance(seen.connected, seen.bays, now, call_time)
+  yard.advance(seen.connected, seen.saving, seen.bays, now, call_time)
 }
 
 // Looks at the devices and the clock again, since they may have changed during the save.

@@ -53,7 +53,7 @@ pub fn keep_time() {
 
 // The newest connection that a device has signed in on. It's remembered once it has closed, since
 // an older one's lines may still be on their way.
-data Link { connection_id: Int, is_open: Bool }
+data Link { connection_id: Int, is_open: Bool, is_saving: Bool = false }
 
 // A connection that opens later gets a higher id, even if their times tie.
 pub data Opening { connection_id: Int, at: MonotonicTime }
@@ -93,6 +93,13 @@ fn end_session(name: Str, connection_id: Int) {
   })
 }
 
+pub fn Session.set_saving(self, is_saving: Bool) {
+  shared_state.change(Live, (state, _) => {
+    edit link = state.links.at_to_edit(@name)
+    if link.connection_id == @connection_id { link.is_saving = is_saving }
+  })
+}
+
 pub fn Session.is_replaced(self) -> Bool {
   shared_state.read(Live, state => state.links.at(@name).connection_id != @connection_id)
 }
@@ -126,6 +133,7 @@ fn arrival_time() -> MonotonicTime {
 // What the devices show of the yard, at one moment.
 pub data Snapshot {
   connected: Set<Text>,
+  saving: Set<Text>,      // Their own command is being saved, so they may have hung up unnoticed.
   bays: Map<Text, View>,  // In the order of their names.
 }
 
@@ -135,11 +143,14 @@ pub fn snapshot() -> Snapshot {
 }
 
 fn State.snapshot(self, now: MonotonicTime) -> Snapshot {
+  claim every name in result.connected { @links.at(name).is_open }
+  claim every name in @links.keys() { result.saving.has(name) == @links.at(name).is_saving }
   claim every name in @bays.keys() { result.bays.has(name) }
   claim every name, view in result.bays { view == @bays.at(name).view(now, @stale_after) }
 
   Snapshot {
     connected: Set.of(@links.keys().filter(name => @links.at(name).is_open)),
+    saving: Set.of(@links.keys().filter(name => @links.at(name).is_saving)),
     bays: Map.of(@bays.keys().sorted(), name => (name, @bays.at(name).view(now, @stale_after))),
   }
 }

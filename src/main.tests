@@ -1054,6 +1054,18 @@ test "a van doesn't cost a driver their place who hung up while their command wa
   })
 }
 
+test "a driver who stays connected is loading once their command has been saved" {
+  with_server(() => {
+    checked_in = call_taco()
+    _ = sign_in("gyro")
+    set_disk_fault(:slow(sync_time))
+    for name in ["gyro", "taco"] { expect send(name, "CHECKIN") == "" }
+    report(north, "OCCUPIED")
+    wait_for_disk()
+    expect receive("taco") == "OK\nLOADING {checked_in} north\n"
+  })
+}
+
 test "whatever is being saved, a call outlasts a van that comes after a hang-up" (seed: u64) {
   with_server(settings: ["--stale-after", "10m"], () => {
     var rng = random.new(seed)

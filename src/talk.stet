@@ -90,6 +90,11 @@ fn serve_device(edit connection: listener.Connection, opening: live.Opening, dev
     after listener.Connection.send(_, _) returned _ { listener.Connection.flush(_) returned _ }
   }
 
+  // A hang-up goes unnoticed during that wait, so the rounds are told of it first.
+  claim before saved.change(_) {
+    last live.Session.set_saving(_, is_saving) returned _ and is_saving
+  }
+
   session = live.begin_session(device.name, opening.connection_id)
     else return connection.send("BYE replaced\n")
 
@@ -127,8 +132,15 @@ fn serve_device(edit connection: listener.Connection, opening: live.Opening, dev
       protocol.parse_command(device.role, line) else return connection.send("BYE bad-command\n")
 
     // A sensor never waits for the disk, and its last reports have to count even if it has hung up.
-    if command is not :ping | :report(_) { connection.flush() }
-    connection.send("{reply_to(device, command)}\n")
+    needs_save = command is not :ping | :report(_)
+    if needs_save {
+      connection.flush()
+      session.set_saving(true)
+    }
+
+    reply = reply_to(device, command)
+    if needs_save { session.set_saving(false) }
+    connection.send("{reply}\n")
   }
 }
 

@@ -122,10 +122,12 @@ pub fn Yard.give_back(edit self, name: Str, bay: Str) fails Refusal {
 
 // ## Calls
 
-// Follows the trucks into and out of their bays, and then calls a truck to each free one.
+// Follows the trucks into and out of their bays, and then calls a truck to each free one. The
+// trucks in `saving` may have hung up unnoticed. That can waste a call, but mustn't cost a place.
 pub fn Yard.advance(
   edit self,
   connected: Set<Text>,
+  saving: Set<Text>,
   bays: Map<Text, View>,
   now: Moment,
   call_time: Duration,
@@ -141,8 +143,8 @@ pub fn Yard.advance(
       :waiting => truck.stage is not :loading(_)
       :loading(_) => truck.stage == was.stage
       :called(bay, until) => if bays.get(bay) is some(view) and (now < until or not view.is_clear) {
-        truck.stage
-          == if sees_vehicle(view) and connected.has(name) { :loading(bay) } else { was.stage }
+        pulls_in = sees_vehicle(view) and connected.has(name) and not saving.has(name)
+        truck.stage == if pulls_in { :loading(bay) } else { was.stage }
       } else {
         truck.stage is not :loading(_)
       }
@@ -181,7 +183,7 @@ pub fn Yard.advance(
     }
   }
 
-  @follow_trucks(connected, bays, now)
+  @follow_trucks(connected.difference(saving), bays, now)
   @fill_bays(connected, bays, now + call_time)
 }
 

@@ -39,7 +39,7 @@ fn Model.is_occupied(self, bay: Str) -> Bool {
   sensor_names.all(sensor => fresh.last_where(seen => seen.sensor == sensor)?.is_occupied == true)
 }
 
-fn Model.advance(edit self, connected: Set<Text>) {
+fn Model.advance(edit self, connected: Set<Text>, saving: Set<Text>) {
   var line = List<Entry>()
   for entry in @line {
     bay = entry.bay else {
@@ -52,7 +52,7 @@ fn Model.advance(edit self, connected: Set<Text>) {
       if @is_empty(bay) and @second >= entry.called_at + call_seconds {
         Entry { ..entry, bay: none, misses: entry.misses + 1 }
       } else {
-        pulls_in = @is_occupied(bay) and connected.has(entry.name)
+        pulls_in = @is_occupied(bay) and connected.has(entry.name) and not saving.has(entry.name)
         Entry { ..entry, has_pulled_in: entry.has_pulled_in or pulls_in }
       }
     )
@@ -129,8 +129,9 @@ test "a long morning goes as the model says" (seed: u64) {
     if rng.below(2) == 0 {
       later = MonotonicTime.distant_past() + 1s * model.second
       views = Map.of_pairs(bays.map((key, value) => (key, value.view(later, 1s * stale_seconds))))
-      yard.advance(connected, views, moment(model.second), 1s * call_seconds)
-      model.advance(connected)
+      saving = connected.filter(_ => rng.below(4) == 0)
+      yard.advance(connected, saving, views, moment(model.second), 1s * call_seconds)
+      model.advance(connected, saving)
     }
 
     expect_same(yard, model)
@@ -142,6 +143,6 @@ test "a truck that checks in after the clock is set back doesn't jump the line" 
   yard.check_in("taco", moment(3600))
   yard.check_in("pho", moment(0))
   clear = View { occupied: [], empty: ["a"], silent: [], is_clear: true }
-  yard.advance(Set.of(["taco", "pho"]), Map.of_pairs([("north", clear)]), moment(1), 5m)
+  yard.advance(Set.of(["taco", "pho"]), Set(), Map.of_pairs([("north", clear)]), moment(1), 5m)
   expect yard.holder_of("north") == "taco"
 }
