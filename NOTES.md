@@ -1,11 +1,7 @@
 # Notes
 
 ## Open questions about the spec
-- **Should a connected truck that ignores its call go on being called?** The spec gives a free bay to the connected truck that has waited longest, and has the dispatcher remove no-shows. So a lapsed call costs a truck nothing, and if it's still connected it's called again. With no dispatcher watching, it can tie up one bay for as long as it stays connected.
-- **Should BLOCKED be taken on trust?** It is, so a driver who has loaded can use it to keep their place.
-- **Should the line be emptied overnight?** The spec doesn't say so, and it isn't. A truck that checked in and went home is first the next morning, unless the dispatcher removes it.
-- **Should a call that nobody heard survive a crash?** A saved call is withdrawn if it has become wrong before it's announced, or if the server is shut down. If the server crashes first, or can't save that withdrawal, it can't tell the call from one that was heard. So the call stands, as rule 3 asks, and its driver may find the bay taken.
-- **Does the server have to keep up while its disk takes seconds to save, or is full?** It can miss a whole visit then, and a device isn't attended to while its own command is saved (see Other rules). No bay is freed early, but one can stand idle for a call's length, and a brief alert can go unseen. The alternative is to follow visits in memory, and to save commands beside the connection, so that news could come before their OK.
+None.
 
 ## Rules that must always hold
 1. A bay is never given to two trucks at once.
@@ -19,7 +15,10 @@
 ## Other rules
 - A called truck has pulled in only when every sensor of its bay freshly sees a vehicle and its device is connected, both at once. Until then its call just stands, and the bay goes to nobody else. It can pull in past the call's end.
 - A truck that's loading stays so if it loses signal, a sensor goes silent or the server restarts.
-- A call lapses only when its time is up and the bay is known to be empty. The dispatcher sees a count of each truck's missed calls.
+- BLOCKED is taken on trust, so a driver who has loaded can use it to keep their place.
+- A call lapses only when its time is up and the bay is known to be empty. It counts as one missed call, which the dispatcher sees, and the truck is in its old place.
+- A connected truck that ignores its call is called again. Removing it is the dispatcher's job.
+- The line isn't emptied overnight.
 - If a truck loads without being taken to have pulled in, or the server was down for its whole visit, its call lapses and it's still in line. Its driver or the dispatcher takes it out.
 - A truck's visit ends when its bay is empty again. To come back, it checks in at the end of the line.
 - Nobody can override a sensor. To retire a broken one, or to add or revoke any device, edit the devices file and restart.
@@ -32,6 +31,10 @@
 - A line that isn't one of the device's commands, or is over 256 bytes, closes the connection.
 - A call's end is a time on the server's clock, so setting that clock moves it. That doesn't affect the order of the line, or how fresh a report is.
 - A call is saved before anyone hears of it. If by then it has ended, its bay isn't clear, its truck has hung up, or a truck that has waited longer is back, the call is withdrawn unheard and doesn't count as missed. Its time runs from before the save, so `--call-time` has to be longer than a save takes.
+- After a crash, a saved call stands, whether or not anyone heard it. So does one whose withdrawal a shutdown couldn't save.
+- The server needn't keep up while its disk takes seconds to save or is full, so long as no bay is freed early and nobody loses their place.
+- A pull-in is judged before it's saved, and shown afterward. So on a slow disk, LOADING can appear after a hang-up or a silence that came during that save.
+- BLOCKED counts only once it's saved. If it gets `try-later`, or waits behind the driver's own earlier command, a loading truck's visit can end first.
 - While a round of calls is being saved, the server doesn't follow trucks in or out of their bays. So on a very slow disk it can miss a whole visit, or a truck that pulls in after its call's end, and that truck stays in line. Alerts go on.
 - While a device's own command is being saved, it's sent no news and counts as connected. So a driver can hear of a call late, or be called just after hanging up, and the call stands. But their truck isn't taken to have pulled in until that save is over. A dispatcher hears an alert late, or not at all if it has ended.
 - Now and then the store pauses the whole server for a few syncs, which a slow disk makes noticeable. After a pause of a second or more, the server reads what has arrived before it calls anyone. A report that's read just after such a pause counts as made just before it, so its sensor may be silent until it reports again. A pause also counts toward the 10 s for a HELLO.

@@ -1,6 +1,6 @@
 # Commissary pickup call queue
 
-A TCP server that calls waiting food trucks to a commissary's loading bays. It keeps their places across reconnects and restarts, and frees a bay only when its sensors agree. NOTES.md has its rules and the open questions.
+A TCP server that calls waiting food trucks to a commissary's loading bays. It keeps their places across reconnects and restarts, and frees a bay only when its sensors agree. NOTES.md has its rules.
 
 ## Running it
 `stet build` writes the server to tmp/main, beside a stet-tls file that has to be copied along with it. The server needs a file of devices, each with a name, a role (1 for a truck, 2 for a sensor, 3 for a dispatcher) and a secret token. A sensor is named BAY/SENSOR, and that's how the server learns its bays.
@@ -65,10 +65,16 @@ The errors are `not-in-line`, `not-your-bay` and `try-later`, which means that t
 
 STAGE is `waiting`, `called bay until` or `loading bay`. A bay that no truck has is `occupied` if every sensor there freshly sees a vehicle, and `held` if one is silent or they haven't all agreed either way. A row ends with `GONE TRUCK name`, `GONE ALERT bay silent` or `GONE ALERT bay disagree`.
 
+## Limits
+The sensors can't say whose vehicle they see. So a called truck is taken to have pulled in only when every sensor of its bay freshly sees a vehicle and its device is connected, both at once.
+- A truck that really loads with no signal, or with a sensor down, stays in line until its driver leaves or the dispatcher removes it.
+- A stranger is still taken for a truck whose device counts as connected, which it can for a minute after losing signal. That truck loses its place unless its driver's BLOCKED is saved before the stranger's visit ends, which a full or slow disk can prevent.
+
 ## What's proved
 **The line.** A *round* is one pass of the rules, on one snapshot of the sensors and connections.
 - No bay is ever held by two trucks.
 - A new call is to a clear bay, for a connected truck and for exactly the call time, and no connected truck that checked in earlier is left waiting. After each round, no clear bay is idle while a connected truck waits.
+- In a round, a called truck becomes loading exactly when every sensor of its bay freshly sees a vehicle, its device is connected, and no command of its own is being saved. Otherwise the call stands until it lapses or its bay is gone, and the truck stays in line.
 - In a round, a call to a bay that still exists lapses exactly when its time is up and the bay is clear. Each lapse adds one to the truck's missed calls, and no command or withdrawal does.
 - A truck's ticket and check-in time never change while it's in line. Checking in, leaving, being removed and giving a bay back each affect only the truck that's named.
 - Only a device's command, a round or a shutdown changes the saved line.
@@ -81,7 +87,7 @@ STAGE is `waiting`, `called bay until` or `loading bay`. A bay that no truck has
 **Sensors and alerts.**
 - A bay is clear exactly when every sensor's latest report is fresh, says empty, and came after any of them last saw a vehicle.
 - The roster lists each sensor of the devices file under its bay, a bay's sensors start out silent, and a snapshot has every bay that the server keeps.
-- For each bay in a snapshot, the board has an alert that names the silent sensors exactly when there are some, and another that names both sides exactly when two of them disagree. It calls the bay free exactly when it's clear and no truck has it.
+- For each bay in a snapshot, the board has an alert that names the silent sensors exactly when there are some, and another that names both sides exactly when two of them disagree. It calls a bay that no truck has free exactly when it's clear, and occupied exactly when every sensor there freshly sees a vehicle.
 
 **What devices may do and see.**
 - A driver's status says CALLED exactly when the truck has an announced call, and gives its bay and its end.
@@ -95,8 +101,8 @@ The proofs take the libraries on trust, including the store, the listener and th
 A saved line is refused as it's read if a bay has two trucks, or a ticket was never issued.
 
 ## What's only tested
-- Tokens, TLS, timeouts, and which connections count as live or replaced, in whatever order their lines arrive.
-- That the server keeps each of the roster's bays with all of its sensors, and that a snapshot has just the connected devices. That it's up to date, even after a slow disk has paused the server, and that a report goes stale on time even if it waited unread.
+- Tokens, TLS, timeouts, and which connections count as live, replaced or saving a command, in whatever order their lines arrive.
+- That the server keeps each of the roster's bays with all of its sensors, and that a snapshot has every connected device. That it's up to date, even after a slow disk has paused the server, and that a report goes stale on time even if it waited unread.
 - That rounds run, with the right time, options, snapshot and list of announced calls, and that a connection wakes to send its news.
 - That a shutdown withdraws just the calls that weren't announced.
 - The wording of the lines, the board's rows for trucks, and that nothing else is sent.
