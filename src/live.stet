@@ -148,9 +148,11 @@ fn State.snapshot(self, now: MonotonicTime) -> Snapshot {
   claim every name in @bays.keys() { result.bays.has(name) }
   claim every name, view in result.bays { view == @bays.at(name).view(now, @stale_after) }
 
+  bays = Map.of(@bays.keys().sorted(), name => (name, @bays.at(name).view(now, @stale_after)))
+  prove every name, view in bays { view == @bays.at(name).view(now, @stale_after) }
   Snapshot {
     connected: Set.of(@links.keys().filter(name => @links.at(name).is_open)),
     saving: Set.of(@links.keys().filter(name => @links.at(name).is_saving)),
-    bays: Map.of(@bays.keys().sorted(), name => (name, @bays.at(name).view(now, @stale_after))),
+    bays,
   }
 }
