@@ -5,19 +5,24 @@ None.
 
 ## Rules that must always hold
 1. A bay is never given to two trucks at once.
-2. A free bay goes to the connected truck that has waited longest, and doesn't stand idle while a connected truck waits.
+2. A free bay goes to the longest-waiting truck that's connected and not paused, and doesn't stand idle while such a truck waits.
 3. If I lose signal, or the server restarts, I keep my check-in time and hear any call that still stands. I only lose my place when I leave, the dispatcher removes me, or I've been through a bay.
 4. Nobody is sent to a bay, and no truck's stay in one ends, until every sensor there has freshly reported it empty.
 5. The dispatcher is told of every silent or disagreeing sensor.
 6. A device can only speak for itself, and only a dispatcher can watch the line or remove another's truck.
 7. My call never turns into LOADING while I'm disconnected, or while a sensor at my bay is silent.
+8. While my truck is paused it's never called, and never taken to have pulled in. No pause changes my ticket or check-in time.
+9. Only I or a dispatcher can pause or resume my truck by a command, and only a dispatcher can end a dispatcher's pause. I can still leave the line, which costs my place.
 
 ## Other rules
 - A called truck has pulled in only when every sensor of its bay freshly sees a vehicle and its device is connected, both at once. Until then its call just stands, and the bay goes to nobody else. It can pull in past the call's end.
 - A truck that's loading stays so if it loses signal, a sensor goes silent or the server restarts.
 - BLOCKED is taken on trust, so a driver who has loaded can use it to keep their place.
 - A call lapses only when its time is up and the bay is known to be empty. It counts as one missed call, which the dispatcher sees, and the truck is in its old place.
-- A connected truck that ignores its call is called again. Removing it is the dispatcher's job.
+- Whether a call was ignored depends only on whether its truck counts as connected when it lapses. So a driver who reconnects just before then has ignored it, and one who hangs up just before hasn't.
+- A truck that ignores its call is called again, until an ignored call brings its count to `--ignore-limit` or more and pauses it. Only the end of a pause or a new check-in resets that count, and BLOCKED doesn't.
+- Ignored calls are counted even with `--ignore-limit 0`. A restart with another limit pauses or resumes nobody, and the new limit applies from a truck's next ignored call.
+- A pause never ends by itself, and there's no limit on how often a driver can pause or resume.
 - The line isn't emptied overnight.
 - If a truck loads without being taken to have pulled in, or the server was down for its whole visit, its call lapses and it's still in line. Its driver or the dispatcher takes it out.
 - A truck's visit ends when its bay is empty again. To come back, it checks in at the end of the line.
@@ -25,18 +30,19 @@ None.
 - After a restart every sensor is silent until it reports. If a bay is gone from the file, a truck that was called to it waits again, and one that was loading there stays until it leaves or is removed.
 - Alerts have no grace period, so sensors that notice a truck a moment apart raise a brief one. A dispatcher who connects sees the alerts that stand, and not those that have ended.
 - The server looks at the sensors four times a second. A device is sent the latest state, so it may not hear of one that had already passed.
-- Of several free bays, the first by name goes first. A driver's place counts the waiting trucks ahead, even those with no signal.
+- Of several free bays, the first by name goes first. A driver's place counts the waiting trucks ahead, even those with no signal, but not the paused ones.
 - A device has one connection: the last to open, of those that it has signed in on. An older one is refused, even if its HELLO arrives after the newer one has closed. Each dispatcher's screen needs its own name and token.
 - A connection is closed after 10 s with no HELLO, or 60 s with no line. A sensor's is closed after `--stale-after`, counted at first from when it opened, even if the server was too busy to read it, and PING doesn't keep its report fresh. Hanging up doesn't withdraw a report.
 - A line that isn't one of the device's commands, or is over 256 bytes, closes the connection.
 - A call's end is a time on the server's clock, so setting that clock moves it. That doesn't affect the order of the line, or how fresh a report is.
-- A call is saved before anyone hears of it. If by then it has ended, its bay isn't clear, its truck has hung up, or a truck that has waited longer is back, the call is withdrawn unheard and doesn't count as missed. Its time runs from before the save, so `--call-time` has to be longer than a save takes.
+- A call is saved before anyone hears of it. If by then it has ended, its bay isn't clear, its truck has hung up, or a truck that has waited longer has reconnected or resumed, the call is withdrawn unheard and doesn't count as missed. Its time runs from before the save, so `--call-time` has to be longer than a save takes.
 - After a crash, a saved call stands, whether or not anyone heard it. So does one whose withdrawal a shutdown couldn't save.
 - The server needn't keep up while its disk takes seconds to save or is full, so long as no bay is freed early and nobody loses their place.
 - A pull-in is judged before it's saved, and shown afterward. So on a slow disk, LOADING can appear after a hang-up or a silence that came during that save.
 - BLOCKED counts only once it's saved. If it gets `try-later`, or waits behind the driver's own earlier command, a loading truck's visit can end first.
+- PAUSE and RESUME count only once they're saved. Until then a truck that's being paused can still be called, miss its call or pull in, and one that's being resumed is still passed over.
 - While a round of calls is being saved, the server doesn't follow trucks in or out of their bays. So on a very slow disk it can miss a whole visit, or a truck that pulls in after its call's end, and that truck stays in line. Alerts go on.
-- While a device's own command is being saved, it's sent no news and counts as connected. So a driver can hear of a call late, or be called just after hanging up, and the call stands. But their truck isn't taken to have pulled in until that save is over. A dispatcher hears an alert late, or not at all if it has ended.
+- While a device's own command is being saved, it's sent no news and counts as connected. So a driver can hear of a call late, or be called just after hanging up, and the call stands. A call that lapses meanwhile counts as ignored. But their truck isn't taken to have pulled in until that save is over. A dispatcher hears an alert late, or not at all if it has ended.
 - Now and then the store pauses the whole server for a few syncs, which a slow disk makes noticeable. After a pause of a second or more, the server reads what has arrived before it calls anyone. A report that's read just after such a pause counts as made just before it, so its sensor may be silent until it reports again. A pause also counts toward the 10 s for a HELLO.
 - Nobody is called once a shutdown has begun. On a slow disk, it takes up to 10 s longer, to withdraw any call that wasn't announced.
 - While the disk can't be written, nobody is called and no bay changes hands.
