@@ -3,8 +3,8 @@ import random
 import tasks
 import time
 import server/scenarios {
-  checkpoint, close, kill, power_loss, run_command, send_sigterm, set_disk_fault, start, wait,
-  write_bytes, write_bytes_until, write_file,
+  checkpoint, close, kill, move_clock, power_loss, run_command, send_sigterm, set_disk_fault, start,
+  wait, write_bytes, write_bytes_until, write_file,
 }
 
 with scenarios
@@ -1171,6 +1171,27 @@ test "whenever a shutdown begins, just the calls that were heard stand after it"
     start_again()
     expect sign_in("taco").contains("WAITING") == not was_called
     expect sign_in("pho").contains("WAITING")
+  })
+}
+
+// ## Older data
+
+// The last build that had no pauses wrote this data folder, and was then killed.
+const line_before_pauses = embed "../test/line-before-pauses/"
+
+test "a line that was saved before there were pauses opens as it was" {
+  scenarios.run(main, autostart: false, () => {
+    for (name, contents) in line_before_pauses { write_file("data/{name}", contents) }
+    write_file("devices", devices_file(["north/a", "south/a"]))
+    move_clock((time.parse("2027-01-06T11:18:00Z") else panic("not a time")) - Clock.now())
+    start(["--listen", "127.0.0.1:8090", "--devices", "devices"])
+    expect sign_in("dana").starts_with("""
+      OK dispatcher dana
+      TRUCK taco 1 2027-01-06T11:17:29.200Z offline 0 loading north
+      TRUCK pho 2 2027-01-06T11:17:29.600Z offline 3 called south 2027-01-06T11:17:39.369Z
+      TRUCK gyro 3 2027-01-06T11:17:30.000Z offline 0 waiting
+      BAY north loading taco
+      """)
   })
 }
 
