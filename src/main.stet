@@ -33,6 +33,8 @@ claim never uses live.record except [talk.run]
 claim never uses yard.Yard.check_in except [talk.run]
 claim never uses yard.Yard.remove except [talk.run]
 claim never uses yard.Yard.give_back except [talk.run]
+claim never uses yard.Yard.pause except [talk.run]
+claim never uses yard.Yard.resume except [talk.run]
 claim never uses talk.run except [talk.serve_device]
 claim never uses screens.dispatcher_board except [screens.current]
 claim never uses screens.current except [talk.serve_device]

@@ -300,6 +300,12 @@ test "a device can't give another role's commands" {
     for (name, line) in [
       ("pho", "REMOVE taco"),
       ("pho", "LEAVE taco"),
+      ("pho", "PAUSE taco"),
+      ("pho", "RESUME taco"),
+      ("north/a", "PAUSE"),
+      ("north/a", "RESUME"),
+      ("dana", "PAUSE"),
+      ("dana", "RESUME"),
       ("north/a", "REMOVE taco"),
       ("north/a", "CHECKIN"),
       ("dana", "CHECKIN"),
@@ -908,6 +914,71 @@ test "the operator chooses how long calls stand and reports are believed" {
     wait(15s)
     report(north, "EMPTY")
     expect heard_by("dana").contains("TRUCK taco 1 {checked_in} online 1 called north ")
+  })
+}
+
+// ## Pauses
+
+// Leaves taco called to north, and pho and gyro waiting in that order, with nothing unread. Returns
+// their check-in times.
+fn line_up_three() -> (Text, Text, Text) {
+  times = (join_line("taco"), join_line("pho"), join_line("gyro"))
+  report(north, "EMPTY")
+  wait(500ms)
+  expect untimed(receive("taco")) == "CALLED TIME north TIME\n"
+  expect untimed(receive("pho")) == "WAITING TIME 1\n"
+  expect untimed(receive("gyro")) == "WAITING TIME 2\n"
+  times
+}
+
+test "a driver who pauses passes their call on, and resumes in their old place" {
+  with_server(sensors: north, () => {
+    (taco, pho, gyro) = line_up_three()
+    expect send("taco", "PAUSE") == "OK\nPAUSED {taco} 1 driver\n"
+    expect heard_by("pho").starts_with("CALLED {pho} north ")
+    expect heard_by("gyro") == "WAITING {gyro} 1\n"
+    expect sign_in("dana").contains("TRUCK taco 1 {taco} online 0 paused driver\n")
+
+    for line in ["CHECKIN", "PAUSE"] { expect send("taco", line) == "OK\n" }
+    expect send("taco", "BLOCKED north") == "ERR not-your-bay\n"
+    expect heard_by("dana") == ""
+
+    expect send("taco", "RESUME") == "OK\nWAITING {taco} 1\n"
+    expect heard_by("gyro") == "WAITING {gyro} 2\n"
+    expect heard_by("pho") == ""
+
+    report(north, "OCCUPIED")
+    expect heard_by("pho") == "LOADING {pho} north\n"
+    report(north, "EMPTY")
+    expect heard_by("pho") == "OUT\n"
+    expect heard_by("taco").starts_with("CALLED {taco} north ")
+  })
+}
+
+test "a paused truck isn't called to a free bay, or taken for a vehicle in its old one" {
+  with_server(() => {
+    checked_in = call_taco()
+    _ = send("pho", "LEAVE")
+    expect send("taco", "PAUSE") == "OK\nPAUSED {checked_in} 1 driver\n"
+    for (sight, bay) in [("OCCUPIED", "occupied"), ("EMPTY", "free")] {
+      report(north, sight)
+      expect heard_by("taco") == ""
+      expect sign_in("dana").contains("BAY north {bay}\n")
+      close("dana")
+    }
+
+    expect untimed(send("taco", "RESUME") + heard_by("taco"))
+      == "OK\nWAITING TIME 1\nCALLED TIME north TIME\n"
+  })
+}
+
+test "a driver can't pause a truck that's loading or isn't in line" {
+  with_server(() => {
+    _ = load_taco()
+    expect send("taco", "PAUSE") == "ERR already-loading\n"
+    expect send("taco", "RESUME") == "OK\n"
+    _ = sign_in("gyro")
+    for line in ["PAUSE", "RESUME"] { expect send("gyro", line) == "ERR not-in-line\n" }
   })
 }
 

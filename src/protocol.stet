@@ -7,6 +7,8 @@ pub type Command =
   | check_in
   | leave
   | blocked(bay: Text)
+  | pause
+  | resume
   | report(Sight)
   | remove(truck: Text)
 
@@ -18,7 +20,7 @@ pub fn parse_hello(line: [u8]) -> Text? {
 
 // Returns none unless the line is a command that this role may give.
 pub fn parse_command(role: Role, line: [u8]) -> Command? {
-  claim if result is some(:check_in | :leave | :blocked(_)) { role is :truck }
+  claim if result is some(:check_in | :leave | :blocked(_) | :pause | :resume) { role is :truck }
   claim if result is some(:report(_)) { role is :sensor }
   claim if result is some(:remove(_)) { role is :dispatcher }
 
@@ -27,6 +29,8 @@ pub fn parse_command(role: Role, line: [u8]) -> Command? {
     (:truck, ["CHECKIN"]) => :check_in
     (:truck, ["LEAVE"]) => :leave
     (:truck, ["BLOCKED", bay]) => :blocked(bay)
+    (:truck, ["PAUSE"]) => :pause
+    (:truck, ["RESUME"]) => :resume
     (:sensor, ["OCCUPIED"]) => :report(:occupied)
     (:sensor, ["EMPTY"]) => :report(:empty)
     (:dispatcher, ["REMOVE", truck]) => :remove(truck)

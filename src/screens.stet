@@ -110,13 +110,14 @@ fn driver_status(yard: Yard, name: Str) -> Text {
     :waiting => "WAITING {truck.checked_in} {yard.place_of(truck)}"
     :called(bay, until) => "CALLED {truck.checked_in} {bay} {until}"
     :loading(bay) => "LOADING {truck.checked_in} {bay}"
+    :paused(reason) => "PAUSED {truck.checked_in} {yard.place_of(truck)} {reason.name}"
   }
 }
 
 // All that a driver can learn of the other trucks is how many are waiting ahead.
 pub proof fn line_is_hidden_from_drivers(yard: Yard, other_yard: Yard, name: Text) {
   require yard.trucks.get(name) == other_yard.trucks.get(name)
-  require if yard.trucks.get(name) is some(own) and own.stage is :waiting {
+  require if yard.trucks.get(name) is some(own) and own.stage is :waiting | :paused(_) {
     yard.place_of(own) == other_yard.place_of(own)
   }
 
@@ -171,6 +172,7 @@ fn stage_words(stage: Stage) -> Text {
     :waiting => "waiting"
     :called(bay, until) => "called {bay} {until}"
     :loading(bay) => "loading {bay}"
+    :paused(reason) => "paused {reason.name}"
   }
 }
 

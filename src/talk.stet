@@ -58,7 +58,7 @@ fn serve_device(edit connection: listener.Connection, opening: live.Opening, dev
   claim before run(sender, command) {
     sender == device and match command {
       :ping => true
-      :check_in | :leave | :blocked(_) => device.role is :truck
+      :check_in | :leave | :blocked(_) | :pause | :resume => device.role is :truck
       :report(_) => device.role is :sensor
       :remove(_) => device.role is :dispatcher
     }
@@ -146,12 +146,14 @@ fn serve_device(edit connection: listener.Connection, opening: live.Opening, dev
 
 fn reply_to(device: Device, command: Command) -> Text {
   // A reply has no room to say anything of another truck.
-  claim result is "OK" | "ERR not-in-line" | "ERR not-your-bay" | "ERR try-later"
+  claim result is "OK" | "ERR not-in-line" | "ERR not-your-bay" | "ERR already-loading"
+    | "ERR try-later"
 
   run(device, command) catch e {
     match e {
       Refusal(:not_in_line) => return "ERR not-in-line"
       Refusal(:not_your_bay) => return "ERR not-your-bay"
+      Refusal(:already_loading) => return "ERR already-loading"
       error.Error(failure) => {
         Log.line("can't save a change: {failure}")
         return "ERR try-later"
@@ -167,6 +169,8 @@ fn run(device: Device, command: Command) {
   claim before live.record(sensor, sight) { command == :report(sight) and sensor == device.name }
   claim before Yard.check_in(_, name, _) { command is :check_in and name == device.name }
   claim before Yard.give_back(_, name, bay) { command == :blocked(bay) and name == device.name }
+  claim before Yard.pause(_, name) { command is :pause and name == device.name }
+  claim before Yard.resume(_, name) { command is :resume and name == device.name }
   claim before Yard.remove(_, name) {
     command == :remove(name) or (command is :leave and name == device.name)
   }
@@ -176,6 +180,8 @@ fn run(device: Device, command: Command) {
     :check_in => saved.change((yard, now) => yard.check_in(device.name, now))
     :leave => saved.change((yard, _) => yard.remove(device.name))
     :blocked(bay) => saved.change((yard, _) => yard.give_back(device.name, bay))
+    :pause => saved.change((yard, _) => yard.pause(device.name))
+    :resume => saved.change((yard, _) => yard.resume(device.name))
     :report(sight) => live.record(device.name, sight)
     :remove(truck) => {
       saved.change((yard, _) => yard.remove(truck))

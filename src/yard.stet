@@ -2,7 +2,13 @@
 import server/store
 import ./sensors { View }
 
-pub type Stage = waiting | called(bay: Text, until: Moment) | loading(bay: Text)
+pub type PauseReason = driver | dispatcher | missed
+
+pub type Stage =
+  | waiting
+  | called(bay: Text, until: Moment)
+  | loading(bay: Text)
+  | paused(reason: PauseReason)
 
 pub data Truck {
   ticket: Int,  // The lowest has waited longest. Times can't say that, since they tie or go back.
@@ -13,7 +19,7 @@ pub data Truck {
 
 pub fn Truck.holds(self, bay: Str) -> Bool {
   match @stage {
-    :waiting => false
+    :waiting | :paused(_) => false
     :called(own, _) | :loading(own) => own == bay
   }
 }
@@ -73,7 +79,7 @@ pub Yard is store.Row
 
 pub fn Yard.new() -> Yard { Yard {} }
 
-pub type Refusal = not_in_line | not_your_bay
+pub type Refusal = not_in_line | not_your_bay | already_loading
 
 // ## Commands
 
@@ -120,6 +126,36 @@ pub fn Yard.give_back(edit self, name: Str, bay: Str) fails Refusal {
   truck.stage = :waiting
 }
 
+// Any call ends at once, and the sensors decide when its bay can go to the next truck.
+pub fn Yard.pause(edit self, name: Str) fails Refusal {
+  claim succeeds == ((old @trucks).get(name) is some(was) and was.stage is not :loading(_))
+  claim if succeeds {
+    @trucks.get(name) == Truck { ..(old @trucks)[name], stage: :paused(:driver) }
+  } else {
+    @trucks == old @trucks
+  }
+
+  claim same_apart_from(name, @trucks, old @trucks)
+
+  edit truck = @trucks.get(name) else fail Refusal.not_in_line
+  if truck.stage is :loading(_) { fail Refusal.already_loading }
+  truck.stage = :paused(:driver)
+}
+
+pub fn Yard.resume(edit self, name: Str) fails Refusal {
+  claim succeeds == (old @trucks).has(name)
+  claim if succeeds and (old @trucks)[name].stage is :paused(_) {
+    @trucks.get(name) == Truck { ..(old @trucks)[name], stage: :waiting }
+  } else {
+    @trucks == old @trucks
+  }
+
+  claim same_apart_from(name, @trucks, old @trucks)
+
+  edit truck = @trucks.get(name) else fail Refusal.not_in_line
+  if truck.stage is :paused(_) { truck.stage = :waiting }
+}
+
 // ## Calls
 
 // Follows the trucks into and out of their bays, and then calls a truck to each free one. The
@@ -137,11 +173,11 @@ pub fn Yard.advance(
     @trucks.has(name) == not (was.stage is :loading(bay) and is_clear(bays, bay))
   }
 
-  // A truck keeps its bay until that's clear, and its call until the time is up too.
+  // A truck keeps its bay until that's clear, and its call until the time is up too. No pause ends.
   claim every name, truck in @trucks {
     (old @trucks).get(name) is some(was) and match was.stage {
       :waiting => truck.stage is not :loading(_)
-      :loading(_) => truck.stage == was.stage
+      :loading(_) | :paused(_) => truck.stage == was.stage
       :called(bay, until) => if bays.get(bay) is some(view) and (now < until or not view.is_clear) {
         pulls_in = sees_vehicle(view) and connected.has(name) and not saving.has(name)
         truck.stage == if pulls_in { :loading(bay) } else { was.stage }
@@ -355,7 +391,8 @@ pub fn Yard.holder_of(self, bay: Str) -> Text? {
   none
 }
 
-// A waiting truck's place, counting from 1. Trucks that have lost their signal count too.
+// A waiting or paused truck's place, counting from 1. Of the trucks ahead, those that have lost
+// their signal count, and those that are paused don't.
 pub fn Yard.place_of(self, truck: Truck) -> Int {
   claim result - 1
     == @trucks.values().count(other => other.stage is :waiting and other.ticket < truck.ticket)

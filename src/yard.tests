@@ -20,6 +20,7 @@ data Entry {
   called_at: Int = 0,
   has_pulled_in: Bool = false,
   misses: Int = 0,
+  paused_for: Text? = none,
 }
 
 data Model { line: List<Entry> = [], history: List<Sighting> = [], second: Int = 0 }
@@ -37,6 +38,20 @@ fn Model.is_empty(self, bay: Str) -> Bool {
 fn Model.is_occupied(self, bay: Str) -> Bool {
   fresh = @fresh(bay)
   sensor_names.all(sensor => fresh.last_where(seen => seen.sensor == sensor)?.is_occupied == true)
+}
+
+fn Model.pause(edit self, name: Str) {
+  for edit entry in @line {
+    if entry.name != name or entry.has_pulled_in { continue }
+    entry.bay = none
+    entry.paused_for = "driver"
+  }
+}
+
+fn Model.resume(edit self, name: Str) {
+  for edit entry in @line {
+    if entry.name == name { entry.paused_for = none }
+  }
 }
 
 fn Model.advance(edit self, connected: Set<Text>, saving: Set<Text>) {
@@ -60,7 +75,10 @@ fn Model.advance(edit self, connected: Set<Text>, saving: Set<Text>) {
 
   for bay in bay_names {
     if not @is_empty(bay) or line.any(entry => entry.bay == bay) { continue }
-    at = line.find_where(entry => entry.bay is none and connected.has(entry.name)) else break
+    at = line.find_where(entry => {
+      entry.bay is none and entry.paused_for is none and connected.has(entry.name)
+    }) else break
+
     line[at].bay = bay
     line[at].called_at = @second
   }
@@ -77,6 +95,10 @@ fn expect_same(yard: Yard, model: Model) {
     truck = yard.trucks[entry.name]
     expect truck.checked_in == moment(entry.since) and truck.missed_calls == entry.misses
     match entry.bay {
+      none if entry.paused_for is some(word) => {
+        expect truck.stage is :paused(reason) and reason.name == word
+        expect yard.place_of(truck) == place + 1
+      }
       none => {
         place += 1
         expect truck.stage is :waiting and yard.place_of(truck) == place
@@ -92,10 +114,10 @@ test "a long morning goes as the model says" (seed: u64) {
   var bays = Map<Text, Bay>()
   for bay in bay_names { bays[bay] = Bay(sensor_names) }
 
-  for _ in 0..300 {
+  for _ in 0..400 {
     (name, bay) = (truck_names[rng.below(4)], bay_names[rng.below(2)])
     now = MonotonicTime.distant_past() + 1s * model.second
-    match rng.below(20) {
+    match rng.below(23) {
       0..=2 => {
         yard.check_in(name, moment(model.second))
         if not model.line.any(entry => entry.name == name) {
@@ -117,6 +139,14 @@ test "a long morning goes as the model says" (seed: u64) {
       5 | 6 => connected.add(name)
       7 => connected.swap_remove(name)
       8..=10 => model.second += 1
+      11 => {
+        yard.pause(name) catch _ {}
+        model.pause(name)
+      }
+      12 | 13 => {
+        yard.resume(name) catch _ {}
+        model.resume(name)
+      }
       else => {
         (sensor, is_occupied) = (sensor_names[rng.below(2)], rng.below(3) == 0)
         sight: sensors.Sight = if is_occupied { :occupied } else { :empty }
