@@ -302,6 +302,9 @@ test "a device can't give another role's commands" {
       ("pho", "LEAVE taco"),
       ("pho", "PAUSE taco"),
       ("pho", "RESUME taco"),
+      ("pho", "PAUSE pho"),
+      ("north/a", "PAUSE taco"),
+      ("north/a", "RESUME taco"),
       ("north/a", "PAUSE"),
       ("north/a", "RESUME"),
       ("dana", "PAUSE"),
@@ -979,6 +982,110 @@ test "a driver can't pause a truck that's loading or isn't in line" {
     expect send("taco", "RESUME") == "OK\n"
     _ = sign_in("gyro")
     for line in ["PAUSE", "RESUME"] { expect send("gyro", line) == "ERR not-in-line\n" }
+  })
+}
+
+test "only a dispatcher can end a dispatcher's pause" {
+  with_server(sensors: north, () => {
+    (_, _, gyro) = line_up_three()
+    expect send("gyro", "PAUSE") == "OK\nPAUSED {gyro} 2 driver\n"
+    _ = sign_in("dana")
+    expect send("dana", "PAUSE gyro") == "OK\nTRUCK gyro 3 {gyro} online 0 paused dispatcher\n"
+    expect receive("gyro") == "PAUSED {gyro} 2 dispatcher\n"
+    expect send("gyro", "PAUSE") == "OK\n"
+    expect send("gyro", "RESUME") == "ERR ask-dispatcher\n"
+    expect heard_by("dana") == ""
+
+    expect send("dana", "RESUME gyro") == "OK\nTRUCK gyro 3 {gyro} online 0 waiting\n"
+    expect receive("gyro") == "WAITING {gyro} 2\n"
+    expect send("dana", "RESUME taco") == "OK\n"
+    for line in ["PAUSE nobody", "RESUME nobody"] {
+      expect send("dana", line) == "ERR not-in-line\n"
+    }
+
+    expect send("pho", "PAUSE taco") == "BYE bad-command\n"
+    expect heard_by("taco") == ""
+  })
+}
+
+test "a bay stays free while every truck is paused, and one that checks in again isn't" {
+  with_server(sensors: north, () => {
+    (taco, pho, gyro) = line_up_three()
+    report(north, "OCCUPIED")
+    expect heard_by("taco") == "LOADING {taco} north\n"
+    _ = sign_in("dana")
+    expect send("taco", "PAUSE") == "ERR already-loading\n"
+    expect send("dana", "PAUSE taco") == "ERR already-loading\n"
+
+    for name in ["pho", "gyro"] { expect send("dana", "PAUSE {name}").starts_with("OK\n") }
+    expect receive("pho") == "PAUSED {pho} 1 dispatcher\n"
+    expect receive("gyro") == "WAITING {gyro} 1\nPAUSED {gyro} 1 dispatcher\n"
+    report(north, "EMPTY")
+    expect heard_by("taco") == "OUT\n"
+    expect heard_by("dana").ends_with("BAY north free\n")
+
+    expect send("pho", "LEAVE") == "OK\nOUT\n"
+    expect untimed(send("pho", "CHECKIN") + heard_by("pho"))
+      == "OK\nWAITING TIME 1\nCALLED TIME north TIME\n"
+    expect untimed(heard_by("dana")).contains("TRUCK pho 4 TIME online 0 called north TIME\n")
+    expect heard_by("gyro") == ""
+
+    expect send("dana", "REMOVE gyro") == "OK\nGONE TRUCK gyro\n"
+    expect receive("gyro") == "OUT\n"
+    expect untimed(send("gyro", "CHECKIN")) == "OK\nWAITING TIME 1\n"
+  })
+}
+
+test "a dispatcher can pause a truck with no signal, whose bay waits for its sensors" {
+  with_server(sensors: north, () => {
+    (taco, pho, _) = line_up_three()
+    close("taco")
+    report(north, "OCCUPIED")
+    wait(1s)
+    _ = sign_in("dana")
+    expect send("dana", "PAUSE taco")
+      == "OK\nTRUCK taco 1 {taco} offline 0 paused dispatcher\nBAY north occupied\n"
+    expect heard_by("pho") == ""
+    expect sign_in("taco") == "OK truck taco\nPAUSED {taco} 1 dispatcher\n"
+    expect heard_by("taco") == ""
+
+    report(north, "EMPTY")
+    expect heard_by("pho").starts_with("CALLED {pho} north ")
+    expect heard_by("taco") == ""
+  })
+}
+
+test "a dispatcher can end a driver's pause, though the truck has no signal" {
+  with_server(() => {
+    checked_in = join_line("taco")
+    _ = send("taco", "PAUSE")
+    close("taco")
+    _ = sign_in("dana")
+    expect send("dana", "RESUME taco") == "OK\nTRUCK taco 1 {checked_in} offline 0 waiting\n"
+  })
+}
+
+test "pauses and their reasons survive a crash" {
+  with_server(sensors: north, () => {
+    (taco, pho, gyro) = line_up_three()
+    _ = send("pho", "PAUSE")
+    expect receive("gyro") == "WAITING {gyro} 1\n"
+    _ = sign_in("dana")
+    _ = send("dana", "PAUSE taco")
+    call = heard_by("gyro")
+    expect call.starts_with("CALLED {gyro} north ")
+
+    if each(false, true) { power_loss() } else { kill() }
+    start_again()
+    for name in ["gyro", "dana"] { close(name) }
+    expect sign_in("taco") == "OK truck taco\nPAUSED {taco} 1 dispatcher\n"
+    expect sign_in("pho") == "OK truck pho\nPAUSED {pho} 1 driver\n"
+    expect sign_in("gyro") == "OK truck gyro\n{call}"
+    board = sign_in("dana")
+    expect board.contains("TRUCK taco 1 {taco} online 0 paused dispatcher\n")
+    expect board.contains("TRUCK pho 2 {pho} online 0 paused driver\n")
+    expect send("taco", "RESUME") == "ERR ask-dispatcher\n"
+    expect send("pho", "RESUME") == "OK\nWAITING {pho} 1\n"
   })
 }
 

@@ -11,6 +11,8 @@ pub type Command =
   | resume
   | report(Sight)
   | remove(truck: Text)
+  | pause_truck(truck: Text)
+  | resume_truck(truck: Text)
 
 // Returns the token from a connection's first line.
 pub fn parse_hello(line: [u8]) -> Text? {
@@ -22,7 +24,7 @@ pub fn parse_hello(line: [u8]) -> Text? {
 pub fn parse_command(role: Role, line: [u8]) -> Command? {
   claim if result is some(:check_in | :leave | :blocked(_) | :pause | :resume) { role is :truck }
   claim if result is some(:report(_)) { role is :sensor }
-  claim if result is some(:remove(_)) { role is :dispatcher }
+  claim if result is some(:remove(_) | :pause_truck(_) | :resume_truck(_)) { role is :dispatcher }
 
   match (role, (try line.utf8()).words().list()) {
     (_, ["PING"]) => :ping
@@ -34,6 +36,8 @@ pub fn parse_command(role: Role, line: [u8]) -> Command? {
     (:sensor, ["OCCUPIED"]) => :report(:occupied)
     (:sensor, ["EMPTY"]) => :report(:empty)
     (:dispatcher, ["REMOVE", truck]) => :remove(truck)
+    (:dispatcher, ["PAUSE", truck]) => :pause_truck(truck)
+    (:dispatcher, ["RESUME", truck]) => :resume_truck(truck)
     else => none
   }
 }

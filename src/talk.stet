@@ -60,7 +60,7 @@ fn serve_device(edit connection: listener.Connection, opening: live.Opening, dev
       :ping => true
       :check_in | :leave | :blocked(_) | :pause | :resume => device.role is :truck
       :report(_) => device.role is :sensor
-      :remove(_) => device.role is :dispatcher
+      :remove(_) | :pause_truck(_) | :resume_truck(_) => device.role is :dispatcher
     }
   }
 
@@ -147,13 +147,14 @@ fn serve_device(edit connection: listener.Connection, opening: live.Opening, dev
 fn reply_to(device: Device, command: Command) -> Text {
   // A reply has no room to say anything of another truck.
   claim result is "OK" | "ERR not-in-line" | "ERR not-your-bay" | "ERR already-loading"
-    | "ERR try-later"
+    | "ERR ask-dispatcher" | "ERR try-later"
 
   run(device, command) catch e {
     match e {
       Refusal(:not_in_line) => return "ERR not-in-line"
       Refusal(:not_your_bay) => return "ERR not-your-bay"
       Refusal(:already_loading) => return "ERR already-loading"
+      Refusal(:ask_dispatcher) => return "ERR ask-dispatcher"
       error.Error(failure) => {
         Log.line("can't save a change: {failure}")
         return "ERR try-later"
@@ -165,14 +166,26 @@ fn reply_to(device: Device, command: Command) -> Text {
 }
 
 fn run(device: Device, command: Command) {
-  // A device speaks only for itself, unless it's removing the truck that its command names.
+  // A device speaks only for itself, unless it's a dispatcher whose command names a truck.
   claim before live.record(sensor, sight) { command == :report(sight) and sensor == device.name }
   claim before Yard.check_in(_, name, _) { command is :check_in and name == device.name }
   claim before Yard.give_back(_, name, bay) { command == :blocked(bay) and name == device.name }
-  claim before Yard.pause(_, name) { command is :pause and name == device.name }
-  claim before Yard.resume(_, name) { command is :resume and name == device.name }
   claim before Yard.remove(_, name) {
     command == :remove(name) or (command is :leave and name == device.name)
+  }
+
+  claim before Yard.pause(_, name, sender) {
+    match sender {
+      :driver => command is :pause and name == device.name
+      :dispatcher => command == :pause_truck(name)
+    }
+  }
+
+  claim before Yard.resume(_, name, sender) {
+    match sender {
+      :driver => command is :resume and name == device.name
+      :dispatcher => command == :resume_truck(name)
+    }
   }
 
   match command {
@@ -180,13 +193,15 @@ fn run(device: Device, command: Command) {
     :check_in => saved.change((yard, now) => yard.check_in(device.name, now))
     :leave => saved.change((yard, _) => yard.remove(device.name))
     :blocked(bay) => saved.change((yard, _) => yard.give_back(device.name, bay))
-    :pause => saved.change((yard, _) => yard.pause(device.name))
-    :resume => saved.change((yard, _) => yard.resume(device.name))
+    :pause => saved.change((yard, _) => yard.pause(device.name, :driver))
+    :resume => saved.change((yard, _) => yard.resume(device.name, :driver))
     :report(sight) => live.record(device.name, sight)
     :remove(truck) => {
       saved.change((yard, _) => yard.remove(truck))
       Log.line("{device.name} removed {truck}")
     }
+    :pause_truck(truck) => saved.change((yard, _) => yard.pause(truck, :dispatcher))
+    :resume_truck(truck) => saved.change((yard, _) => yard.resume(truck, :dispatcher))
   }
 }
 

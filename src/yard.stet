@@ -79,7 +79,10 @@ pub Yard is store.Row
 
 pub fn Yard.new() -> Yard { Yard {} }
 
-pub type Refusal = not_in_line | not_your_bay | already_loading
+pub type Refusal = not_in_line | not_your_bay | already_loading | ask_dispatcher
+
+// Who asked for a pause, or for its end.
+pub type Sender = driver | dispatcher
 
 // ## Commands
 
@@ -113,6 +116,7 @@ pub fn Yard.remove(edit self, name: Str) fails Refusal {
 // sensors go on holding the bay, and the truck waits in its old place.
 pub fn Yard.give_back(edit self, name: Str, bay: Str) fails Refusal {
   claim succeeds == ((old @trucks).get(name) is some(was) and was.holds(bay))
+  claim keeps_dispatchers_pauses(@trucks, old @trucks)
   claim if succeeds {
     @trucks.get(name) == Truck { ..(old @trucks)[name], stage: :waiting }
   } else {
@@ -127,33 +131,56 @@ pub fn Yard.give_back(edit self, name: Str, bay: Str) fails Refusal {
 }
 
 // Any call ends at once, and the sensors decide when its bay can go to the next truck.
-pub fn Yard.pause(edit self, name: Str) fails Refusal {
-  claim succeeds == ((old @trucks).get(name) is some(was) and was.stage is not :loading(_))
-  claim if succeeds {
-    @trucks.get(name) == Truck { ..(old @trucks)[name], stage: :paused(:driver) }
-  } else {
-    @trucks == old @trucks
+pub fn Yard.pause(edit self, name: Str, sender: Sender) fails Refusal {
+  claim match (old @trucks).get(name) {
+    none => fails Refusal.not_in_line
+    some(was) if was.stage is :loading(_) => fails Refusal.already_loading
+    some(was) => succeeds
+      and @trucks.get(name) == match sender {
+        :dispatcher => Truck { ..was, stage: :paused(:dispatcher) }
+        :driver if was.stage is :paused(_) => was
+        :driver => Truck { ..was, stage: :paused(:driver) }
+      }
   }
 
+  claim if fails { @trucks == old @trucks }
   claim same_apart_from(name, @trucks, old @trucks)
+  claim if sender is :driver { keeps_dispatchers_pauses(@trucks, old @trucks) }
 
   edit truck = @trucks.get(name) else fail Refusal.not_in_line
-  if truck.stage is :loading(_) { fail Refusal.already_loading }
-  truck.stage = :paused(:driver)
+  match (truck.stage, sender) {
+    (:loading(_), _) => fail Refusal.already_loading
+    (:paused(_), :driver) => {}
+    (_, :driver) => truck.stage = :paused(:driver)
+    (_, :dispatcher) => truck.stage = :paused(:dispatcher)
+  }
 }
 
-pub fn Yard.resume(edit self, name: Str) fails Refusal {
-  claim succeeds == (old @trucks).has(name)
-  claim if succeeds and (old @trucks)[name].stage is :paused(_) {
-    @trucks.get(name) == Truck { ..(old @trucks)[name], stage: :waiting }
-  } else {
-    @trucks == old @trucks
+// A truck that isn't paused stays as it is, so this is safe to repeat.
+pub fn Yard.resume(edit self, name: Str, sender: Sender) fails Refusal {
+  claim match (old @trucks).get(name) {
+    none => fails Refusal.not_in_line
+    some(was) if was.stage is :paused(:dispatcher) and sender is :driver =>
+      fails Refusal.ask_dispatcher
+    some(was) if was.stage is :paused(_) => succeeds
+      and @trucks.get(name) == Truck { ..was, stage: :waiting }
+    some(was) => succeeds and @trucks.get(name) == was
   }
 
+  claim if fails { @trucks == old @trucks }
   claim same_apart_from(name, @trucks, old @trucks)
+  claim if sender is :driver { keeps_dispatchers_pauses(@trucks, old @trucks) }
 
   edit truck = @trucks.get(name) else fail Refusal.not_in_line
-  if truck.stage is :paused(_) { truck.stage = :waiting }
+  :paused(reason) = truck.stage else return
+  if reason is :dispatcher and sender is :driver { fail Refusal.ask_dispatcher }
+  truck.stage = :waiting
+}
+
+spec fn keeps_dispatchers_pauses(after: Map<Text, Truck>, before: Map<Text, Truck>) -> Bool {
+  every name, was in before {
+    if was.stage is :paused(:dispatcher) { after.get(name) == was }
+  }
 }
 
 // ## Calls

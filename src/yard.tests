@@ -40,17 +40,18 @@ fn Model.is_occupied(self, bay: Str) -> Bool {
   sensor_names.all(sensor => fresh.last_where(seen => seen.sensor == sensor)?.is_occupied == true)
 }
 
-fn Model.pause(edit self, name: Str) {
+fn Model.pause(edit self, name: Str, who: Str) {
   for edit entry in @line {
     if entry.name != name or entry.has_pulled_in { continue }
     entry.bay = none
-    entry.paused_for = "driver"
+    if entry.paused_for is none or who == "dispatcher" { entry.paused_for = who }
   }
 }
 
-fn Model.resume(edit self, name: Str) {
+fn Model.resume(edit self, name: Str, who: Str) {
   for edit entry in @line {
-    if entry.name == name { entry.paused_for = none }
+    if entry.name != name or entry.paused_for is none { continue }
+    if who == "dispatcher" or entry.paused_for != "dispatcher" { entry.paused_for = none }
   }
 }
 
@@ -116,6 +117,7 @@ test "a long morning goes as the model says" (seed: u64) {
 
   for _ in 0..400 {
     (name, bay) = (truck_names[rng.below(4)], bay_names[rng.below(2)])
+    sender = Sender.all[rng.below(2)]
     now = MonotonicTime.distant_past() + 1s * model.second
     match rng.below(23) {
       0..=2 => {
@@ -140,12 +142,12 @@ test "a long morning goes as the model says" (seed: u64) {
       7 => connected.swap_remove(name)
       8..=10 => model.second += 1
       11 => {
-        yard.pause(name) catch _ {}
-        model.pause(name)
+        yard.pause(name, sender) catch _ {}
+        model.pause(name, sender.name)
       }
       12 | 13 => {
-        yard.resume(name) catch _ {}
-        model.resume(name)
+        yard.resume(name, sender) catch _ {}
+        model.resume(name, sender.name)
       }
       else => {
         (sensor, is_occupied) = (sensor_names[rng.below(2)], rng.below(3) == 0)
