@@ -4,17 +4,17 @@ import server/listener
 import ./live { Snapshot, long_wait }
 import ./published { Published }
 import ./saved { database }
-import ./yard { Yard }
+import ./yard { Policy, Yard }
 
 const check_interval = 250ms
 const last_save_timeout = 10s
 
 // Only this one task acts on snapshots. If two did, an older snapshot could be applied after a
 // newer one, and free a bay that a truck had just pulled into.
-pub fn run(call_time: Duration) {
+pub fn run(policy: Policy) {
   var was_failing = false
   while listen_to_devices() {
-    run_round(call_time) catch e {
+    run_round(policy) catch e {
       if not was_failing {
         Log.line("can't save a change, so no truck can be called: {e}")
       }
@@ -49,7 +49,7 @@ fn listen_to_devices() -> Bool {
   }
 }
 
-fn run_round(call_time: Duration) {
+fn run_round(policy: Policy) {
   // A save that failed could yet turn out to have withdrawn a call, so nothing is announced then.
   claim before announce_calls() { last saved.change(_) returned _ }
   claim before announce_calls() { last listener.is_stopping() returned false }
@@ -66,18 +66,18 @@ fn run_round(call_time: Duration) {
 
   // Usually there's nothing to do, and a trial on a copy shows that without a write to the disk.
   var trial = copy database.state().yard
-  advance(edit trial, shown, seen, now, call_time)
+  advance(edit trial, shown, seen, now, policy)
   if trial == database.state().yard { return }
 
   start = Clock.monotonic()
-  saved.change((yard, _) => advance(edit yard, shown, seen, now, call_time))
+  saved.change((yard, _) => advance(edit yard, shown, seen, now, policy))
   if Clock.monotonic() - start >= long_wait and not listen_to_devices() { return }
   if not listener.is_stopping() { announce_calls() }
 }
 
 // A call that the last round didn't announce has to go first, or whoever is now in its bay would be
 // taken for its truck.
-fn advance(edit yard: Yard, shown: Yard, seen: Snapshot, now: Moment, call_time: Duration) {
+fn advance(edit yard: Yard, shown: Yard, seen: Snapshot, now: Moment, policy: Policy) {
   // Only a truck whose driver has been shown a call is taken to have pulled in.
   claim every name, truck in yard.trucks {
     if truck.stage is :loading(bay) {
@@ -103,7 +103,7 @@ fn advance(edit yard: Yard, shown: Yard, seen: Snapshot, now: Moment, call_time:
   }
 
   yard.withdraw_unheard_calls(shown)
-  yard.advance(seen.connected, seen.saving, seen.bays, now, call_time)
+  yard.advance(seen.connected, seen.saving, seen.bays, now, policy)
 }
 
 // Looks at the devices and the clock again, since they may have changed during the save.

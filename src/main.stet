@@ -14,18 +14,19 @@ import ./roster { Roster }
 import ./saved { database }
 import ./screens
 import ./talk
-import ./yard
+import ./yard { CallLimit, Policy }
 
 type Period = Duration where it >= 1s
 
 data Options is cli.Cli {
-  listen: net.Address,        // where devices connect
-  devices: cli.File,          // the file that gives each device's name, role and token
-  data: cli.File?,            // the folder in which the line is saved (data by default)
-  call_time: Period = 5m,     // how long a call stands
-  stale_after: Period = 30s,  // how long a sensor's report is believed
-  cert: cli.File?,            // a certificate chain in PEM, which makes every connection use TLS
-  key: cli.File?,             // its private key
+  listen: net.Address,          // where devices connect
+  devices: cli.File,            // the file that gives each device's name, role and token
+  data: cli.File?,              // the folder in which the line is saved (data by default)
+  call_time: Period = 5m,       // how long a call stands
+  ignore_limit: CallLimit = 2,  // how many ignored calls pause a truck (0 for never)
+  stale_after: Period = 30s,    // how long a sensor's report is believed
+  cert: cli.File?,              // a certificate chain in PEM, which makes every connection use TLS
+  key: cli.File?,               // its private key
 }
 
 // There's no way around talk.stet's claims of who may do and see what.
@@ -57,9 +58,10 @@ fn main() {
   roster = Roster(config.tokens_from_file(options.devices.path()))
   identity = load_identity(options)
   data: Path = options.data?.path() else "data"
+  policy = Policy { call_time: options.call_time, ignore_limit: options.ignore_limit }
   with saved_state.Store = database.open_in(data), Live = live.new(roster, options.stale_after) {
     with Published = published.new(database.state().yard) {
-      database.upkeep().run(() => serve(options.listen, identity, roster, options.call_time))
+      database.upkeep().run(() => serve(options.listen, identity, roster, policy))
     }
   }
 }
@@ -72,7 +74,7 @@ fn load_identity(options: Options) -> tls.Identity? {
   }
 }
 
-fn serve(address: net.Address, identity: tls.Identity?, roster: Roster, call_time: Duration) {
+fn serve(address: net.Address, identity: tls.Identity?, roster: Roster, policy: Policy) {
   has_listened = listener.serve(
     address.host,
     address.port,
@@ -80,7 +82,7 @@ fn serve(address: net.Address, identity: tls.Identity?, roster: Roster, call_tim
     port => Console.line("listening on {address.line_with_port(port)}"),
     connection => talk.handle_connection(edit connection, identity, roster),
     talk.send_goodbye,
-    background: () => _ = tasks.all(live.keep_time, () => calls.run(call_time)),
+    background: () => _ = tasks.all(live.keep_time, () => calls.run(policy)),
   )
   if not has_listened { tasks.quit(1) }
 }

@@ -1089,6 +1089,109 @@ test "pauses and their reasons survive a crash" {
   })
 }
 
+// ## Ignored calls
+
+// Returns a driver's next status, which may be a call's length away.
+fn next_status(name: Str) -> Text {
+  write_bytes_until(name, "", 10s, so_far => so_far.bytes().ends_with("\n")).bytes().utf8_lossy()
+}
+
+// Returns the missed calls and the stage that the board has for a truck.
+fn board_row(name: Str) -> Text {
+  board = ask("dana", "HELLO {token_of("dana")}")
+  close("dana")
+  row = untimed(board).lines().first_where(line => line.starts_with("TRUCK {name} "))
+    else panic("{name} isn't on the board")
+  row.words().list()[4..].join(" ")
+}
+
+const north_call = "CALLED TIME north TIME\n"
+
+test "a truck that ignores two calls is paused, and its count starts again when it resumes" {
+  with_server(settings: ["--call-time", "2s"], sensors: north, () => {
+    (taco, _, _) = line_up_three()
+    expect untimed(next_status("taco")) == north_call
+    expect next_status("taco") == "PAUSED {taco} 1 missed\n"
+    expect untimed(next_status("pho")) == north_call
+    expect send("taco", "PAUSE") == "OK\n"
+    expect board_row("taco") == "online 2 paused missed"
+
+    expect send("taco", "RESUME") == "OK\nWAITING {taco} 1\n"
+    _ = send("pho", "LEAVE")
+    for _ in 0..2 { expect untimed(next_status("taco")) == north_call }
+    expect board_row("taco") == "online 3 called north TIME"
+    expect next_status("taco") == "PAUSED {taco} 1 missed\n"
+  })
+}
+
+test "with an ignore limit of 0, a truck is called however often it ignores that" {
+  with_server(settings: ["--call-time", "2s", "--ignore-limit", "0"], sensors: north, () => {
+    _ = line_up_three()
+    for _ in 0..3 { expect untimed(next_status("taco")) == north_call }
+    expect board_row("taco") == "online 3 called north TIME"
+  })
+}
+
+test "a call that lapses with no signal isn't ignored" {
+  with_server(settings: ["--call-time", "2s", "--ignore-limit", "1"], sensors: north, () => {
+    (_, pho, _) = line_up_three()
+    close("taco")
+    expect untimed(next_status("pho")) == north_call
+    expect board_row("taco") == "offline 1 waiting"
+    expect next_status("pho") == "PAUSED {pho} 2 missed\n"
+    expect untimed(receive("gyro")) == north_call
+  })
+}
+
+test "only the end of a pause or a new check-in forgives an ignored call" {
+  with_server(settings: ["--call-time", "5s"], sensors: north, () => {
+    _ = join_line("taco")
+    report(north, "EMPTY")
+    for _ in 0..2 { expect untimed(next_status("taco")) == north_call }
+    (lines, row) = each(
+      ("RESUME", "online 2 paused missed"),
+      ("CHECKIN", "online 2 paused missed"),
+      ("BLOCKED north", "online 2 paused missed"),
+      ("PAUSE\nRESUME", "online 2 called north TIME"),
+      ("LEAVE\nCHECKIN", "online 1 called north TIME"),
+    )
+    _ = send("taco", lines)
+    wait(6s)
+    expect board_row("taco") == row
+  })
+}
+
+test "a count of ignored calls survives a crash, and a lower limit applies from the next one" {
+  with_server(settings: ["--call-time", "5s", "--ignore-limit", "0"], sensors: north, () => {
+    checked_in = join_line("taco")
+    report(north, "EMPTY")
+    for _ in 0..3 { expect untimed(next_status("taco")) == north_call }
+
+    power_loss()
+    start(["--listen", "127.0.0.1:8090", "--devices", "devices", "--ignore-limit", each("1", "3")])
+    close("taco")
+    expect sign_in("taco").starts_with("OK truck taco\nCALLED {checked_in} north ")
+    report(north, "EMPTY")
+    expect next_status("taco") == "PAUSED {checked_in} 1 missed\n"
+    expect board_row("taco") == "online 3 paused missed"
+
+    power_loss()
+    start([])
+    close("taco")
+    expect sign_in("taco") == "OK truck taco\nPAUSED {checked_in} 1 missed\n"
+  })
+}
+
+test "the server won't start with an ignore limit that isn't a whole number" {
+  scenarios.run(main, autostart: false, files: [("devices", devices_file(north))], () => {
+    for limit in ["-1", "1.5", "two", "2s", ""] {
+      result = run_command("--listen 127.0.0.1:8090 --devices devices --ignore-limit={limit}")
+      expect result.exit_code == 2
+      expect result.stderr.contains("--ignore-limit")
+    }
+  })
+}
+
 // ## A slow disk
 
 const sync_time = 5s
@@ -1370,6 +1473,12 @@ test "a line that was saved before there were pauses opens as it was" {
       TRUCK gyro 3 2027-01-06T11:17:30.000Z offline 0 waiting
       BAY north loading taco
       """)
+
+    // None of the three calls that pho had missed counts as ignored.
+    _ = sign_in("pho")
+    report(["south/a"], "EMPTY")
+    expect untimed(heard_by("pho")) == "CALLED TIME south TIME\n"
+    expect untimed(heard_by("dana")).contains("TRUCK pho 2 TIME online 4 called south TIME\n")
   })
 }
 

@@ -15,7 +15,14 @@ pub data Truck {
   checked_in: Moment,
   stage: Stage = :waiting,
   missed_calls: Int = 0,
+  ignored_calls: Int = 0,  // Those that lapsed while it was connected, since any pause last ended.
 }
+
+// How many ignored calls pause a truck. 0 means that none do.
+pub type CallLimit = Int where it >= 0
+
+// What the operator has chosen for calls.
+pub data Policy { call_time: Duration, ignore_limit: CallLimit }
 
 pub fn Truck.holds(self, bay: Str) -> Bool {
   match @stage {
@@ -39,12 +46,19 @@ fn Truck.has_missed_call(self, bays: Map<Text, View>, now: Moment) -> Bool {
   @is_out_of_time(now) and @has_clear_bay(bays)
 }
 
+fn Truck.after_missed_call(self, is_connected: Bool, limit: CallLimit) -> Truck {
+  missed = Truck { ..self, stage: :waiting, missed_calls: @missed_calls + 1 }
+  if not is_connected { return missed }
+  ignored_calls = @ignored_calls + 1
+  stage: Stage = if 0 < limit <= ignored_calls { :paused(:missed) } else { :waiting }
+  Truck { ..missed, stage, ignored_calls }
+}
+
 // The sensors can't say whose vehicle they see, and a driver with no signal can't say that it's
 // someone else's.
-fn Truck.next_stage(self, is_connected: Bool, bays: Map<Text, View>, now: Moment) -> Stage {
+fn Truck.next_stage(self, is_connected: Bool, bays: Map<Text, View>) -> Stage {
   :called(bay, _) = @stage else return @stage
   view = bays.get(bay) else return :waiting  // The server was restarted without this bay.
-  if @has_missed_call(bays, now) { return :waiting }
   if is_connected and view.has_vehicle() { :loading(bay) } else { @stage }
 }
 
@@ -96,6 +110,7 @@ pub fn Yard.check_in(edit self, name: Str, now: Moment) {
       and truck.checked_in == now
       and truck.stage is :waiting
       and truck.missed_calls == 0
+      and truck.ignored_calls == 0
       and every _, earlier in old @trucks { earlier.ticket < truck.ticket }
   }
 
@@ -163,7 +178,7 @@ pub fn Yard.resume(edit self, name: Str, sender: Sender) fails Refusal {
     some(was) if was.stage is :paused(:dispatcher) and sender is :driver =>
       fails Refusal.ask_dispatcher
     some(was) if was.stage is :paused(_) => succeeds
-      and @trucks.get(name) == Truck { ..was, stage: :waiting }
+      and @trucks.get(name) == Truck { ..was, stage: :waiting, ignored_calls: 0 }
     some(was) => succeeds and @trucks.get(name) == was
   }
 
@@ -175,6 +190,7 @@ pub fn Yard.resume(edit self, name: Str, sender: Sender) fails Refusal {
   :paused(reason) = truck.stage else return
   if reason is :dispatcher and sender is :driver { fail Refusal.ask_dispatcher }
   truck.stage = :waiting
+  truck.ignored_calls = 0
 }
 
 spec fn keeps_dispatchers_pauses(after: Map<Text, Truck>, before: Map<Text, Truck>) -> Bool {
@@ -186,14 +202,15 @@ spec fn keeps_dispatchers_pauses(after: Map<Text, Truck>, before: Map<Text, Truc
 // ## Calls
 
 // Follows the trucks into and out of their bays, and then calls a truck to each free one. The
-// trucks in `saving` may have hung up unnoticed. That can waste a call, but mustn't cost a place.
+// trucks in `saving` may have hung up unnoticed. That can waste a call or count one as ignored,
+// but mustn't cost a place.
 pub fn Yard.advance(
   edit self,
   connected: Set<Text>,
   saving: Set<Text>,
   bays: Map<Text, View>,
   now: Moment,
-  call_time: Duration,
+  policy: Policy,
 ) {
   // A truck leaves the line exactly when it had pulled into a bay that's now clear.
   claim every name, was in old @trucks {
@@ -214,14 +231,14 @@ pub fn Yard.advance(
     }
   }
 
-  // Any other call ends, so a truck that had no call to keep either waits or has a new one. That's
-  // to a clear bay, for a connected truck, and for the whole call time. No connected truck that has
+  // Any other call ends, so a truck that had no call to keep can only have a new one. That's to a
+  // clear bay, for a connected truck, and for the whole call time. No connected truck that has
   // waited longer is left waiting.
   claim every name, truck in @trucks {
     if truck.stage is :called(bay, until) and not keeps_call((old @trucks)[name], bays, now) {
       is_clear(bays, bay)
         and connected.has(name)
-        and until == now + call_time
+        and until == now + policy.call_time
         and is_next(truck, @trucks, connected)
     }
   }
@@ -230,6 +247,23 @@ pub fn Yard.advance(
   claim every name, truck in @trucks {
     (old @trucks).get(name) is some(was)
       and truck.missed_calls == was.missed_calls + if lapses(was, bays, now) { 1 } else { 0 }
+  }
+
+  // A call that lapses is ignored exactly when its truck is connected. A truck is paused exactly
+  // when such a call brings its count to the limit or more.
+  claim every name, truck in @trucks {
+    (old @trucks).get(name) is some(was)
+      and if lapses(was, bays, now) and connected.has(name) {
+        truck.ignored_calls == was.ignored_calls + 1
+          and if policy.ignore_limit != 0 and truck.ignored_calls >= policy.ignore_limit {
+            truck.stage is :paused(:missed)
+          } else {
+            truck.stage is not :paused(_)
+          }
+      } else {
+        truck.ignored_calls == was.ignored_calls
+          and (truck.stage is :paused(_)) == (was.stage is :paused(_))
+      }
   }
 
   // A truck that has gone away can't keep an empty bay from the others past the end of its call.
@@ -246,8 +280,8 @@ pub fn Yard.advance(
     }
   }
 
-  @follow_trucks(connected.difference(saving), bays, now)
-  @fill_bays(connected, bays, now + call_time)
+  @follow_trucks(connected, saving, bays, now, policy.ignore_limit)
+  @fill_bays(connected, bays, now + policy.call_time)
 }
 
 spec fn is_clear(bays: Map<Text, View>, bay: Str) -> Bool {
@@ -272,20 +306,34 @@ spec fn is_next(truck: Truck, trucks: Map<Text, Truck>, connected: Set<Text>) ->
   }
 }
 
-fn Yard.follow_trucks(edit self, connected: Set<Text>, bays: Map<Text, View>, now: Moment) {
+fn Yard.follow_trucks(
+  edit self,
+  connected: Set<Text>,
+  saving: Set<Text>,
+  bays: Map<Text, View>,
+  now: Moment,
+  limit: CallLimit,
+) {
   claim every name, was in old @trucks { @trucks.has(name) == not was.has_left(bays) }
   claim every name, truck in @trucks {
     (old @trucks).get(name) is some(was)
-      and truck.stage == was.next_stage(connected.has(name), bays, now)
-      and truck.missed_calls == was.missed_calls + if lapses(was, bays, now) { 1 } else { 0 }
+      and truck
+        == if lapses(was, bays, now) {
+          was.after_missed_call(connected.has(name), limit)
+        } else {
+          Truck { ..was, stage: was.next_stage(connected.has(name) and not saving.has(name), bays) }
+        }
   }
 
   var staying = Map<Text, Truck>()
   for name, truck in @trucks {
     if truck.has_left(bays) { continue }
-    missed_calls = truck.missed_calls + if truck.has_missed_call(bays, now) { 1 } else { 0 }
-    stage = truck.next_stage(connected.has(name), bays, now)
-    staying[name] = Truck { ..truck, stage, missed_calls }
+    is_connected = connected.has(name)
+    staying[name] = if truck.has_missed_call(bays, now) {
+      truck.after_missed_call(is_connected, limit)
+    } else {
+      Truck { ..truck, stage: truck.next_stage(is_connected and not saving.has(name), bays) }
+    }
   }
 
   @trucks = staying
@@ -300,6 +348,7 @@ fn Yard.fill_bays(edit self, connected: Set<Text>, bays: Map<Text, View>, until:
           and truck.stage is :called(bay, end)
           and end == until
           and truck.missed_calls == was.missed_calls
+          and truck.ignored_calls == was.ignored_calls
           and is_clear(bays, bay)
           and connected.has(name)
           and is_next(truck, @trucks, connected)))

@@ -20,6 +20,7 @@ data Entry {
   called_at: Int = 0,
   has_pulled_in: Bool = false,
   misses: Int = 0,
+  ignores: Int = 0,
   paused_for: Text? = none,
 }
 
@@ -51,11 +52,13 @@ fn Model.pause(edit self, name: Str, who: Str) {
 fn Model.resume(edit self, name: Str, who: Str) {
   for edit entry in @line {
     if entry.name != name or entry.paused_for is none { continue }
-    if who == "dispatcher" or entry.paused_for != "dispatcher" { entry.paused_for = none }
+    if who != "dispatcher" and entry.paused_for == "dispatcher" { continue }
+    entry.paused_for = none
+    entry.ignores = 0
   }
 }
 
-fn Model.advance(edit self, connected: Set<Text>, saving: Set<Text>) {
+fn Model.advance(edit self, connected: Set<Text>, saving: Set<Text>, ignore_limit: Int) {
   var line = List<Entry>()
   for entry in @line {
     bay = entry.bay else {
@@ -66,7 +69,13 @@ fn Model.advance(edit self, connected: Set<Text>, saving: Set<Text>) {
     if entry.has_pulled_in and @is_empty(bay) { continue }
     line.push(
       if @is_empty(bay) and @second >= entry.called_at + call_seconds {
-        Entry { ..entry, bay: none, misses: entry.misses + 1 }
+        var lapsed = Entry { ..entry, bay: none, misses: entry.misses + 1 }
+        if connected.has(entry.name) {
+          lapsed.ignores += 1
+          if ignore_limit != 0 and lapsed.ignores >= ignore_limit { lapsed.paused_for = "missed" }
+        }
+
+        lapsed
       } else {
         pulls_in = @is_occupied(bay) and connected.has(entry.name) and not saving.has(entry.name)
         Entry { ..entry, has_pulled_in: entry.has_pulled_in or pulls_in }
@@ -95,6 +104,7 @@ fn expect_same(yard: Yard, model: Model) {
   for entry in model.line {
     truck = yard.trucks[entry.name]
     expect truck.checked_in == moment(entry.since) and truck.missed_calls == entry.misses
+    expect truck.ignored_calls == entry.ignores
     match entry.bay {
       none if entry.paused_for is some(word) => {
         expect truck.stage is :paused(reason) and reason.name == word
@@ -162,8 +172,10 @@ test "a long morning goes as the model says" (seed: u64) {
       later = MonotonicTime.distant_past() + 1s * model.second
       views = Map.of_pairs(bays.map((key, value) => (key, value.view(later, 1s * stale_seconds))))
       saving = connected.filter(_ => rng.below(4) == 0)
-      yard.advance(connected, saving, views, moment(model.second), 1s * call_seconds)
-      model.advance(connected, saving)
+      ignore_limit = rng.below(4)  // A restart can change it.
+      policy = Policy { call_time: 1s * call_seconds, ignore_limit }
+      yard.advance(connected, saving, views, moment(model.second), policy)
+      model.advance(connected, saving, ignore_limit)
     }
 
     expect_same(yard, model)
@@ -175,6 +187,7 @@ test "a truck that checks in after the clock is set back doesn't jump the line" 
   yard.check_in("taco", moment(3600))
   yard.check_in("pho", moment(0))
   clear = View { occupied: [], empty: ["a"], silent: [], is_clear: true }
-  yard.advance(Set.of(["taco", "pho"]), Set(), Map.of_pairs([("north", clear)]), moment(1), 5m)
+  policy = Policy { call_time: 5m, ignore_limit: 2 }
+  yard.advance(Set.of(["taco", "pho"]), Set(), Map.of_pairs([("north", clear)]), moment(1), policy)
   expect yard.holder_of("north") == "taco"
 }
