@@ -1089,6 +1089,33 @@ test "pauses and their reasons survive a crash" {
   })
 }
 
+test "a dispatcher's pause stands, whatever the driver sends at the same time" {
+  with_server(() => {
+    checked_in = call_taco()
+    _ = sign_in("dana")
+    lines = [("taco", "PAUSE\nRESUME\nPAUSE\nRESUME"), ("dana", "PAUSE taco")]
+    _ = simulate(only: [], () => tasks.map(lines, ((name, line)) => send(name, line)))
+    wait(1s)
+    close("taco")
+    expect sign_in("taco") == "OK truck taco\nPAUSED {checked_in} 1 dispatcher\n"
+  })
+}
+
+test "whatever fails, a confirmed pause is kept" {
+  with_server(() => {
+    checked_in = call_taco()
+    close("taco")
+    call = sign_in("taco")
+    reply = simulate(() => send("taco", "PAUSE"))
+
+    power_loss()
+    start_again()
+    status = sign_in("taco")
+    expect status == "OK truck taco\nPAUSED {checked_in} 1 driver\n"
+      or (status == call and not reply.starts_with("OK"))
+  })
+}
+
 // ## Ignored calls
 
 // Returns a driver's next status, which may be a call's length away.
@@ -1379,6 +1406,67 @@ test "whatever is being saved, a call outlasts a van that comes after a hang-up"
   })
 }
 
+test "a pause or its end that can't be saved isn't confirmed, and doesn't count" {
+  with_server(() => {
+    checked_in = call_taco()
+    _ = sign_in("dana")
+    (name, truck, reason) = each(("taco", "", "driver"), ("dana", " taco", "dispatcher"))
+    for (command, status) in [
+      ("PAUSE", "PAUSED {checked_in} 1 {reason}\n"),
+      ("RESUME", "WAITING {checked_in} 1\n"),
+    ] {
+      set_disk_fault(:full)
+      expect send(name, "{command}{truck}") == "ERR try-later\n"
+      set_disk_fault(:ok)
+      for device in ["taco", "dana"] { expect heard_by(device) == "" }
+
+      heard = send(name, "{command}{truck}") + heard_by("taco")
+      expect heard.starts_with("OK\n") and heard.ends_with(status)
+      _ = heard_by("dana")
+    }
+  })
+}
+
+test "a truck that's paused while its call is being saved passes the bay on, and misses nothing" {
+  with_server(() => {
+    checked_in = begin_slow_call(each(false, true))
+    expect send("taco", "PAUSE") == ""
+    wait_for_disk()
+    wait(sync_time)
+    expect receive("taco") == "OK\nPAUSED {checked_in} 1 driver\n"
+    expect untimed(receive("pho")).ends_with(north_call)
+    expect board_row("taco") == "online 0 paused driver"
+  })
+}
+
+test "a truck whose RESUME is saved first gets the bay, and the later truck hears no call" {
+  with_server(() => {
+    for name in ["taco", "pho"] { _ = join_line(name) }
+    _ = send("taco", "PAUSE")
+    _ = heard_by("pho")
+    set_disk_fault(:slow(sync_time))
+    expect send("taco", "RESUME") == ""
+    report(north, "EMPTY")
+    wait_for_disk()
+    expect untimed(receive("taco")) == "OK\nWAITING TIME 1\n{north_call}"
+    expect untimed(receive("pho")) == "WAITING TIME 2\nWAITING TIME 1\n"
+  })
+}
+
+test "a call that lapses while its driver's command is being saved is ignored" {
+  with_server(settings: ["--call-time", "5s", "--ignore-limit", "1"], () => {
+    checked_in = join_line("taco")
+    _ = sign_in("gyro")
+    report(north, "EMPTY")
+    expect untimed(next_status("taco")) == north_call
+    set_disk_fault(:slow(sync_time * 2))
+    for name in ["gyro", "taco"] { expect send(name, "CHECKIN") == "" }
+    set_disk_fault(:ok)
+    wait_for_disk()
+    expect receive("taco").ends_with("PAUSED {checked_in} 1 missed\n")
+  })
+}
+
 test "a dispatcher who removes several trucks at once hears an alert before they're all saved" {
   with_server(() => {
     for name in ["taco", "pho", "gyro"] { _ = join_line(name) }
@@ -1497,7 +1585,10 @@ data Morning {
 // Returns all that arrives up to the line's reply. The store may pause the whole server for several
 // slow syncs, so that can take a while.
 fn ask(connection: Str, line: Str) -> Text {
-  reply = write_bytes_until(connection, "{line}\n", 30s, so_far => so_far.bytes().contains("OK"))
+  reply = write_bytes_until(connection, "{line}\n", 30s, so_far => {
+    so_far.bytes().contains("OK") or so_far.bytes().contains("ERR")
+  })
+
   reply.bytes().utf8_lossy()
 }
 
@@ -1539,6 +1630,8 @@ fn Morning.update_board(edit self, text: Str) {
   for line in text.lines() {
     if line.strip_prefix("GONE ") is some(subject) {
       expect @board.swap_remove(subject) is not none
+    } else if line.starts_with("ERR") {
+      expect line is "ERR not-in-line" | "ERR already-loading"
     } else if not line.starts_with("OK") {
       words = line.words().list()
       size = if words[0] == "ALERT" { 3 } else { 2 }
@@ -1567,15 +1660,17 @@ fn Morning.hear(edit self, name: Str, text: Str) -> List<Text> {
 // Does one thing at random, and returns the bays that a driver was called to meanwhile.
 fn Morning.act(edit self, edit rng: random.Rng) -> List<Text> {
   truck = morning_trucks[rng.below(3)]
-  match rng.below(12) {
+  match rng.below(15) {
     0 => set_disk_fault(if rng.below(3) == 0 { :ok } else { :slow(3s) }, optional: true)
-    1..=5 if not @statuses.has(truck) => _ = @hear(truck, sign_in_patiently(truck))
+    1..=7 if not @statuses.has(truck) => _ = @hear(truck, sign_in_patiently(truck))
     1 => {
       close(truck)
       @statuses.swap_remove(truck)
     }
     2..=4 => return @drive(truck, "CHECKIN")
     5 => return @drive(truck, ["LEAVE", "BLOCKED north", "BLOCKED south"][rng.below(3)])
+    6 | 7 => return @drive(truck, ["PAUSE", "RESUME", "RESUME"][rng.below(3)])
+    8 => @update_board(ask("dana", "{["PAUSE", "RESUME", "RESUME"][rng.below(3)]} {truck}"))
     else => {
       (sensor, sight) =
         (morning_sensors[rng.below(4)], ["OCCUPIED", "EMPTY", "EMPTY"][rng.below(3)])
@@ -1588,7 +1683,7 @@ fn Morning.act(edit self, edit rng: random.Rng) -> List<Text> {
 }
 
 // Once the disk has caught up, the drivers and the dispatcher all have the same picture, and in it
-// no clear bay is idle while a connected truck waits.
+// no clear bay is idle while a truck that's connected and not paused waits.
 fn Morning.expect_settled(self) {
   var newcomer = Morning {}
   newcomer.update_board(ask("second screen", "HELLO {token_of("dana")}"))
@@ -1602,6 +1697,7 @@ fn Morning.expect_settled(self) {
 
     [_, checked_in, "online", _, stage, ..] = row.words().list() else panic("{name} is offline")
     expect status.starts_with("{stage.upper_ascii()} {checked_in} ")
+    if stage == "paused" { expect status.words().last() == row.words().last() }
     for bay in ["north", "south"] {
       holder = @board["BAY {bay}"].words().get(1)
       expect status.contains(bay) == (holder == name)
@@ -1615,10 +1711,10 @@ test "on a random morning with a slow disk, every call and alert fits the report
     var rng = random.new(seed), morning = Morning {}
     for name in morning_sensors { _ = sign_in(name) }
     morning.update_board(sign_in("dana"))
-    for step in 0..80 {
+    for step in 0..100 {
       before = copy morning
       var called_to = List<Text>()
-      if step < 70 { called_to = morning.act(edit rng) } else { set_disk_fault(:ok) }
+      if step < 90 { called_to = morning.act(edit rng) } else { set_disk_fault(:ok) }
       wait(1s)
       for name in morning.statuses.keys() { called_to.append(morning.drive(name, "PING")) }
       morning.update_board(ask("dana", "PING"))
