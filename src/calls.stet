@@ -102,6 +102,18 @@ fn advance(edit yard: Yard, shown: Yard, seen: Snapshot, now: Moment, policy: Po
     }
   }
 
+  // Whatever happens at the bays, a paused truck stays in line just as it was.
+  claim every name, was in (old yard).trucks {
+    if was.stage is :paused(_) { yard.trucks.get(name) == was }
+  }
+
+  // No round pauses a driver who has no signal or was never shown a call.
+  claim every name, truck in yard.trucks {
+    if truck.stage is :paused(_) and (old yard).trucks[name].stage is not :paused(_) {
+      seen.connected.has(name) and shown.trucks.get(name)?.stage is some(:called(_, _))
+    }
+  }
+
   yard.withdraw_unheard_calls(shown)
   yard.advance(seen.connected, seen.saving, seen.bays, now, policy)
 }

@@ -105,6 +105,12 @@ fn driver_status(yard: Yard, name: Str) -> Text {
     result == "CALLED {own.checked_in} {bay} {until}"
   }
 
+  // A driver is told that they're paused exactly when they are, and why.
+  claim result.starts_with("PAUSED") == (yard.trucks.get(name)?.stage is some(:paused(_)))
+  claim if yard.trucks.get(name) is some(own) and own.stage is :paused(reason) {
+    result == "PAUSED {own.checked_in} {yard.place_of(own)} {reason.name}"
+  }
+
   truck = yard.trucks.get(name) else return "OUT"
   match truck.stage {
     :waiting => "WAITING {truck.checked_in} {yard.place_of(truck)}"

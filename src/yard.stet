@@ -85,6 +85,15 @@ pub type Yard {
     }
   }
 
+  // Nothing sends a paused truck to a bay, or takes it to have pulled in.
+  claim every method {
+    every name, was in old @trucks {
+      if was.stage is :paused(_) and @trucks.get(name) is some(truck) {
+        truck.stage is not :called(_, _) | :loading(_)
+      }
+    }
+  }
+
 spec fn same_apart_from(name: Str, trucks: Map<Text, Truck>, others: Map<Text, Truck>) -> Bool {
   every key: Text { key == name or trucks.get(key) == others.get(key) }
 }
@@ -317,12 +326,18 @@ fn Yard.follow_trucks(
   claim every name, was in old @trucks { @trucks.has(name) == not was.has_left(bays) }
   claim every name, truck in @trucks {
     (old @trucks).get(name) is some(was)
-      and truck
-        == if lapses(was, bays, now) {
-          was.after_missed_call(connected.has(name), limit)
-        } else {
-          Truck { ..was, stage: was.next_stage(connected.has(name) and not saving.has(name), bays) }
-        }
+      and if lapses(was, bays, now) {
+        truck.missed_calls == was.missed_calls + 1
+          and truck.ignored_calls == was.ignored_calls + (if connected.has(name) { 1 } else { 0 })
+          and if connected.has(name) and 0 < limit <= truck.ignored_calls {
+            truck.stage is :paused(:missed)
+          } else {
+            truck.stage is :waiting
+          }
+      } else {
+        can_pull_in = connected.has(name) and not saving.has(name)
+        truck == Truck { ..was, stage: was.next_stage(can_pull_in, bays) }
+      }
   }
 
   var staying = Map<Text, Truck>()
