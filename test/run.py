@@ -34,6 +34,11 @@ class Device:
         assert line.endswith("\n"), "the server hung up"
         return line[:-1]
 
+    def read_until(self, start):
+        while not (line := self.read()).startswith(start):
+            pass
+        return line
+
     def read_past_waiting(self):
         """Returns the words of a driver's next line, apart from news of their place."""
         while (words := self.read().split())[0] == "WAITING":
@@ -47,8 +52,9 @@ def limit_files():
 
 
 @contextlib.contextmanager
-def running_server():
+def running_server(*more_options):
     options = ["--listen", f"127.0.0.1:{PORT}", "--devices", "devices", "--stale-after", "5m"]
+    options += more_options
     server = subprocess.Popen(
         [os.environ["PROGRAM"], *options], stdout=subprocess.PIPE, text=True, preexec_fn=limit_files
     )
@@ -93,6 +99,38 @@ def check_in_everyone():
     return {name: checked_in for _, name, checked_in in places}
 
 
+def ignore_every_call(line):
+    """Each truck is paused for ignoring one call. Then the dispatcher pauses them all too."""
+    trucks = {name: Device(name) for name in line}
+    sensors = [Device(name) for names in BAYS.values() for name in names]
+    report(sensors, "EMPTY")
+    for name, truck in trucks.items():
+        assert truck.read_until("PAUSED") == f"PAUSED {line[name]} 1 missed"
+
+    dispatcher = Device("dana")
+    dispatcher.send("\n".join(f"PAUSE {name}" for name in line))
+    for name in line:
+        assert dispatcher.read_until(("OK", "ERR")) == "OK"
+        assert dispatcher.read_until(f"TRUCK {name} ").endswith(" 1 paused dispatcher")
+
+
+def resume_everyone(line):
+    """The dispatcher ends those pauses. Then all the drivers pause at once, and resume at once."""
+    dispatcher = Device("dana")
+    assert all(dispatcher.read().endswith(" offline 1 paused dispatcher") for _ in line)
+    dispatcher.send("\n".join(f"RESUME {name}" for name in line))
+    for _ in line:
+        assert dispatcher.read_until(("OK", "ERR")) == "OK"
+
+    trucks = {name: Device(name) for name in line}
+    for command, status in [("PAUSE", "PAUSED"), ("RESUME", "WAITING")]:
+        for truck in trucks.values():
+            truck.send(command)
+        for name, truck in trucks.items():
+            assert truck.read_until(("OK", "ERR")) == "OK"
+            assert truck.read().startswith(f"{status} {line[name]} ")
+
+
 def serve_everyone(line):
     """The trucks reconnect, and go through the bays in turn, a full set of bays at a time."""
     trucks = {name: Device(name) for name in reversed(line)}
@@ -128,7 +166,13 @@ def main():
     with running_server(), timed("checking in"):
         line = check_in_everyone()
 
-    # That server was killed, so this one has only what was saved.
+    # Each server is killed, so the next has only what was saved.
+    with running_server("--call-time", "2s", "--ignore-limit", "1"), timed("ignoring and pausing"):
+        ignore_every_call(line)
+
+    with running_server(), timed("resuming"):
+        resume_everyone(line)
+
     with running_server() as server, timed("calling and loading"):
         serve_everyone(line)
         server.terminate()
