@@ -107,10 +107,12 @@ fn advance(edit yard: Yard, shown: Yard, seen: Snapshot, now: Moment, policy: Po
     if was.stage is :paused(_) { yard.trucks.get(name) == was }
   }
 
-  // No round pauses a driver who has no signal or was never shown a call.
+  // No round pauses a driver who has no signal or wasn't shown the call that lapsed.
   claim every name, truck in yard.trucks {
-    if truck.stage is :paused(_) and (old yard).trucks[name].stage is not :paused(_) {
-      seen.connected.has(name) and shown.trucks.get(name)?.stage is some(:called(_, _))
+    if truck.stage is :paused(_) {
+      (old yard).trucks.get(name) is some(was)
+        and (was.stage == truck.stage
+          or (seen.connected.has(name) and shown.trucks.get(name)?.stage == was.stage))
     }
   }
 

@@ -1464,6 +1464,7 @@ test "a call that lapses while its driver's command is being saved is ignored" {
     set_disk_fault(:ok)
     wait_for_disk()
     expect receive("taco").ends_with("PAUSED {checked_in} 1 missed\n")
+    expect board_row("taco") == "online 1 paused missed"
   })
 }
 
