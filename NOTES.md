@@ -20,7 +20,7 @@ None.
 - BLOCKED is taken on trust, so a driver who has loaded can use it to keep their place.
 - A call lapses only when its time is up and the bay is known to be empty. It counts as one missed call, which the dispatcher sees, and the truck is in its old place.
 - Whether a call was ignored depends only on whether its truck counts as connected when it lapses. So a driver who reconnects just before then has ignored it, and one who hangs up just before hasn't.
-- A truck that ignores its call is called again, until an ignored call brings its count to `--ignore-limit` or more and pauses it. Only the end of a pause or a new check-in resets that count, and BLOCKED doesn't.
+- A truck that ignores its call is called again, unless that brings it to `--ignore-limit`. Neither BLOCKED nor a RESUME that ends no pause resets its count.
 - Ignored calls are counted even with `--ignore-limit 0`. A restart with another limit pauses or resumes nobody, and the new limit applies from a truck's next ignored call.
 - A pause never ends by itself, and there's no limit on how often a driver can pause or resume.
 - The line isn't emptied overnight.
@@ -30,7 +30,7 @@ None.
 - After a restart every sensor is silent until it reports. If a bay is gone from the file, a truck that was called to it waits again, and one that was loading there stays until it leaves or is removed.
 - Alerts have no grace period, so sensors that notice a truck a moment apart raise a brief one. A dispatcher who connects sees the alerts that stand, and not those that have ended.
 - The server looks at the sensors four times a second. A device is sent the latest state, so it may not hear of one that had already passed.
-- Of several free bays, the first by name goes first. A driver's place counts the waiting trucks ahead, even those with no signal, but not the paused ones.
+- Of several free bays, the first by name goes first.
 - A device has one connection: the last to open, of those that it has signed in on. An older one is refused, even if its HELLO arrives after the newer one has closed. Each dispatcher's screen needs its own name and token.
 - A connection is closed after 10 s with no HELLO, or 60 s with no line. A sensor's is closed after `--stale-after`, counted at first from when it opened, even if the server was too busy to read it, and PING doesn't keep its report fresh. Hanging up doesn't withdraw a report.
 - A line that isn't one of the device's commands, or is over 256 bytes, closes the connection.
@@ -43,7 +43,7 @@ None.
 - PAUSE and RESUME count only once they're saved. Until then a truck that's being paused can still be called, miss its call or pull in, and one that's being resumed is still passed over.
 - While a round of calls is being saved, the server doesn't follow trucks in or out of their bays. So on a very slow disk it can miss a whole visit, or a truck that pulls in after its call's end, and that truck stays in line. Alerts go on.
 - While a device's own command is being saved, it's sent no news and counts as connected. So a driver can hear of a call late, or be called just after hanging up, and the call stands. A call that lapses meanwhile counts as ignored. But their truck isn't taken to have pulled in until that save is over. A dispatcher hears an alert late, or not at all if it has ended.
-- Now and then the store pauses the whole server for a few syncs, which a slow disk makes noticeable. After a pause of a second or more, the server reads what has arrived before it calls anyone. A report that's read just after such a pause counts as made just before it, so its sensor may be silent until it reports again. A pause also counts toward the 10 s for a HELLO.
+- Now and then the store stalls the whole server for a few syncs, which a slow disk makes noticeable. After a stall of a second or more, the server reads what has arrived before it calls anyone. A report that's read just after a stall counts as made just before it, so its sensor may be silent until it reports again. A stall also counts toward the 10 s for a HELLO.
 - Nobody is called once a shutdown has begun. On a slow disk, it takes up to 10 s longer, to withdraw any call that wasn't announced.
 - While the disk can't be written, nobody is called and no bay changes hands.
 - The devices file may list 1,000 trucks and 1,000 sensors. A name, or each half of a sensor's, is up to 32 of a-z, 0-9 and `-`.

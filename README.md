@@ -14,6 +14,7 @@ A TCP server that calls waiting food trucks to a commissary's loading bays. It k
 |-|-|
 | `--data DIR` | where the line is saved (`data`) |
 | `--call-time 5m` | how long a call stands |
+| `--ignore-limit 2` | how many ignored calls pause a truck. With 0, none do |
 | `--stale-after 30s` | how long a sensor's report is believed |
 | `--cert FILE --key FILE` | use TLS. Without it, tokens travel in the clear |
 
@@ -43,10 +44,13 @@ Each message is one line of words. A device begins with `HELLO token`, and is an
 | driver | `CHECKIN` | Put me in line. If I'm there already, nothing changes |
 | driver | `LEAVE` | Take me out of line |
 | driver | `BLOCKED bay` | Someone else is in my bay, so let me wait again in my old place |
+| driver | `PAUSE` | Pass me over, but keep my place |
+| driver | `RESUME` | Let me wait again in my old place |
 | sensor | `OCCUPIED`, `EMPTY` | What I see now. Send it at each change, and every 10 s besides |
 | dispatcher | `REMOVE truck` | Take that truck out of line |
+| dispatcher | `PAUSE truck`, `RESUME truck` | Pause or resume that truck, even if it has no signal |
 
-The errors are `not-in-line`, `not-your-bay` and `try-later`, which means that the change may not have been saved. Before it hangs up, the server says `BYE` and one of `bad-token`, `bad-command`, `try-later`, `replaced`, `quiet`, `full` or `shutdown`.
+The errors are `not-in-line`, `not-your-bay`, `already-loading`, `ask-dispatcher` and `try-later`, which means that the change may not have been saved. Before it hangs up, the server says `BYE` and one of `bad-token`, `bad-command`, `try-later`, `replaced`, `quiet`, `full` or `shutdown`.
 
 **A driver** is sent their status on signing in, and whenever it changes:
 
@@ -54,6 +58,9 @@ The errors are `not-in-line`, `not-your-bay` and `try-later`, which means that t
     WAITING checked-in place
     CALLED checked-in bay until
     LOADING checked-in bay
+    PAUSED checked-in place reason
+
+A place counts the waiting trucks ahead, even those with no signal, but not the paused ones.
 
 **A dispatcher** is sent every row of the board on signing in, and then each row that changes. The lowest ticket has waited longest.
 
@@ -63,22 +70,48 @@ The errors are `not-in-line`, `not-your-bay` and `try-later`, which means that t
     ALERT bay silent sensor…
     ALERT bay disagree occupied=sensor,… empty=sensor,…
 
-STAGE is `waiting`, `called bay until` or `loading bay`. A bay that no truck has is `occupied` if every sensor there freshly sees a vehicle, and `held` if one is silent or they haven't all agreed either way. A row ends with `GONE TRUCK name`, `GONE ALERT bay silent` or `GONE ALERT bay disagree`.
+STAGE is `waiting`, `called bay until`, `loading bay` or `paused reason`. A bay that no truck has is `occupied` if every sensor there freshly sees a vehicle, and `held` if one is silent or they haven't all agreed either way. A row ends with `GONE TRUCK name`, `GONE ALERT bay silent` or `GONE ALERT bay disagree`.
+
+## Pauses
+A paused truck stays in line, with its ticket and check-in time, but is passed over. A free bay goes to the longest-waiting truck that's connected and not paused, and stays free if there's none.
+
+| Reason | How the pause began | Who can end it |
+|-|-|-|
+| `driver` | The driver sent `PAUSE` | The driver or a dispatcher |
+| `dispatcher` | A dispatcher sent `PAUSE truck` | A dispatcher. The driver gets `ERR ask-dispatcher` |
+| `missed` | The truck ignored too many calls | The driver or a dispatcher |
+
+- Pausing a called truck ends its call at once, and that's no missed call. The bay goes to the next truck once the sensors agree that it's empty. A loading truck can't be paused: `ERR already-loading`.
+- Pausing a paused truck is OK. From a dispatcher it makes the reason `dispatcher`, and from the driver it changes nothing.
+- RESUME takes no call from another truck. For a truck that isn't paused, it's OK and changes nothing.
+- CHECKIN from a paused truck changes nothing, and BLOCKED gets `not-your-bay`. LEAVE and REMOVE take it out of line, and if it checks in again, it's last and not paused.
+
+A call that lapses while its truck is connected is *ignored*. One that lapses with no signal isn't. When an ignored call brings the truck's count of them to `--ignore-limit` or more, the truck is paused for `missed` instead of being called again. That count starts from 0 at check-in and whenever a pause ends. The board's missed calls count every lapse since check-in.
+
+Pauses, reasons and counts survive reconnects, restarts and crashes. A line that was saved before there were pauses opens as it was, with nobody paused and no calls ignored. An older build may refuse a line that this one has saved, so copy the data folder before you upgrade.
 
 ## Limits
 The sensors can't say whose vehicle they see. So a called truck is taken to have pulled in only when every sensor of its bay freshly sees a vehicle and its device is connected, both at once.
 - A truck that really loads with no signal, or with a sensor down, stays in line until its driver leaves or the dispatcher removes it.
 - A stranger is still taken for a truck whose device counts as connected, which it can for a minute after losing signal. That truck loses its place unless its driver's BLOCKED is saved before the stranger's visit ends, which a full or slow disk can prevent.
 
+For the same minute, a call that lapses counts as ignored. So a driver who has just lost signal can come back to find their truck paused, in its old place.
+
 ## What's proved
-**The line.** A *round* is one pass of the rules, on one snapshot of the sensors and connections.
+**The line.** A *round* is one pass of the rules, on one snapshot of the sensors and connections. A paused truck doesn't count as *waiting*.
 - No bay is ever held by two trucks.
 - A new call is to a clear bay, for a connected truck and for exactly the call time, and no connected truck that checked in earlier is left waiting. After each round, no clear bay is idle while a connected truck waits.
-- In a round, a called truck becomes loading exactly when every sensor of its bay freshly sees a vehicle, its device is connected, and no command of its own is being saved. Otherwise the call stands until it lapses or its bay is gone, and the truck stays in line.
+- In a round, a called truck becomes loading exactly when every sensor of its bay freshly sees a vehicle, its device is connected, and no command of its own is being saved. Otherwise the round lets the call stand until it lapses or its bay is gone, and the truck stays in line.
 - In a round, a call to a bay that still exists lapses exactly when its time is up and the bay is clear. Each lapse adds one to the truck's missed calls, and no command or withdrawal does.
-- A truck's ticket and check-in time never change while it's in line. Checking in, leaving, being removed and giving a bay back each affect only the truck that's named.
+- A truck's ticket and check-in time never change while it's in line. Checking in, leaving, being removed, giving a bay back, pausing and resuming each affect only the truck that's named.
 - Only a device's command, a round or a shutdown changes the saved line.
 - Unless it leaves or is removed, a truck drops out of line only when it had pulled into a bay that's now clear. Until then the bay stays its own, unless it gives the bay back.
+
+**Pauses.**
+- A paused truck is never called or taken to have pulled in, and a round leaves it just as it was.
+- Pausing succeeds exactly when the truck is in line and isn't loading. It gives the truck its sender's reason, except that a driver changes no pause that's already there.
+- Resuming makes a paused truck wait, with no calls ignored, and changes nothing for any other. It's refused exactly when the truck isn't in line, or a driver tries to end a dispatcher's pause. No command of a driver's changes such a pause, apart from leaving the line.
+- In a round, a call is counted as ignored exactly when it lapses while its truck is connected. The round pauses a truck exactly when that brings its count to a limit other than 0, or past it, and never for a call that wasn't announced.
 
 **A call that was slow to save.**
 - While the server runs, a new call is announced only after a save has succeeded, before its end and before any shutdown has begun, and only if another snapshot then has its bay clear, its truck connected and no earlier connected truck waiting. If the new calls all pass that check, they're all announced.
@@ -90,10 +123,10 @@ The sensors can't say whose vehicle they see. So a called truck is taken to have
 - For each bay in a snapshot, the board has an alert that names the silent sensors exactly when there are some, and another that names both sides exactly when two of them disagree. It calls a bay that no truck has free exactly when it's clear, and occupied exactly when every sensor there freshly sees a vehicle.
 
 **What devices may do and see.**
-- A driver's status says CALLED exactly when the truck has an announced call, and gives its bay and its end.
+- A driver's status says CALLED exactly when the truck has an announced call, and gives its bay and its end. It says PAUSED exactly when the truck is paused, and gives its place and the reason.
 - A connection is sent its whole screen before the server waits for its first command, so a driver who reconnects hears the call again. Each later update has the status if it changed, or every row that's new, changed or gone. None of it is held back while the device's next command is saved.
-- Only a dispatcher's screen is the board, and a sensor's is blank. A driver's depends on other trucks only by how many wait ahead, and a command's reply is one of four fixed lines.
-- A connection acts only as its token's owner, and runs only the commands of the role that the devices file gives it. Only a dispatcher's REMOVE can name another device. A connection that's found to have been replaced runs nothing more.
+- Only a dispatcher's screen is the board, and a sensor's is blank. A driver's depends on other trucks only by how many wait ahead, and a command's reply is one of six fixed lines.
+- A connection acts only as its token's owner, and runs only the commands of the role that the devices file gives it. Only a dispatcher's REMOVE, PAUSE and RESUME can name another device, and only a dispatcher can pause or resume as one. A connection that's found to have been replaced runs nothing more.
 
 The proofs take the libraries on trust, including the store, the listener and the check of a token. None says that anything happens on time.
 
@@ -102,12 +135,12 @@ A saved line is refused as it's read if a bay has two trucks, or a ticket was ne
 
 ## What's only tested
 - Tokens, TLS, timeouts, and which connections count as live, replaced or saving a command, in whatever order their lines arrive.
-- That the server keeps each of the roster's bays with all of its sensors, and that a snapshot has every connected device. That it's up to date, even after a slow disk has paused the server, and that a report goes stale on time even if it waited unread.
+- That the server keeps each of the roster's bays with all of its sensors, and that a snapshot has every connected device. That it's up to date, even after a slow disk has stalled the server, and that a report goes stale on time even if it waited unread.
 - That rounds run, with the right time, options, snapshot and list of announced calls, and that a connection wakes to send its news.
 - That a shutdown withdraws just the calls that weren't announced.
 - The wording of the lines, the board's rows for trucks, and that nothing else is sent.
-- That the line and its calls survive crashes and a full disk.
+- That the line, its calls, its pauses and its counts survive crashes and a full disk, and that an older line opens.
 
-src/main.tests runs the whole server on a simulated network and disk, including random mornings on a slow one, and src/yard.tests compares the rules with a plain model. On the built server, test/run.py puts 1,000 trucks through 250 bays with a kill partway, and test/pause.py holds up reports. slow/compaction.py races a call against the store's pauses. It needs strace and two minutes, so run it by hand:
+src/main.tests runs the whole server on a simulated network and disk, including random mornings on a slow one, and src/yard.tests compares the rules with a plain model. On the built server, test/run.py pauses and resumes 1,000 trucks and puts them through 250 bays, with kills in between, and test/pause.py stops the whole server to hold up reports. slow/compaction.py races a call against the store's stalls. It needs strace and two minutes, so run it by hand:
 
     stet build && PROGRAM=tmp/main PORT=7600 slow/compaction.py
