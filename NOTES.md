@@ -1,7 +1,12 @@
 # Notes
 
 ## Open questions about the spec
-None.
+RESTORE is meant to put a truck back just as it was, but its bay may have moved on. Where that would break a rule below, the rule wins: RESTORE is OK, and the truck waits in its old place, with no missed call. Is that what's wanted in each of these cases?
+- Another truck has been called to the bay, or is loading there (rule 1). That truck keeps it.
+- The truck was called, and its bay isn't clear now (rule 4). The vehicle there may be the truck itself, which then stays in line after it has loaded.
+- The truck was called, and its free bay is due to a connected truck: one that has waited longer, or any at all if the restored truck has no signal (rule 2).
+
+If no connected truck is left waiting, a truck with no signal does get its call back, since nobody is passed over. Should rule 2 forbid even that?
 
 ## Rules that must always hold
 1. A bay is never given to two trucks at once.
@@ -12,7 +17,9 @@ None.
 6. A device can only speak for itself, and only a dispatcher can watch the line or remove another's truck.
 7. My call never turns into LOADING while I'm disconnected, or while a sensor at my bay is silent.
 8. While my truck is paused it's never called, and never taken to have pulled in. No pause changes my ticket or check-in time.
-9. Only I or a dispatcher can pause or resume my truck by a command, and only a dispatcher can end a dispatcher's pause. I can still leave the line, which costs my place.
+9. Only I or a dispatcher can pause or resume my truck by a command, and only a dispatcher can end a dispatcher's pause. I can still leave the line, which costs my place unless a dispatcher restores it.
+10. When my truck is restored, it has the ticket and check-in time that it last had, and no other truck has that ticket.
+11. Only a dispatcher can restore a truck.
 
 ## Other rules
 - A called truck has pulled in only when every sensor of its bay freshly sees a vehicle and its device is connected, both at once. Until then its call just stands, and the bay goes to nobody else. It can pull in past the call's end.
@@ -25,7 +32,10 @@ None.
 - A pause never ends by itself, and there's no limit on how often a driver can pause or resume.
 - The line isn't emptied overnight.
 - If a truck loads without being taken to have pulled in, or the server was down for its whole visit, its call lapses and it's still in line. Its driver or the dispatcher takes it out.
-- A truck's visit ends when its bay is empty again. To come back, it checks in at the end of the line.
+- A truck's visit ends when its bay is empty again. To come back, it checks in at the end of the line, unless a dispatcher restores it.
+- A truck that's restored to a call is shown as waiting until the server next looks at the sensors. The call is then made again, saved and announced like any other, or else dropped for good. A restart in between usually drops it, since the sensors start out silent.
+- A truck that was loading is restored as loading whatever the sensors say, and even with no signal. If its bay is clear, that visit ends at once, and a second RESTORE makes it wait.
+- A truck's latest exit is kept until it checks in or is restored, even if it's gone from the devices file.
 - Nobody can override a sensor. To retire a broken one, or to add or revoke any device, edit the devices file and restart.
 - After a restart every sensor is silent until it reports. If a bay is gone from the file, a truck that was called to it waits again, and one that was loading there stays until it leaves or is removed.
 - Alerts have no grace period, so sensors that notice a truck a moment apart raise a brief one. A dispatcher who connects sees the alerts that stand, and not those that have ended.
@@ -35,7 +45,7 @@ None.
 - A connection is closed after 10 s with no HELLO, or 60 s with no line. A sensor's is closed after `--stale-after`, counted at first from when it opened, even if the server was too busy to read it, and PING doesn't keep its report fresh. Hanging up doesn't withdraw a report.
 - A line that isn't one of the device's commands, or is over 256 bytes, closes the connection.
 - A call's end is a time on the server's clock, so setting that clock moves it. That doesn't affect the order of the line, or how fresh a report is.
-- A call is saved before anyone hears of it. If by then it has ended, its bay isn't clear, its truck has hung up, or a truck that has waited longer has reconnected or resumed, the call is withdrawn unheard and doesn't count as missed. Its time runs from before the save, so `--call-time` has to be longer than a save takes.
+- A call is saved before anyone hears of it. If by then it has ended, its bay isn't clear, its truck has hung up, or a truck that has waited longer has reconnected, resumed or been restored, the call is withdrawn unheard and doesn't count as missed. A restored call is withdrawn for want of signal only if a connected truck is waiting. Its time runs from before the save, so `--call-time` has to be longer than a save takes.
 - After a crash, a saved call stands, whether or not anyone heard it. So does one whose withdrawal a shutdown couldn't save.
 - The server needn't keep up while its disk takes seconds to save or is full, so long as no bay is freed early and nobody loses their place.
 - A pull-in is judged before it's saved, and shown afterward. So on a slow disk, LOADING can appear after a hang-up or a silence that came during that save.
