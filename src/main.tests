@@ -1571,6 +1571,25 @@ test "a line that was saved before there were pauses opens as it was" {
   })
 }
 
+// The last build that had no RESTORE wrote this one, after gyro had been removed.
+const line_before_restore = embed "../test/line-before-restore/"
+
+test "a line that was saved before there was RESTORE opens as it was" {
+  scenarios.run(main, autostart: false, () => {
+    for (name, contents) in line_before_restore { write_file("data/{name}", contents) }
+    write_file("devices", devices_file(["north/a", "south/a"]))
+    move_clock((time.parse("2027-01-06T13:55:00Z") else panic("not a time")) - Clock.now())
+    start(["--listen", "127.0.0.1:8090", "--devices", "devices"])
+    expect sign_in("dana").starts_with("""
+      OK dispatcher dana
+      TRUCK taco 1 2027-01-06T13:54:23.487Z offline 0 loading north
+      TRUCK pho 2 2027-01-06T13:54:23.887Z offline 0 called south 2027-01-06T13:59:26.044Z
+      TRUCK bao 4 2027-01-06T13:54:24.688Z offline 0 paused dispatcher
+      BAY north loading taco
+      """)
+  })
+}
+
 // ## A random morning
 
 const morning_trucks = ["taco", "pho", "gyro"]
