@@ -33,6 +33,7 @@ data Options is cli.Cli {
 claim never uses live.record except [talk.run]
 claim never uses yard.Yard.check_in except [talk.run]
 claim never uses yard.Yard.remove except [talk.run]
+claim never uses yard.Yard.restore except [talk.run]
 claim never uses yard.Yard.give_back except [talk.run]
 claim never uses yard.Yard.pause except [talk.run]
 claim never uses yard.Yard.resume except [talk.run]

@@ -11,6 +11,7 @@ pub type Command =
   | resume
   | report(Sight)
   | remove(truck: Text)
+  | restore(truck: Text)
   | pause_truck(truck: Text)
   | resume_truck(truck: Text)
 
@@ -24,7 +25,9 @@ pub fn parse_hello(line: [u8]) -> Text? {
 pub fn parse_command(role: Role, line: [u8]) -> Command? {
   claim if result is some(:check_in | :leave | :blocked(_) | :pause | :resume) { role is :truck }
   claim if result is some(:report(_)) { role is :sensor }
-  claim if result is some(:remove(_) | :pause_truck(_) | :resume_truck(_)) { role is :dispatcher }
+  claim if result is some(:remove(_) | :restore(_) | :pause_truck(_) | :resume_truck(_)) {
+    role is :dispatcher
+  }
 
   match (role, (try line.utf8()).words().list()) {
     (_, ["PING"]) => :ping
@@ -36,6 +39,7 @@ pub fn parse_command(role: Role, line: [u8]) -> Command? {
     (:sensor, ["OCCUPIED"]) => :report(:occupied)
     (:sensor, ["EMPTY"]) => :report(:empty)
     (:dispatcher, ["REMOVE", truck]) => :remove(truck)
+    (:dispatcher, ["RESTORE", truck]) => :restore(truck)
     (:dispatcher, ["PAUSE", truck]) => :pause_truck(truck)
     (:dispatcher, ["RESUME", truck]) => :resume_truck(truck)
     else => none

@@ -60,7 +60,7 @@ fn serve_device(edit connection: listener.Connection, opening: live.Opening, dev
       :ping => true
       :check_in | :leave | :blocked(_) | :pause | :resume => device.role is :truck
       :report(_) => device.role is :sensor
-      :remove(_) | :pause_truck(_) | :resume_truck(_) => device.role is :dispatcher
+      :remove(_) | :restore(_) | :pause_truck(_) | :resume_truck(_) => device.role is :dispatcher
     }
   }
 
@@ -147,7 +147,7 @@ fn serve_device(edit connection: listener.Connection, opening: live.Opening, dev
 fn reply_to(device: Device, command: Command) -> Text {
   // A reply has no room to say anything of another truck.
   claim result is "OK" | "ERR not-in-line" | "ERR not-your-bay" | "ERR already-loading"
-    | "ERR ask-dispatcher" | "ERR try-later"
+    | "ERR ask-dispatcher" | "ERR nothing-to-restore" | "ERR try-later"
 
   run(device, command) catch e {
     match e {
@@ -155,6 +155,7 @@ fn reply_to(device: Device, command: Command) -> Text {
       Refusal(:not_your_bay) => return "ERR not-your-bay"
       Refusal(:already_loading) => return "ERR already-loading"
       Refusal(:ask_dispatcher) => return "ERR ask-dispatcher"
+      Refusal(:nothing_to_restore) => return "ERR nothing-to-restore"
       error.Error(failure) => {
         Log.line("can't save a change: {failure}")
         return "ERR try-later"
@@ -170,6 +171,7 @@ fn run(device: Device, command: Command) {
   claim before live.record(sensor, sight) { command == :report(sight) and sensor == device.name }
   claim before Yard.check_in(_, name, _) { command is :check_in and name == device.name }
   claim before Yard.give_back(_, name, bay) { command == :blocked(bay) and name == device.name }
+  claim before Yard.restore(_, name) { command == :restore(name) }
   claim before Yard.remove(_, name) {
     command == :remove(name) or (command is :leave and name == device.name)
   }
@@ -199,6 +201,10 @@ fn run(device: Device, command: Command) {
     :remove(truck) => {
       saved.change((yard, _) => yard.remove(truck))
       Log.line("{device.name} removed {truck}")
+    }
+    :restore(truck) => {
+      saved.change((yard, _) => yard.restore(truck))
+      Log.line("{device.name} restored {truck}")
     }
     :pause_truck(truck) => saved.change((yard, _) => yard.pause(truck, :dispatcher))
     :resume_truck(truck) => saved.change((yard, _) => yard.resume(truck, :dispatcher))

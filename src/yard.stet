@@ -65,6 +65,7 @@ fn Truck.next_stage(self, is_connected: Bool, bays: Map<Text, View>) -> Stage {
 pub type Yard {
   pub readonly trucks: Map<Text, Truck> = Map(),  // By name, in the order that they checked in.
   last_ticket: Int = 0,
+  exits: Map<Text, Truck> = Map(),  // The trucks that are out, as `restore` would bring them back.
 }
   // No bay is held by two trucks.
   // allow(slow-guard): the inner loop runs once for each bay, and the roster limits both.
@@ -102,7 +103,12 @@ pub Yard is store.Row
 
 pub fn Yard.new() -> Yard { Yard {} }
 
-pub type Refusal = not_in_line | not_your_bay | already_loading | ask_dispatcher
+pub type Refusal =
+  | not_in_line
+  | not_your_bay
+  | already_loading
+  | ask_dispatcher
+  | nothing_to_restore
 
 // Who asked for a pause, or for its end.
 pub type Sender = driver | dispatcher
@@ -124,6 +130,7 @@ pub fn Yard.check_in(edit self, name: Str, now: Moment) {
   }
 
   if @trucks.has(name) { return }
+  @exits.swap_remove(name)
   @last_ticket += 1
   @trucks[name] = Truck { ticket: @last_ticket, checked_in: now }
 }
@@ -132,8 +139,34 @@ pub fn Yard.remove(edit self, name: Str) fails Refusal {
   claim succeeds == (old @trucks).has(name)
   claim not @trucks.has(name) and same_apart_from(name, @trucks, old @trucks)
 
-  if not @trucks.has(name) { fail Refusal.not_in_line }
+  truck = @trucks.get(name) else fail Refusal.not_in_line
+  @exits[name] = truck
   @trucks.retain((other, _) => other != name)
+}
+
+// Undoes a truck's latest exit. It waits if another truck has its bay by now.
+pub fn Yard.restore(edit self, name: Str) fails Refusal {
+  was = @exits.get(name) else fail Refusal.nothing_to_restore
+  stage: Stage = match was.stage {
+    :called(_, _) => :waiting
+    :loading(bay) if @holder_of(bay) is not none => :waiting
+    else => was.stage
+  }
+
+  @exits.swap_remove(name)
+  @trucks = with_truck(@trucks, name, Truck { ..was, stage })
+}
+
+// Adds a truck where its ticket belongs, since the board lists them in this order.
+fn with_truck(trucks: Map<Text, Truck>, name: Str, truck: Truck) -> Map<Text, Truck> {
+  var line = Map<Text, Truck>()
+  for other_name, other in trucks {
+    if other.ticket > truck.ticket and not line.has(name) { line[name] = truck }
+    line[other_name] = other
+  }
+
+  line[name] = truck
+  line
 }
 
 // For a driver who finds someone else in their bay, such as a truck whose call had lapsed. The
@@ -342,7 +375,11 @@ fn Yard.follow_trucks(
 
   var staying = Map<Text, Truck>()
   for name, truck in @trucks {
-    if truck.has_left(bays) { continue }
+    if truck.has_left(bays) {
+      @exits[name] = Truck { ..truck, stage: :waiting }
+      continue
+    }
+
     is_connected = connected.has(name)
     staying[name] = if truck.has_missed_call(bays, now) {
       truck.after_missed_call(is_connected, limit)

@@ -15,6 +15,7 @@ data Sighting { bay: Text, sensor: Text, is_occupied: Bool, second: Int }
 
 data Entry {
   name: Text,
+  ticket: Int,
   since: Int,
   bay: Text? = none,
   called_at: Int = 0,
@@ -24,7 +25,13 @@ data Entry {
   paused_for: Text? = none,
 }
 
-data Model { line: List<Entry> = [], history: List<Sighting> = [], second: Int = 0 }
+data Model {
+  line: List<Entry> = [],
+  exits: List<Entry> = [],  // Every exit that there has been, oldest first.
+  check_ins: Int = 0,
+  history: List<Sighting> = [],
+  second: Int = 0,
+}
 
 fn Model.fresh(self, bay: Str) -> List<Sighting> {
   @history.filter(seen => seen.bay == bay and @second < seen.second + stale_seconds)
@@ -58,6 +65,25 @@ fn Model.resume(edit self, name: Str, who: Str) {
   }
 }
 
+fn Model.remove(edit self, name: Str) {
+  at = @line.find_where(entry => entry.name == name) else return
+  @exits.push(@line.remove(at))
+}
+
+// Returns false if there's nothing to restore.
+fn Model.restore(edit self, name: Str) -> Bool {
+  if @line.any(other => other.name == name) { return false }
+  var entry = @exits.last_where(other => other.name == name) else return false
+  if not entry.has_pulled_in or @line.any(other => other.bay == entry.bay) {
+    entry.bay = none
+    entry.has_pulled_in = false
+  }
+
+  @line.push(entry)
+  @line.sort_by(other => other.ticket)
+  true
+}
+
 fn Model.advance(edit self, connected: Set<Text>, saving: Set<Text>, ignore_limit: Int) {
   var line = List<Entry>()
   for entry in @line {
@@ -66,7 +92,11 @@ fn Model.advance(edit self, connected: Set<Text>, saving: Set<Text>, ignore_limi
       continue
     }
 
-    if entry.has_pulled_in and @is_empty(bay) { continue }
+    if entry.has_pulled_in and @is_empty(bay) {
+      @exits.push(Entry { ..entry, bay: none, has_pulled_in: false })
+      continue
+    }
+
     line.push(
       if @is_empty(bay) and @second >= entry.called_at + call_seconds {
         var lapsed = Entry { ..entry, bay: none, misses: entry.misses + 1 }
@@ -104,7 +134,7 @@ fn expect_same(yard: Yard, model: Model) {
   for entry in model.line {
     truck = yard.trucks[entry.name]
     expect truck.checked_in == moment(entry.since) and truck.missed_calls == entry.misses
-    expect truck.ignored_calls == entry.ignores
+    expect truck.ticket == entry.ticket and truck.ignored_calls == entry.ignores
     match entry.bay {
       none if entry.paused_for is some(word) => {
         expect truck.stage is :paused(reason) and reason.name == word
@@ -125,20 +155,21 @@ test "a long morning goes as the model says" (seed: u64) {
   var bays = Map<Text, Bay>()
   for bay in bay_names { bays[bay] = Bay(sensor_names) }
 
-  for _ in 0..400 {
+  for _ in 0..450 {
     (name, bay) = (truck_names[rng.below(4)], bay_names[rng.below(2)])
     sender = Sender.all[rng.below(2)]
     now = MonotonicTime.distant_past() + 1s * model.second
-    match rng.below(23) {
+    match rng.below(26) {
       0..=2 => {
         yard.check_in(name, moment(model.second))
         if not model.line.any(entry => entry.name == name) {
-          model.line.push(Entry { name, since: model.second })
+          model.check_ins += 1
+          model.line.push(Entry { name, ticket: model.check_ins, since: model.second })
         }
       }
       3 => {
         yard.remove(name) catch _ {}
-        model.line.retain(entry => entry.name != name)
+        model.remove(name)
       }
       4 => {
         yard.give_back(name, bay) catch _ {}
@@ -158,6 +189,19 @@ test "a long morning goes as the model says" (seed: u64) {
       12 | 13 => {
         yard.resume(name, sender) catch _ {}
         model.resume(name, sender.name)
+      }
+      14..=16 => {
+        // A removal is often undone at once, while the truck's bay is still as it was.
+        if rng.below(2) == 0 {
+          yard.remove(name) catch _ {}
+          model.remove(name)
+        }
+
+        if model.restore(name) {
+          yard.restore(name)
+        } else {
+          expect yard.restore(name) fails :nothing_to_restore
+        }
       }
       else => {
         (sensor, is_occupied) = (sensor_names[rng.below(2)], rng.below(3) == 0)
