@@ -1365,6 +1365,117 @@ test "a truck can be restored a year later" {
   })
 }
 
+// ## Restoring a call
+
+// Has dana remove taco, who was called to north, from a line that's otherwise empty. Returns taco's
+// check-in time and its call.
+fn remove_called_taco() -> (Text, Text) {
+  (checked_in, _, _) = line_up_three()
+  for name in ["pho", "gyro"] { _ = send(name, "LEAVE") }
+  call = status_of("taco")
+  _ = sign_in("dana")
+  expect dispatch("REMOVE taco") == "GONE TRUCK taco\nBAY north free\n"
+  expect receive("taco") == "OUT\n"
+  (checked_in, call)
+}
+
+// Reconnects a driver, and returns the status that they're sent.
+fn status_of(name: Str) -> Text {
+  close(name)
+  sign_in(name).trim_prefix("OK truck {name}\n")
+}
+
+test "a restored truck gets its call back, which then stands like any other" {
+  with_server(sensors: north, () => {
+    (checked_in, call) = remove_called_taco()
+    expect dispatch("RESTORE taco").ends_with("BAY north called taco\n")
+    expect receive("taco") == "WAITING {checked_in} 1\n{call}"
+
+    power_loss()
+    start_again()
+    expect sign_in("taco") + heard_by("taco") == "OK truck taco\n{call}"
+  })
+}
+
+test "a truck with no signal gets its call back, if no connected truck is waiting" {
+  with_server(sensors: north, () => {
+    (_, call) = remove_called_taco()
+    close("taco")
+    expect dispatch("RESTORE taco").ends_with("BAY north called taco\n")
+    expect untimed(send("pho", "CHECKIN") + heard_by("pho")) == "OK\nWAITING TIME 1\n"
+    expect sign_in("taco") == "OK truck taco\n{call}"
+  })
+}
+
+test "a call that ended while its truck was out isn't missed, and the truck keeps its counts" {
+  with_server(settings: ["--call-time", "2s"], sensors: north, () => {
+    _ = sign_in("dana")
+    (taco, _, _) = line_up_three()
+    for name in ["pho", "gyro"] { _ = send(name, "LEAVE") }
+    second_call = next_status("taco")
+    expect untimed(second_call) == north_call
+    _ = send("dana", "REMOVE taco")
+    wait(3s)
+    expect receive("taco") == "OUT\n"
+
+    _ = send("dana", "RESTORE taco")
+    heard = heard_by("taco")
+    expect untimed(heard) == "WAITING TIME 1\n{north_call}" and not heard.ends_with(second_call)
+    expect untimed(receive("dana")).contains("TRUCK taco 1 TIME online 1 called north TIME\n")
+    expect next_status("taco") == "PAUSED {taco} 1 missed\n"
+    expect heard_by("dana").contains("TRUCK taco 1 {taco} online 2 paused missed\n")
+  })
+}
+
+test "a restored truck isn't sent to a bay that's no longer clear, or taken for a vehicle there" {
+  with_server(sensors: north, () => {
+    (checked_in, call) = remove_called_taco()
+    match each(0..3) {
+      0 => silence_north_a("EMPTY")
+      count => report(north[..count], "OCCUPIED")
+    }
+
+    expect dispatch("RESTORE taco") == "TRUCK taco 1 {checked_in} online 0 waiting\n"
+    expect receive("taco") == "WAITING {checked_in} 1\n"
+    report(north, "EMPTY")
+    new_call = heard_by("taco")
+    expect untimed(new_call) == north_call and new_call != call
+  })
+}
+
+test "a restored call is to its own bay, though another comes first by name" {
+  with_server(() => {
+    checked_in = join_line("taco")
+    report(south, "EMPTY")
+    call = heard_by("taco")
+    _ = send("taco", "LEAVE")
+    report(north, "EMPTY")
+    _ = sign_in("dana")
+    _ = dispatch("RESTORE taco")
+    expect receive("taco") == "WAITING {checked_in} 1\n{call}"
+  })
+}
+
+test "a restored call outlasts a second removal that's undone, but not a pause" {
+  with_server(sensors: north, () => {
+    (_, call) = remove_called_taco()
+    (lines, is_kept) = each(("REMOVE taco\nRESTORE taco", true), ("PAUSE taco\nRESUME taco", false))
+    _ = dispatch("RESTORE taco\n{lines}")
+    status = status_of("taco")
+    expect untimed(status) == north_call and (status == call) == is_kept
+  })
+}
+
+test "a restored call that's given back is over" {
+  with_server(sensors: north, () => {
+    (_, call) = remove_called_taco()
+    _ = dispatch("RESTORE taco")
+    expect status_of("taco") == call
+    heard = send("taco", "BLOCKED north") + heard_by("taco")
+    expect untimed(heard) == "OK\nWAITING TIME 1\n{north_call}" and not heard.ends_with(call)
+  })
+}
+
 // ## A slow disk
 
 const sync_time = 5s

@@ -26,7 +26,8 @@ fn Bulletin.announce(edit self, take saved: Yard, seen: Snapshot, now: Moment) {
   claim withholds_only_unheard_calls(@shown, old saved, old @shown)
 
   // Nobody is sent to a bay that isn't clear now, or ahead of a connected truck that has waited
-  // longer. No call is wasted on a truck that has hung up, or is over before it's heard.
+  // longer. No call is over before it's heard. A truck with no signal can only be given a restored
+  // call, and only if no connected truck is waiting.
   claim every name, truck in @shown.trucks {
     if is_unheard(name, truck, old @shown) {
       is_right_call(name, truck, @shown, seen.connected, seen.bays, now)

@@ -66,6 +66,10 @@ pub type Yard {
   pub readonly trucks: Map<Text, Truck> = Map(),  // By name, in the order that they checked in.
   last_ticket: Int = 0,
   exits: Map<Text, Truck> = Map(),  // The trucks that are out, as `restore` would bring them back.
+
+  // The calls that restored trucks had. Only a round can tell whether one is still right, so its
+  // truck waits until then. It's kept here until a round drops it, or the call ends.
+  restored_calls: Map<Text, Stage> = Map(),
 }
   // No bay is held by two trucks.
   // allow(slow-guard): the inner loop runs once for each bay, and the roster limits both.
@@ -140,11 +144,12 @@ pub fn Yard.remove(edit self, name: Str) fails Refusal {
   claim not @trucks.has(name) and same_apart_from(name, @trucks, old @trucks)
 
   truck = @trucks.get(name) else fail Refusal.not_in_line
-  @exits[name] = truck
+  @exits[name] = Truck { ..truck, stage: @restored_calls.swap_remove(name) else truck.stage }
   @trucks.retain((other, _) => other != name)
 }
 
-// Undoes a truck's latest exit. It waits if another truck has its bay by now.
+// Undoes a truck's latest exit. It waits if another truck has its bay by now, and any call is left
+// to the next round.
 pub fn Yard.restore(edit self, name: Str) fails Refusal {
   was = @exits.get(name) else fail Refusal.nothing_to_restore
   stage: Stage = match was.stage {
@@ -153,6 +158,7 @@ pub fn Yard.restore(edit self, name: Str) fails Refusal {
     else => was.stage
   }
 
+  if was.stage is :called(_, _) { @restored_calls[name] = was.stage }
   @exits.swap_remove(name)
   @trucks = with_truck(@trucks, name, Truck { ..was, stage })
 }
@@ -185,6 +191,7 @@ pub fn Yard.give_back(edit self, name: Str, bay: Str) fails Refusal {
   edit truck = @trucks.get(name) else fail Refusal.not_in_line
   if not truck.holds(bay) { fail Refusal.not_your_bay }
   truck.stage = :waiting
+  @restored_calls.swap_remove(name)
 }
 
 // Any call ends at once, and the sensors decide when its bay can go to the next truck.
@@ -211,6 +218,8 @@ pub fn Yard.pause(edit self, name: Str, sender: Sender) fails Refusal {
     (_, :driver) => truck.stage = :paused(:driver)
     (_, :dispatcher) => truck.stage = :paused(:dispatcher)
   }
+
+  @restored_calls.swap_remove(name)
 }
 
 // A truck that isn't paused stays as it is, so this is safe to repeat.
@@ -274,14 +283,14 @@ pub fn Yard.advance(
   }
 
   // Any other call ends, so a truck that had no call to keep can only have a new one. That's to a
-  // clear bay, for a connected truck, and for the whole call time. No connected truck that has
-  // waited longer is left waiting.
+  // clear bay, and in its turn. It's for a connected truck and the whole call time, unless it's
+  // the very call that a restored truck had, and hasn't ended.
   claim every name, truck in @trucks {
     if truck.stage is :called(bay, until) and not keeps_call((old @trucks)[name], bays, now) {
       is_clear(bays, bay)
-        and connected.has(name)
-        and until == now + policy.call_time
-        and is_next(truck, @trucks, connected)
+        and has_turn(name, truck, @trucks, connected)
+        and ((connected.has(name) and until == now + policy.call_time)
+          or ((old @restored_calls).get(name) == truck.stage and now < until))
     }
   }
 
@@ -323,7 +332,8 @@ pub fn Yard.advance(
   }
 
   @follow_trucks(connected, saving, bays, now, policy.ignore_limit)
-  @fill_bays(connected, bays, now + policy.call_time)
+  @fill_bays(connected, bays, now, now + policy.call_time)
+  @settle_restored_calls(bays, now)
 }
 
 spec fn is_clear(bays: Map<Text, View>, bay: Str) -> Bool {
@@ -345,6 +355,15 @@ spec fn sees_vehicle(view: View) -> Bool {
 spec fn is_next(truck: Truck, trucks: Map<Text, Truck>, connected: Set<Text>) -> Bool {
   every name, other in trucks {
     if other.stage is :waiting and connected.has(name) { truck.ticket <= other.ticket }
+  }
+}
+
+// A truck with no signal comes after every truck that's connected.
+spec fn has_turn(name: Text, truck: Truck, trucks: Map<Text, Truck>, connected: Set<Text>) -> Bool {
+  every other_name, other in trucks {
+    if other.stage is :waiting and connected.has(other_name) {
+      connected.has(name) and truck.ticket <= other.ticket
+    }
   }
 }
 
@@ -391,14 +410,20 @@ fn Yard.follow_trucks(
   @trucks = staying
 }
 
-fn Yard.fill_bays(edit self, connected: Set<Text>, bays: Map<Text, View>, until: Moment) {
+fn Yard.fill_bays(
+  edit self,
+  connected: Set<Text>,
+  bays: Map<Text, View>,
+  now: Moment,
+  until: Moment,
+) {
   claim every name: Text { @trucks.has(name) == (old @trucks).has(name) }
   claim every name, truck in @trucks {
     (old @trucks).get(name) is some(was)
       and (truck == was
         or (was.stage is :waiting
           and truck.stage is :called(bay, end)
-          and end == until
+          and (end == until or (@restored_calls.get(name) == truck.stage and now < end))
           and truck.missed_calls == was.missed_calls
           and truck.ignored_calls == was.ignored_calls
           and is_clear(bays, bay)
@@ -413,10 +438,32 @@ fn Yard.fill_bays(edit self, connected: Set<Text>, bays: Map<Text, View>, until:
   }
 
   for bay, view in bays {
-    if not view.is_clear or @holder_of(bay) is not none { continue }
-    name = @next_to_call(connected) else return
-    @trucks[name].stage = :called(bay, until)
+    // A restored call may be to another bay, which leaves this one for the next truck.
+    while view.is_clear and @holder_of(bay) is none {
+      name = @next_to_call(connected) else return
+      @trucks[name].stage = @call_to_restore(name, bays, now) else :called(bay, until)
+    }
   }
+}
+
+// No connected truck wants the bays that are still free, so a restored truck with no signal can
+// have its own. A call that can't be restored now is dropped.
+fn Yard.settle_restored_calls(edit self, bays: Map<Text, View>, now: Moment) {
+  for name in @restored_calls.keys() {
+    if @trucks.get(name)?.stage == :waiting and @call_to_restore(name, bays, now) is some(call) {
+      @trucks[name].stage = call
+    }
+  }
+
+  @restored_calls.retain((name, call) => @trucks.get(name)?.stage == call)
+}
+
+// Returns the call that a restored truck had, if that hasn't ended and its bay is free.
+fn Yard.call_to_restore(self, name: Str, bays: Map<Text, View>, now: Moment) -> Stage? {
+  call = try @restored_calls.get(name)
+  :called(bay, until) = call else return none
+  view = try bays.get(bay)
+  if now < until and view.is_clear and @holder_of(bay) is none { call } else { none }
 }
 
 fn Yard.next_to_call(self, connected: Set<Text>) -> Text? {
@@ -461,8 +508,8 @@ pub spec fn is_right_call(
   truck.stage is :called(bay, until)
     and now < until
     and is_clear(bays, bay)
-    and connected.has(name)
-    and is_next(truck, yard.trucks, connected)
+    and (connected.has(name) or yard.restored_calls.get(name) == truck.stage)
+    and has_turn(name, truck, yard.trucks, connected)
 }
 
 // Every truck is as it was, except that one with an unheard call may be waiting in its old place.
@@ -493,14 +540,16 @@ pub fn Yard.withdraw_outdated_calls(
   now: Moment,
 ) {
   for name, edit truck in @trucks {
-    can_come = connected.has(name) and truck.has_clear_bay(bays) and not truck.is_out_of_time(now)
+    is_eligible = connected.has(name) or @restored_calls.get(name) == truck.stage
+    can_come = is_eligible and truck.has_clear_bay(bays) and not truck.is_out_of_time(now)
     if truck.has_new_call(name, shown) and not can_come { truck.stage = :waiting }
   }
 
   next = @next_to_call(connected) else return
   next_ticket = @trucks[next].ticket
   for name, edit truck in @trucks {
-    if truck.has_new_call(name, shown) and truck.ticket > next_ticket { truck.stage = :waiting }
+    is_out_of_turn = truck.ticket > next_ticket or not connected.has(name)
+    if truck.has_new_call(name, shown) and is_out_of_turn { truck.stage = :waiting }
   }
 }
 

@@ -23,6 +23,7 @@ data Entry {
   misses: Int = 0,
   ignores: Int = 0,
   paused_for: Text? = none,
+  was_called_to: Text? = none,  // From when it's restored until the next round.
 }
 
 data Model {
@@ -52,6 +53,7 @@ fn Model.pause(edit self, name: Str, who: Str) {
   for edit entry in @line {
     if entry.name != name or entry.has_pulled_in { continue }
     entry.bay = none
+    entry.was_called_to = none
     if entry.paused_for is none or who == "dispatcher" { entry.paused_for = who }
   }
 }
@@ -74,6 +76,7 @@ fn Model.remove(edit self, name: Str) {
 fn Model.restore(edit self, name: Str) -> Bool {
   if @line.any(other => other.name == name) { return false }
   var entry = @exits.last_where(other => other.name == name) else return false
+  if entry.bay is not none and not entry.has_pulled_in { entry.was_called_to = entry.bay }
   if not entry.has_pulled_in or @line.any(other => other.bay == entry.bay) {
     entry.bay = none
     entry.has_pulled_in = false
@@ -113,16 +116,22 @@ fn Model.advance(edit self, connected: Set<Text>, saving: Set<Text>, ignore_limi
     )
   }
 
-  for bay in bay_names {
-    if not @is_empty(bay) or line.any(entry => entry.bay == bay) { continue }
-    at = line.find_where(entry => {
-      entry.bay is none and entry.paused_for is none and connected.has(entry.name)
-    }) else break
-
-    line[at].bay = bay
-    line[at].called_at = @second
+  var free = bay_names.filter(bay => @is_empty(bay) and not line.any(entry => entry.bay == bay))
+  for has_signal in [true, false] {
+    for edit entry in line {
+      if entry.bay is not none or entry.paused_for is not none { continue }
+      if connected.has(entry.name) != has_signal { continue }
+      has_time = @second < entry.called_at + call_seconds
+      if has_time and free.find_where(bay => entry.was_called_to == bay) is some(at) {
+        entry.bay = free.remove(at)
+      } else if has_signal and not free.is_empty() {
+        entry.bay = free.remove(0)
+        entry.called_at = @second
+      }
+    }
   }
 
+  for edit entry in line { entry.was_called_to = none }
   @line = line
 }
 
