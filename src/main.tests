@@ -1476,6 +1476,64 @@ test "a restored call that's given back is over" {
   })
 }
 
+test "a truck that's restored as it and another check in has one place, and a ticket of its own" {
+  with_server(() => {
+    checked_in = join_line("taco")
+    _ = send("taco", "LEAVE")
+    for name in ["pho", "dana"] { _ = sign_in(name) }
+    lines = [("dana", "RESTORE taco"), ("taco", "CHECKIN"), ("pho", "CHECKIN")]
+    replies = simulate(only: [], () => tasks.map(lines, ((name, line)) => send(name, line)))
+
+    close("dana")
+    rows = sign_in("dana").lines().filter(row => row.starts_with("TRUCK "))
+    tickets = rows.map(row => row.words().list()[2]).join(" ")
+    if replies[0].contains("ERR nothing-to-restore\n") {
+      expect tickets == "2 3"
+    } else {
+      expect tickets == "1 2" and rows[0] == "TRUCK taco 1 {checked_in} online 0 waiting"
+    }
+  })
+}
+
+test "when a call is restored as another truck checks in, just one of them is called" {
+  with_server(sensors: north, () => {
+    (_, call) = remove_called_taco()
+    delay = each(0ms, 100ms, 300ms)
+    _ = simulate(
+      only: [],
+      () => tasks.all(
+        () => send("pho", "CHECKIN"),
+        () => {
+          wait(delay)
+          send("dana", "RESTORE taco")
+        },
+      ),
+    )
+
+    wait(1s)
+    expect receive("taco").contains(call) != status_of("pho").starts_with("CALLED")
+  })
+}
+
+test "whatever fails, a confirmed RESTORE is kept, and any other can be repeated" {
+  with_server(sensors: north, () => {
+    (checked_in, call) = remove_called_taco()
+    reply = simulate(() => send("dana", "RESTORE taco") + heard_by("taco"))
+
+    power_loss()
+    start_again()
+    close("dana")
+    if sign_in("taco").ends_with("OUT\n") {
+      expect not reply.contains("OK\n") and not reply.contains(checked_in)
+      _ = sign_in("dana")
+      _ = dispatch("RESTORE taco")
+    }
+
+    status = status_of("taco")
+    expect status == call or (status == "WAITING {checked_in} 1\n" and not reply.contains(call))
+  })
+}
+
 // ## A slow disk
 
 const sync_time = 5s
@@ -1725,6 +1783,68 @@ test "a call that lapses while its driver's command is being saved is ignored" {
   })
 }
 
+test "a RESTORE that can't be saved isn't confirmed, and doesn't count" {
+  with_server(sensors: north, () => {
+    (_, call) = remove_called_taco()
+    set_disk_fault(:full)
+    expect send("dana", "RESTORE taco") == "ERR try-later\n"
+    set_disk_fault(:ok)
+    for name in ["taco", "dana"] { expect heard_by(name) == "" }
+    _ = dispatch("RESTORE taco")
+    expect receive("taco").ends_with(call)
+  })
+}
+
+// One save is for the RESTORE, and the next is for the call.
+test "a restored call isn't heard if a vehicle enters its bay during either of its saves" {
+  with_server(settings: ["--stale-after", "5m"], sensors: north, () => {
+    (checked_in, _) = remove_called_taco()
+    set_disk_fault(:slow(sync_time))
+    expect send("dana", "RESTORE taco") == ""
+    wait(each(0s, sync_time))
+    report(north, "OCCUPIED")
+    wait_for_disk()
+    expect receive("taco") == "WAITING {checked_in} 1\n"
+  })
+}
+
+test "a restored truck with no signal gives way to one that connects during either save" {
+  with_server(settings: ["--stale-after", "5m"], sensors: north, () => {
+    _ = call_taco()
+    for name in ["taco", "pho"] { close(name) }
+    _ = sign_in("dana")
+    _ = dispatch("REMOVE taco")
+    set_disk_fault(:slow(sync_time))
+    expect send("dana", "RESTORE taco") == ""
+    wait(each(0s, sync_time))
+    _ = sign_in("pho")
+    wait_for_disk()
+    expect untimed(receive("pho")).ends_with(north_call)
+    board = untimed(receive("dana"))
+    expect board.contains("TRUCK taco 1 TIME offline 0 waiting\n")
+    expect not board.contains("called taco")
+  })
+}
+
+test "a restored call gives way to a truck that has waited longer" {
+  with_server(settings: ["--stale-after", "5m"], sensors: north, () => {
+    _ = join_line("taco")
+    close("taco")
+    checked_in = join_line("pho")
+    report(north, "EMPTY")
+    expect untimed(heard_by("pho")) == north_call
+    _ = send("pho", "LEAVE")
+    _ = sign_in("dana")
+    set_disk_fault(:slow(sync_time))
+    expect send("dana", "RESTORE pho") == ""
+    wait(each(0s, sync_time))
+    _ = sign_in("taco")
+    wait_for_disk()
+    expect untimed(receive("taco")) == north_call
+    expect receive("pho") == "WAITING {checked_in} 2\nWAITING {checked_in} 1\n"
+  })
+}
+
 test "a dispatcher who removes several trucks at once hears an alert before they're all saved" {
   with_server(() => {
     for name in ["taco", "pho", "gyro"] { _ = join_line(name) }
@@ -1910,7 +2030,7 @@ fn Morning.update_board(edit self, text: Str) {
     if line.strip_prefix("GONE ") is some(subject) {
       expect @board.swap_remove(subject) is not none
     } else if line.starts_with("ERR") {
-      expect line is "ERR not-in-line" | "ERR already-loading"
+      expect line is "ERR not-in-line" | "ERR already-loading" | "ERR nothing-to-restore"
     } else if not line.starts_with("OK") {
       words = line.words().list()
       size = if words[0] == "ALERT" { 3 } else { 2 }
@@ -1939,7 +2059,7 @@ fn Morning.hear(edit self, name: Str, text: Str) -> List<Text> {
 // Does one thing at random, and returns the bays that a driver was called to meanwhile.
 fn Morning.act(edit self, edit rng: random.Rng) -> List<Text> {
   truck = morning_trucks[rng.below(3)]
-  match rng.below(15) {
+  match rng.below(17) {
     0 => set_disk_fault(if rng.below(3) == 0 { :ok } else { :slow(3s) }, optional: true)
     1..=7 if not @statuses.has(truck) => _ = @hear(truck, sign_in_patiently(truck))
     1 => {
@@ -1950,6 +2070,10 @@ fn Morning.act(edit self, edit rng: random.Rng) -> List<Text> {
     5 => return @drive(truck, ["LEAVE", "BLOCKED north", "BLOCKED south"][rng.below(3)])
     6 | 7 => return @drive(truck, ["PAUSE", "RESUME", "RESUME"][rng.below(3)])
     8 => @update_board(ask("dana", "{["PAUSE", "RESUME", "RESUME"][rng.below(3)]} {truck}"))
+    9 | 10 => {
+      if rng.below(2) == 0 { @update_board(ask("dana", "REMOVE {truck}")) }
+      @update_board(ask("dana", "RESTORE {truck}"))
+    }
     else => {
       (sensor, sight) =
         (morning_sensors[rng.below(4)], ["OCCUPIED", "EMPTY", "EMPTY"][rng.below(3)])
