@@ -154,6 +154,32 @@ def serve_everyone(line):
             assert trucks[name].read() == "OUT"
 
 
+def dispatch(command, names):
+    dispatcher = Device("dana")
+    dispatcher.send("\n".join(f"{command} {name}" for name in names))
+    for _ in names:
+        assert dispatcher.read_until(("OK", "ERR")) == "OK"
+
+
+def restore_everyone(line):
+    """Each visit's end is undone. Then a truck is called to each bay, removed and restored."""
+    trucks = {name: Device(name) for name in list(line)[-len(BAYS) :]}
+    sensors = [Device(name) for names in BAYS.values() for name in names]
+    dispatch("RESTORE", list(reversed(line)))
+    dispatcher = Device("dana")
+    for ticket, (name, checked_in) in enumerate(line.items(), 1):
+        signal = "online" if name in trucks else "offline"
+        assert dispatcher.read() == f"TRUCK {name} {ticket} {checked_in} {signal} 1 waiting"
+
+    report(sensors, "EMPTY")
+    calls = {name: truck.read_until("CALLED") for name, truck in trucks.items()}
+    dispatch("REMOVE", trucks)
+    dispatch("RESTORE", list(reversed(trucks)))
+    for name, truck in trucks.items():
+        assert truck.read() == "OUT"
+        assert truck.read_until("CALLED") == calls[name]
+
+
 def main():
     _, most_files = resource.getrlimit(resource.RLIMIT_NOFILE)
     resource.setrlimit(resource.RLIMIT_NOFILE, (min(most_files, 8192), most_files))
@@ -177,6 +203,9 @@ def main():
         serve_everyone(line)
         server.terminate()
         assert server.wait(10) == 0
+
+    with running_server(), timed("restoring"):
+        restore_everyone(line)
 
 
 main()
