@@ -80,6 +80,7 @@ pub type Yard {
   }
 
   claim every _, truck in @trucks { truck.ticket <= @last_ticket }
+  claim every name, truck in @exits { truck.ticket <= @last_ticket and not @trucks.has(name) }
 
   // Nothing changes a truck's ticket or check-in time while it's in line.
   claim every method {
@@ -88,6 +89,26 @@ pub type Yard {
         truck.ticket == was.ticket and truck.checked_in == was.checked_in
       }
     }
+  }
+
+  // However a truck goes out, it can be restored with the ticket, time and counts that it last had.
+  claim every method {
+    every name, was in old @trucks {
+      @trucks.has(name)
+        or (@exits.get(name) is some(out) and out == Truck { ..was, stage: out.stage })
+    }
+  }
+
+  // That stays just as it is until the truck is in line again, and no other truck can be restored.
+  claim every method {
+    every name: Text {
+      (old @trucks).has(name) or @trucks.has(name) or @exits.get(name) == (old @exits).get(name)
+    }
+  }
+
+  // No two trucks come to share a ticket. As a claim on each value, that would make reading slow.
+  claim every method {
+    if has_unique_tickets(old self) { has_unique_tickets(self) }
   }
 
   // Nothing sends a paused truck to a bay, or takes it to have pulled in.
@@ -99,13 +120,30 @@ pub type Yard {
     }
   }
 
+// This includes the trucks that could be restored.
+spec fn has_unique_tickets(yard: Yard) -> Bool {
+  share_no_ticket(yard.trucks, yard.trucks)
+    and share_no_ticket(yard.trucks, yard.exits)
+    and share_no_ticket(yard.exits, yard.exits)
+}
+
+spec fn share_no_ticket(trucks: Map<Text, Truck>, others: Map<Text, Truck>) -> Bool {
+  every name, truck in trucks {
+    every other_name, other in others { other_name == name or other.ticket != truck.ticket }
+  }
+}
+
 spec fn same_apart_from(name: Str, trucks: Map<Text, Truck>, others: Map<Text, Truck>) -> Bool {
   every key: Text { key == name or trucks.get(key) == others.get(key) }
 }
 
 pub Yard is store.Row
 
-pub fn Yard.new() -> Yard { Yard {} }
+pub fn Yard.new() -> Yard {
+  claim has_unique_tickets(result) and result.exits.is_empty()
+
+  Yard {}
+}
 
 pub type Refusal =
   | not_in_line
@@ -142,6 +180,9 @@ pub fn Yard.check_in(edit self, name: Str, now: Moment) {
 pub fn Yard.remove(edit self, name: Str) fails Refusal {
   claim succeeds == (old @trucks).has(name)
   claim not @trucks.has(name) and same_apart_from(name, @trucks, old @trucks)
+  claim if (old @trucks).get(name) is some(was) {
+    @exits.get(name)?.stage == ((old @restored_calls).get(name) else was.stage)
+  }
 
   truck = @trucks.get(name) else fail Refusal.not_in_line
   @exits[name] = Truck { ..truck, stage: @restored_calls.swap_remove(name) else truck.stage }
@@ -151,6 +192,23 @@ pub fn Yard.remove(edit self, name: Str) fails Refusal {
 // Undoes a truck's latest exit. It waits if another truck has its bay by now, and any call is left
 // to the next round.
 pub fn Yard.restore(edit self, name: Str) fails Refusal {
+  claim match (old @exits).get(name) {
+    none => fails Refusal.nothing_to_restore
+    some(was) => succeeds and match was.stage {
+      :called(_, _) => @trucks.get(name) == Truck { ..was, stage: :waiting }
+        and @restored_calls.get(name) == was.stage
+      :loading(bay) if (any _, other in old @trucks { other.holds(bay) }) => @trucks.get(name)
+        == Truck { ..was, stage: :waiting }
+      else => @trucks.get(name) == was
+    }
+  }
+
+  claim if fails { identical(self, old self) }
+
+  // Nobody who's in line loses their ticket, their call or their bay by it.
+  claim if (old @trucks).has(name) { fails }
+  claim same_apart_from(name, @trucks, old @trucks)
+
   was = @exits.get(name) else fail Refusal.nothing_to_restore
   stage: Stage = match was.stage {
     :called(_, _) => :waiting
@@ -165,6 +223,8 @@ pub fn Yard.restore(edit self, name: Str) fails Refusal {
 
 // Adds a truck where its ticket belongs, since the board lists them in this order.
 fn with_truck(trucks: Map<Text, Truck>, name: Str, truck: Truck) -> Map<Text, Truck> {
+  claim result.get(name) == truck and same_apart_from(name, result, trucks)
+
   var line = Map<Text, Truck>()
   for other_name, other in trucks {
     if other.ticket > truck.ticket and not line.has(name) { line[name] = truck }
@@ -268,6 +328,9 @@ pub fn Yard.advance(
     @trucks.has(name) == not (was.stage is :loading(bay) and is_clear(bays, bay))
   }
 
+  // If it's restored, it waits.
+  claim every name, _ in old @trucks { @trucks.has(name) or @exits.get(name)?.stage == :waiting }
+
   // A truck keeps its bay until that's clear, and its call until the time is up too. No pause ends.
   claim every name, truck in @trucks {
     (old @trucks).get(name) is some(was) and match was.stage {
@@ -293,6 +356,16 @@ pub fn Yard.advance(
           or ((old @restored_calls).get(name) == truck.stage and now < until))
     }
   }
+
+  // A restored truck gets its call back, unless that has ended, or its bay isn't clear or goes to
+  // another truck. A call that it doesn't get back is dropped.
+  claim every name, call in old @restored_calls {
+    if (old @trucks).get(name)?.stage == :waiting {
+      @trucks.get(name)?.stage == call or not is_open_to(name, call, @trucks, bays, now)
+    }
+  }
+
+  claim every name, call in @restored_calls { @trucks.get(name)?.stage == call }
 
   // A missed call is counted once, when it lapses, and nothing else counts as one.
   claim every name, truck in @trucks {
@@ -332,8 +405,7 @@ pub fn Yard.advance(
   }
 
   @follow_trucks(connected, saving, bays, now, policy.ignore_limit)
-  @fill_bays(connected, bays, now, now + policy.call_time)
-  @settle_restored_calls(bays, now)
+  @make_calls(connected, bays, now, now + policy.call_time)
 }
 
 spec fn is_clear(bays: Map<Text, View>, bay: Str) -> Bool {
@@ -376,6 +448,7 @@ fn Yard.follow_trucks(
   limit: CallLimit,
 ) {
   claim every name, was in old @trucks { @trucks.has(name) == not was.has_left(bays) }
+  claim every name, _ in old @trucks { @trucks.has(name) or @exits.get(name)?.stage == :waiting }
   claim every name, truck in @trucks {
     (old @trucks).get(name) is some(was)
       and if lapses(was, bays, now) {
@@ -394,20 +467,90 @@ fn Yard.follow_trucks(
 
   var staying = Map<Text, Truck>()
   for name, truck in @trucks {
-    if truck.has_left(bays) {
-      @exits[name] = Truck { ..truck, stage: :waiting }
-      continue
+    invariant every key, was in @trucks { _rest.has(key) or was.has_left(bays) or staying.has(key) }
+    invariant every key, kept in staying {
+      @trucks.get(key) is some(was)
+        and not was.has_left(bays)
+        and kept == was.followed(connected.has(key), saving.has(key), bays, now, limit)
+        and if kept.stage is :called(bay, _) | :loading(bay) { was.holds(bay) }
     }
 
-    is_connected = connected.has(name)
-    staying[name] = if truck.has_missed_call(bays, now) {
-      truck.after_missed_call(is_connected, limit)
+    if truck.has_left(bays) { continue }
+    staying[name] = truck.followed(connected.has(name), saving.has(name), bays, now, limit)
+  }
+
+  note_ended_visits(edit @exits, @trucks, bays)
+  @trucks = staying
+}
+
+fn Truck.followed(
+  self,
+  is_connected: Bool,
+  is_saving: Bool,
+  bays: Map<Text, View>,
+  now: Moment,
+  limit: CallLimit,
+) -> Truck {
+  if @has_missed_call(bays, now) { return @after_missed_call(is_connected, limit) }
+  Truck { ..self, stage: @next_stage(is_connected and not is_saving, bays) }
+}
+
+fn note_ended_visits(
+  edit exits: Map<Text, Truck>,
+  trucks: Map<Text, Truck>,
+  bays: Map<Text, View>,
+) {
+  claim every name: Text {
+    if trucks.get(name) is some(truck) and truck.has_left(bays) {
+      exits.get(name) == Truck { ..truck, stage: :waiting }
     } else {
-      Truck { ..truck, stage: truck.next_stage(is_connected and not saving.has(name), bays) }
+      exits.get(name) == (old exits).get(name)
     }
   }
 
-  @trucks = staying
+  for name, truck in trucks {
+    if truck.has_left(bays) { exits[name] = Truck { ..truck, stage: :waiting } }
+  }
+}
+
+fn Yard.make_calls(
+  edit self,
+  connected: Set<Text>,
+  bays: Map<Text, View>,
+  now: Moment,
+  until: Moment,
+) {
+  claim every name, _ in old @trucks { @trucks.has(name) }
+  claim every name, truck in @trucks {
+    (old @trucks).get(name) is some(was)
+      and (truck == was
+        or (was == Truck { ..truck, stage: :waiting }
+          and truck.stage is :called(bay, end)
+          and is_clear(bays, bay)
+          and ((connected.has(name) and end == until)
+            or ((old @restored_calls).get(name) == truck.stage and now < end))))
+  }
+
+  claim every name, truck in @trucks {
+    (old @trucks).get(name) == truck or has_turn(name, truck, @trucks, connected)
+  }
+
+  claim every bay, view in bays {
+    if view.is_clear and (every _, truck in @trucks { not truck.holds(bay) }) {
+      every name, truck in @trucks { not (truck.stage is :waiting and connected.has(name)) }
+    }
+  }
+
+  claim every name, call in old @restored_calls {
+    if (old @trucks).get(name)?.stage == :waiting {
+      @trucks.get(name)?.stage == call or not is_open_to(name, call, @trucks, bays, now)
+    }
+  }
+
+  claim every name, call in @restored_calls { @trucks.get(name)?.stage == call }
+
+  @fill_bays(connected, bays, now, until)
+  @settle_restored_calls(bays, now)
 }
 
 fn Yard.fill_bays(
@@ -437,6 +580,12 @@ fn Yard.fill_bays(
     }
   }
 
+  claim every name, call in @restored_calls {
+    if is_open_to(name, call, @trucks, bays, now) {
+      @trucks.get(name) == (old @trucks).get(name) or @trucks.get(name)?.stage == call
+    }
+  }
+
   for bay, view in bays {
     // A restored call may be to another bay, which leaves this one for the next truck.
     while view.is_clear and @holder_of(bay) is none {
@@ -449,13 +598,57 @@ fn Yard.fill_bays(
 // No connected truck wants the bays that are still free, so a restored truck with no signal can
 // have its own. A call that can't be restored now is dropped.
 fn Yard.settle_restored_calls(edit self, bays: Map<Text, View>, now: Moment) {
-  for name in @restored_calls.keys() {
+  claim adds_only_restored_calls(@trucks, old self, bays, now)
+  claim every name, call in old @restored_calls {
+    @trucks.get(name)?.stage != :waiting or not is_open_to(name, call, @trucks, bays, now)
+  }
+
+  claim every name, call in @restored_calls { @trucks.get(name)?.stage == call }
+
+  for name, _ in @restored_calls {
+    invariant adds_only_restored_calls(@trucks, old self, bays, now)
+    invariant every done, call in @restored_calls {
+      _rest.has(done)
+        or @trucks.get(done)?.stage != :waiting
+        or not is_open_to(done, call, @trucks, bays, now)
+    }
+
     if @trucks.get(name)?.stage == :waiting and @call_to_restore(name, bays, now) is some(call) {
       @trucks[name].stage = call
     }
   }
 
   @restored_calls.retain((name, call) => @trucks.get(name)?.stage == call)
+}
+
+spec fn adds_only_restored_calls(
+  after: Map<Text, Truck>,
+  before: Yard,
+  bays: Map<Text, View>,
+  now: Moment,
+) -> Bool {
+  (every name, _ in before.trucks { after.has(name) }) and every name, truck in after {
+    before.trucks.get(name) is some(was)
+      and (truck == was
+        or (was == Truck { ..truck, stage: :waiting }
+          and before.restored_calls.get(name) == truck.stage
+          and truck.stage is :called(bay, until)
+          and now < until
+          and is_clear(bays, bay)))
+  }
+}
+
+spec fn is_open_to(
+  name: Text,
+  call: Stage,
+  trucks: Map<Text, Truck>,
+  bays: Map<Text, View>,
+  now: Moment,
+) -> Bool {
+  call is :called(bay, until)
+    and now < until
+    and is_clear(bays, bay)
+    and every other_name, other in trucks { other_name == name or not other.holds(bay) }
 }
 
 // Returns the call that a restored truck had, if that hasn't ended and its bay is free.
@@ -539,10 +732,34 @@ pub fn Yard.withdraw_outdated_calls(
   bays: Map<Text, View>,
   now: Moment,
 ) {
+  claim withholds_only_unheard_calls(self, old self, shown)
+  claim every name, truck in @trucks {
+    if is_unheard(name, truck, shown) { is_right_call(name, truck, self, connected, bays, now) }
+  }
+
+  claim if (every name, truck in old @trucks {
+    if is_unheard(name, truck, shown) { is_right_call(name, truck, old self, connected, bays, now) }
+  }) {
+    @trucks == old @trucks
+  }
+
   for name, edit truck in @trucks {
     is_eligible = connected.has(name) or @restored_calls.get(name) == truck.stage
     can_come = is_eligible and truck.has_clear_bay(bays) and not truck.is_out_of_time(now)
     if truck.has_new_call(name, shown) and not can_come { truck.stage = :waiting }
+  }
+
+  @withdraw_calls_out_of_turn(shown, connected)
+}
+
+fn Yard.withdraw_calls_out_of_turn(edit self, shown: Yard, connected: Set<Text>) {
+  claim withholds_only_unheard_calls(self, old self, shown)
+  claim every name, was in old @trucks {
+    if has_turn(name, was, old @trucks, connected) { @trucks.get(name) == was }
+  }
+
+  claim every name, truck in @trucks {
+    if is_unheard(name, truck, shown) { has_turn(name, truck, @trucks, connected) }
   }
 
   next = @next_to_call(connected) else return
