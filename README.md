@@ -48,9 +48,10 @@ Each message is one line of words. A device begins with `HELLO token`, and is an
 | driver | `RESUME` | Let me wait again in my old place |
 | sensor | `OCCUPIED`, `EMPTY` | What I see now. Send it at each change, and every 10 s besides |
 | dispatcher | `REMOVE truck` | Take that truck out of line |
+| dispatcher | `RESTORE truck` | Undo that truck's latest exit from the line, even if it has no signal |
 | dispatcher | `PAUSE truck`, `RESUME truck` | Pause or resume that truck, even if it has no signal |
 
-The errors are `not-in-line`, `not-your-bay`, `already-loading`, `ask-dispatcher` and `try-later`, which means that the change may not have been saved. Before it hangs up, the server says `BYE` and one of `bad-token`, `bad-command`, `try-later`, `replaced`, `quiet`, `full` or `shutdown`.
+The errors are `not-in-line`, `not-your-bay`, `already-loading`, `ask-dispatcher`, `nothing-to-restore` and `try-later`, which means that the change may not have been saved. Before it hangs up, the server says `BYE` and one of `bad-token`, `bad-command`, `try-later`, `replaced`, `quiet`, `full` or `shutdown`.
 
 **A driver** is sent their status on signing in, and whenever it changes:
 
@@ -90,20 +91,36 @@ A call that lapses while its truck is connected is *ignored*. One that lapses wi
 
 Pauses, reasons and counts survive reconnects, restarts and crashes. A line that was saved before there were pauses opens as it was, with nobody paused and no calls ignored. An older build may refuse a line that this one has saved, so copy the data folder before you upgrade.
 
+## Putting a truck back
+`RESTORE truck` gives a truck back its ticket, its check-in time, and its counts of missed and ignored calls.
+
+| How it went out | How it comes back |
+|-|-|
+| REMOVE or LEAVE, while waiting or paused | Waiting, or paused for the same reason |
+| REMOVE or LEAVE, while loading | Loading at the same bay. If another truck has that bay, it waits |
+| REMOVE or LEAVE, while called | Waiting for a moment, and then called to the same bay until the same time, if that call is still right |
+| Its visit to a bay ended | Waiting |
+
+A call is still right if it hasn't ended, its bay is clear, no other truck has the bay, and no connected truck that has waited longer is due it. A truck with no signal gets its call back only if no connected truck is left waiting. Otherwise the truck waits in its old place, and that's no missed call. RESTORE never takes a bay, or an announced call, from another truck.
+
+A truck that's in line, or has never been in it, gets `ERR nothing-to-restore`. So a driver who checks in again gives up their old place for good.
+
+There's no time limit, and exits survive restarts and crashes. RESTORE counts only once it's saved. A line that was saved before there was RESTORE opens as it was, with nobody to restore. An older build refuses a line that has a truck to restore, so copy the data folder before you upgrade.
+
 ## Limits
 The sensors can't say whose vehicle they see. So a called truck is taken to have pulled in only when every sensor of its bay freshly sees a vehicle and its device is connected, both at once.
 - A truck that really loads with no signal, or with a sensor down, stays in line until its driver leaves or the dispatcher removes it.
-- A stranger is still taken for a truck whose device counts as connected, which it can for a minute after losing signal. That truck loses its place unless its driver's BLOCKED is saved before the stranger's visit ends, which a full or slow disk can prevent.
+- A stranger is still taken for a truck whose device counts as connected, which it can for a minute after losing signal. That truck loses its place unless its driver's BLOCKED is saved before the stranger's visit ends, which a full or slow disk can prevent. A dispatcher can RESTORE it, so long as its driver hasn't checked in again.
 
 For the same minute, a call that lapses counts as ignored. So a driver who has just lost signal can come back to find their truck paused, in its old place.
 
 ## What's proved
 **The line.** A *round* is one pass of the rules, on one snapshot of the sensors and connections. A paused truck doesn't count as *waiting*.
 - No bay is ever held by two trucks.
-- A new call is to a clear bay, for a connected truck and for exactly the call time, and no connected truck that checked in earlier is left waiting. After each round, no clear bay is idle while a connected truck waits.
+- A new call, unless it's a restored one, is to a clear bay, for a connected truck and for exactly the call time, and no connected truck that checked in earlier is left waiting. After each round, no clear bay is idle while a connected truck waits.
 - In a round, a called truck becomes loading exactly when every sensor of its bay freshly sees a vehicle, its device is connected, and no command of its own is being saved. Otherwise the round lets the call stand until it lapses or its bay is gone, and the truck stays in line.
 - In a round, a call to a bay that still exists lapses exactly when its time is up and the bay is clear. Each lapse adds one to the truck's missed calls, and no command or withdrawal does.
-- A truck's ticket and check-in time never change while it's in line. Checking in, leaving, being removed, giving a bay back, pausing and resuming each affect only the truck that's named.
+- A truck's ticket and check-in time never change while it's in line. Checking in, leaving, being removed or restored, giving a bay back, pausing and resuming each affect only the truck that's named.
 - Only a device's command, a round or a shutdown changes the saved line.
 - Unless it leaves or is removed, a truck drops out of line only when it had pulled into a bay that's now clear. Until then the bay stays its own, unless it gives the bay back.
 
@@ -113,8 +130,15 @@ For the same minute, a call that lapses counts as ignored. So a driver who has j
 - Resuming makes a paused truck wait, with no calls ignored, and changes nothing for any other. It's refused exactly when the truck isn't in line, or a driver tries to end a dispatcher's pause. No command of a driver's changes such a pause, apart from leaving the line.
 - In a round, a call is counted as ignored exactly when it lapses while its truck is connected. The round pauses a truck exactly when that brings its count to a limit other than 0, or past it, and never for a call that wasn't announced.
 
+**Restoring.**
+- However a truck goes out, it can be restored until it's in line again, and then has the ticket, check-in time and counts that it last had. For any other truck, RESTORE is refused and changes nothing.
+- No change makes two trucks share a ticket, counting those that could be restored.
+- A truck that left or was removed comes back in the stage that was noted then, except that it waits if it had a call, or was loading at a bay that another truck now has. One whose visit ended comes back waiting.
+- RESTORE leaves a call for the next round. If the truck is still waiting for it, that round gives it back, unless it has ended, its bay isn't clear, or another truck has or gets the bay. Otherwise the round drops it.
+- A restored call is to a clear bay, and hasn't ended. No connected truck that checked in earlier is left waiting, nor any connected truck at all if the restored one has no signal.
+
 **A call that was slow to save.**
-- While the server runs, a new call is announced only after a save has succeeded, before its end and before any shutdown has begun, and only if another snapshot then has its bay clear, its truck connected and no earlier connected truck waiting. If the new calls all pass that check, they're all announced.
+- While the server runs, a new call is announced only after a save has succeeded, before its end and before any shutdown has begun, and only if another snapshot then has its bay clear, its truck connected and no earlier connected truck waiting. A restored call's truck needn't be connected, if no connected truck is waiting. If the new calls all pass that check, they're all announced.
 - A call that has been announced is never withdrawn by that check, and a truck isn't taken to have pulled in on one that hasn't.
 
 **Sensors and alerts.**
@@ -125,22 +149,23 @@ For the same minute, a call that lapses counts as ignored. So a driver who has j
 **What devices may do and see.**
 - A driver's status says CALLED exactly when the truck has an announced call, and gives its bay and its end. It says PAUSED exactly when the truck is paused, and gives its place and the reason.
 - A connection is sent its whole screen before the server waits for its first command, so a driver who reconnects hears the call again. Each later update has the status if it changed, or every row that's new, changed or gone. None of it is held back while the device's next command is saved.
-- Only a dispatcher's screen is the board, and a sensor's is blank. A driver's depends on other trucks only by how many wait ahead, and a command's reply is one of six fixed lines.
-- A connection acts only as its token's owner, and runs only the commands of the role that the devices file gives it. Only a dispatcher's REMOVE, PAUSE and RESUME can name another device, and only a dispatcher can pause or resume as one. A connection that's found to have been replaced runs nothing more.
+- Only a dispatcher's screen is the board, and a sensor's is blank. A driver's depends on other trucks only by how many wait ahead, and a command's reply is one of seven fixed lines.
+- A connection acts only as its token's owner, and runs only the commands of the role that the devices file gives it. Only a dispatcher's REMOVE, RESTORE, PAUSE and RESUME can name another device, and only a dispatcher can restore a truck, or pause or resume as a dispatcher. A connection that's found to have been replaced runs nothing more.
 
 The proofs take the libraries on trust, including the store, the listener and the check of a token. None says that anything happens on time.
 
 ## What's checked as it runs
-A saved line is refused as it's read if a bay has two trucks, or a ticket was never issued.
+A saved line is refused as it's read if a bay has two trucks, a ticket was never issued, or a truck is both in line and out.
 
 ## What's only tested
 - Tokens, TLS, timeouts, and which connections count as live, replaced or saving a command, in whatever order their lines arrive.
 - That the server keeps each of the roster's bays with all of its sensors, and that a snapshot has every connected device. That it's up to date, even after a slow disk has stalled the server, and that a report goes stale on time even if it waited unread.
 - That rounds run, with the right time, options, snapshot and list of announced calls, and that a connection wakes to send its news.
+- That only RESTORE leaves a call for a round to give back, and that of the other commands just the truck's PAUSE, BLOCKED or exit cancels it.
 - That a shutdown withdraws just the calls that weren't announced.
-- The wording of the lines, the board's rows for trucks, and that nothing else is sent.
-- That the line, its calls, its pauses and its counts survive crashes and a full disk, and that an older line opens.
+- The wording of the lines, the board's rows for trucks and their order, and that nothing else is sent.
+- That the line, its calls, its pauses, its counts and its exits survive crashes and a full disk, and that an older line opens.
 
-src/main.tests runs the whole server on a simulated network and disk, including random mornings on a slow one, and src/yard.tests compares the rules with a plain model. On the built server, test/run.py pauses and resumes 1,000 trucks and puts them through 250 bays, with kills in between, and test/pause.py stops the whole server to hold up reports. slow/compaction.py races a call against the store's stalls. It needs strace and two minutes, so run it by hand:
+src/main.tests runs the whole server on a simulated network and disk, including random mornings on a slow one, and src/yard.tests compares the rules with a plain model. On the built server, test/run.py pauses and resumes 1,000 trucks, puts them through 250 bays and restores them, with kills in between, and test/pause.py stops the whole server to hold up reports. slow/compaction.py races a call against the store's stalls. It needs strace and two minutes, so run it by hand:
 
     stet build && PROGRAM=tmp/main PORT=7600 slow/compaction.py
