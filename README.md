@@ -115,9 +115,14 @@ The sensors can't say whose vehicle they see. So a called truck is taken to have
 For the same minute, a call that lapses counts as ignored. So a driver who has just lost signal can come back to find their truck paused, in its old place.
 
 ## What's proved
-**The line.** A *round* is one pass of the rules, on one snapshot of the sensors and connections. A paused truck doesn't count as *waiting*.
+Four times a second, the server takes a *snapshot* of the sensors and connections, and applies its rules to that in a *round*. A call is saved first, and then *announced* to the driver and the board. A paused truck doesn't count as *waiting*.
+
+The rules for the line, pauses and restoring are proved of the saved line, where a truck can have a call that hasn't been announced. It isn't proved that such a call is soon announced or withdrawn. Today a restored call can go unannounced until it ends, and its bay shows as free while trucks wait (REVIEWS.md, bug 1).
+
+**The line.**
 - No bay is ever held by two trucks.
-- A new call, unless it's a restored one, is to a clear bay, for a connected truck and for exactly the call time, and no connected truck that checked in earlier is left waiting. After each round, no clear bay is idle while a connected truck waits.
+- A new call, unless it's a restored one, is to a clear bay, for a connected truck and for exactly the call time, and no connected truck that checked in earlier is left waiting.
+- If a round leaves a connected truck waiting, every clear bay has been given to some truck.
 - In a round, a called truck becomes loading exactly when every sensor of its bay freshly sees a vehicle, its device is connected, and no command of its own is being saved. Otherwise the round lets the call stand until it lapses or its bay is gone, and the truck stays in line.
 - In a round, a call to a bay that still exists lapses exactly when its time is up and the bay is clear. Each lapse adds one to the truck's missed calls, and no command or withdrawal does.
 - A truck's ticket and check-in time never change while it's in line. Checking in, leaving, being removed or restored, giving a bay back, pausing and resuming each affect only the truck that's named.
@@ -133,12 +138,14 @@ For the same minute, a call that lapses counts as ignored. So a driver who has j
 **Restoring.**
 - However a truck goes out, it can be restored until it's in line again, and then has the ticket, check-in time and counts that it last had. For any other truck, RESTORE is refused and changes nothing.
 - No change makes two trucks share a ticket, counting those that could be restored.
-- A truck that left or was removed comes back in the stage that was noted then, except that it waits if it had a call, or was loading at a bay that another truck now has. One whose visit ended comes back waiting.
-- RESTORE leaves a call for the next round. If the truck is still waiting for it, that round gives it back, unless it has ended, its bay isn't clear, or another truck has or gets the bay. Otherwise the round drops it.
+- A truck that left or was removed comes back waiting, paused or loading, as it was. It waits instead if another truck now has its bay, or if it was called. One whose visit ended comes back waiting.
+- If it was called, and is still waiting at the next round, that round gives it the same call. The call is dropped instead if it has ended, its bay isn't clear, or another truck has or gets the bay. This also brings back a call that the driver never heard (REVIEWS.md, bug 2).
 - A restored call is to a clear bay, and hasn't ended. No connected truck that checked in earlier is left waiting, nor any connected truck at all if the restored one has no signal.
 
 **A call that was slow to save.**
-- While the server runs, a new call is announced only after a save has succeeded, before its end and before any shutdown has begun, and only if another snapshot then has its bay clear, its truck connected and no earlier connected truck waiting. A restored call's truck needn't be connected, if no connected truck is waiting. If the new calls all pass that check, they're all announced.
+- While the server runs, a new call is announced only after a save has succeeded, before its end and before any shutdown has begun.
+- It must also pass a check on a new snapshot: its bay is clear, its truck is connected, and no earlier connected truck is waiting. A restored call's truck needn't be connected, if no connected truck is waiting.
+- When that check is made and the new calls all pass, they're all announced.
 - A call that has been announced is never withdrawn by that check, and a truck isn't taken to have pulled in on one that hasn't.
 
 **Sensors and alerts.**
@@ -160,8 +167,9 @@ A saved line is refused as it's read if a bay has two trucks, a ticket was never
 ## What's only tested
 - Tokens, TLS, timeouts, and which connections count as live, replaced or saving a command, in whatever order their lines arrive.
 - That the server keeps each of the roster's bays with all of its sensors, and that a snapshot has every connected device. That it's up to date, even after a slow disk has stalled the server, and that a report goes stale on time even if it waited unread.
+- That each line is read as the right command, is carried out, and gets the right reply.
 - That rounds run, with the right time, options, snapshot and list of announced calls, and that a connection wakes to send its news.
-- That only RESTORE leaves a call for a round to give back, and that of the other commands just the truck's PAUSE, BLOCKED or exit cancels it.
+- That a call is given back only after a RESTORE, and that the only commands that cancel it first are that truck's PAUSE, BLOCKED, LEAVE and REMOVE.
 - That a shutdown withdraws just the calls that weren't announced.
 - The wording of the lines, the board's rows for trucks and their order, and that nothing else is sent.
 - That the line, its calls, its pauses, its counts and its exits survive crashes and a full disk, and that an older line opens.
