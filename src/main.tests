@@ -1689,6 +1689,57 @@ test "a driver who stays connected is loading once their command has been saved"
   })
 }
 
+const brief_sync = 300ms
+
+// Sends lines without waiting for an answer, and drops any news that had already arrived.
+fn post(connection: Str, lines: Str) { _ = write_bytes(connection, "{lines}\n", 0s) }
+
+// North's sensors, which are signed in, both report at the same moment.
+fn report_at_once(sight: Str) {
+  for name in north { post(name, sight) }
+}
+
+// Taco's lines wait for gyro's save, which ends at about the time that a round is due.
+test "a van doesn't cost a driver their call who sent several lines and then hung up" {
+  with_server(sensors: north, () => {
+    for name in ["taco", "gyro"] { _ = join_line(name) }
+    _ = send("gyro", "PAUSE")
+    for name in ["dana", "north/a", "north/b"] { _ = sign_in(name) }
+    lines = each("CHECKIN\nCHECKIN\nCHECKIN", "CHECKIN\nPING\nPING")
+    set_disk_fault(:slow(brief_sync))
+    report_at_once("EMPTY")
+    call = next_status("taco")  // This returns 100 ms after the call was heard.
+    wait(1ms * each(80..110))
+    simulate(only: [], () => {
+      post("gyro", "RESUME")
+      wait(30ms)
+      post("taco", lines)
+      wait(30ms)
+      close("taco")
+      wait(60ms)
+      for sight in ["OCCUPIED", "EMPTY"] {
+        report_at_once(sight)
+        wait(1.5s)
+      }
+    })
+
+    expect sign_in("taco") == "OK truck taco\n{call}" and untimed(call) == north_call
+    expect not receive("dana").contains("loading")
+  })
+}
+
+test "a driver who sends several lines and stays connected is loading once they're answered" {
+  with_server(sensors: north, () => {
+    checked_in = call_taco()
+    set_disk_fault(:slow(brief_sync))
+    post("taco", "CHECKIN\nPING\nPING")
+    for name in north { post(name, "HELLO {token_of(name)}\nOCCUPIED") }
+    expect heard_by("taco") == "OK\nOK\nOK\nLOADING {checked_in} north\n"
+    report_at_once("EMPTY")
+    expect heard_by("taco") == "OUT\n"
+  })
+}
+
 test "whatever is being saved, a call outlasts a van that comes after a hang-up" (seed: u64) {
   with_server(settings: ["--stale-after", "10m"], () => {
     var rng = random.new(seed)
