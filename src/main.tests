@@ -1772,6 +1772,44 @@ test "whatever is being saved, a call outlasts a van that comes after a hang-up"
   })
 }
 
+test "whatever a driver sent, and however it's scheduled, a later van leaves their call" (
+  seed: u64,
+) {
+  with_server(sensors: north, () => {
+    var rng = random.new(seed), lines = ""
+    _ = call_taco()
+    for name in ["gyro", "north/a", "north/b"] { _ = sign_in(name) }
+    call = status_of("taco")
+    if rng.below(2) == 0 {
+      close("taco")
+      lines.add("HELLO {token_of("taco")}\n")
+    }
+
+    for _ in 0..rng.below(5) {
+      line = ["PING", "CHECKIN", "RESUME", "BLOCKED south"][rng.below(4)]
+      lines.add("{line}\n".repeat(1 + rng.below(if line == "PING" { 300 } else { 3 })))
+    }
+
+    lines.add(["", "PI"][rng.below(2)])
+    set_disk_fault(:slow([1ms, brief_sync, 2s][rng.below(3)]), optional: true)
+    (is_disk_busy, delays) = (rng.below(2) == 0, List.filled_by(3, _ => 1ms * rng.below(250)))
+    simulate(only: [], () => {
+      wait(delays[0])
+      if is_disk_busy { post("gyro", "CHECKIN") }
+      _ = write_bytes("taco", lines, 0s)
+      wait(delays[1])
+      close("taco")
+      wait(delays[2])
+      report_at_once("OCCUPIED")
+      wait(5s)
+    })
+
+    report_at_once("EMPTY")
+    wait(5s)
+    expect sign_in("taco") == "OK truck taco\n{call}"
+  })
+}
+
 test "a pause or its end that can't be saved isn't confirmed, and doesn't count" {
   with_server(() => {
     checked_in = call_taco()
