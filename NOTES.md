@@ -15,7 +15,7 @@ If no connected truck is left waiting, a truck with no signal does get its call 
 4. Nobody is sent to a bay, and no truck's stay in one ends, until every sensor there has freshly reported it empty.
 5. The dispatcher is told of every silent or disagreeing sensor.
 6. A device can only speak for itself, and only a dispatcher can watch the line or remove another's truck.
-7. My call never turns into LOADING while I'm disconnected, or while a sensor at my bay is silent.
+7. My call never turns into LOADING while I'm disconnected, or while a sensor at my bay is silent. If I hung up before a vehicle came to my bay, that vehicle never costs me my call or my place while I'm away.
 8. While my truck is paused it's never called, and never taken to have pulled in. No pause changes my ticket or check-in time.
 9. Only I or a dispatcher can pause or resume my truck by a command, and only a dispatcher can end a dispatcher's pause. I can still leave the line, which costs my place unless a dispatcher restores it.
 10. When my truck is restored, it has the ticket and check-in time that it last had, and no other truck has that ticket.
@@ -23,6 +23,7 @@ If no connected truck is left waiting, a truck with no signal does get its call 
 
 ## Other rules
 - A called truck has pulled in only when every sensor of its bay freshly sees a vehicle and its device is connected, both at once. Until then its call just stands, and the bay goes to nobody else. It can pull in past the call's end.
+- A truck isn't taken to have pulled in while input from its device is waiting to be read, since a hang-up may be behind it. So a device that floods the server without a break can stay called.
 - A truck that's loading stays so if it loses signal, a sensor goes silent or the server restarts.
 - BLOCKED is taken on trust, so a driver who has loaded can use it to keep their place.
 - A call lapses only when its time is up and the bay is known to be empty. It counts as one missed call, which the dispatcher sees, and the truck is in its old place.

@@ -123,7 +123,8 @@ The rules for the line, pauses and restoring are proved of the saved line, where
 - No bay is ever held by two trucks.
 - A new call, unless it's a restored one, is to a clear bay, for a connected truck and for exactly the call time, and no connected truck that checked in earlier is left waiting.
 - If a round leaves a connected truck waiting, every clear bay has been given to some truck.
-- In a round, a called truck becomes loading exactly when every sensor of its bay freshly sees a vehicle, its device is connected, and no command of its own is being saved. Otherwise the round lets the call stand until it lapses or its bay is gone, and the truck stays in line.
+- In a round, a called truck becomes loading exactly when every sensor of its bay freshly sees a vehicle, its device is connected, and its connection isn't *in doubt*. Otherwise the round lets the call stand until it lapses or its bay is gone, and the truck stays in line.
+- A connection is in doubt exactly when a command of its own is being saved, or the system says that it's broken or has unread input, which a hang-up counts as.
 - In a round, a call to a bay that still exists lapses exactly when its time is up and the bay is clear. Each lapse adds one to the truck's missed calls, and no command or withdrawal does.
 - A truck's ticket and check-in time never change while it's in line. Checking in, leaving, being removed or restored, giving a bay back, pausing and resuming each affect only the truck that's named.
 - Only a device's command, a round or a shutdown changes the saved line.
@@ -168,12 +169,12 @@ A saved line is refused as it's read if a bay has two trucks, a ticket was never
 - Tokens, TLS, timeouts, and which connections count as live, replaced or saving a command, in whatever order their lines arrive.
 - That the server keeps each of the roster's bays with all of its sensors, and that a snapshot has every connected device. That it's up to date, even after a slow disk has stalled the server, and that a report goes stale on time even if it waited unread.
 - That each line is read as the right command, is carried out, and gets the right reply.
-- That rounds run, with the right time, options, snapshot and list of announced calls, and that a connection wakes to send its news.
+- That rounds run, with the right time, options, snapshot, connections in doubt and list of announced calls, and that a connection wakes to send its news.
 - That a call is given back only after a RESTORE, and that the only commands that cancel it first are that truck's PAUSE, BLOCKED, LEAVE and REMOVE.
 - That a shutdown withdraws just the calls that weren't announced.
 - The wording of the lines, the board's rows for trucks and their order, and that nothing else is sent.
 - That the line, its calls, its pauses, its counts and its exits survive crashes and a full disk, and that an older line opens.
 
-src/main.tests runs the whole server on a simulated network and disk, including random mornings on a slow one, and src/yard.tests compares the rules with a plain model. On the built server, test/run.py pauses and resumes 1,000 trucks, puts them through 250 bays and restores them, with kills in between, and test/pause.py stops the whole server to hold up reports. slow/compaction.py races a call against the store's stalls. It needs strace and two minutes, so run it by hand:
+src/main.tests runs the whole server on a simulated network and disk, including random mornings on a slow one, and src/yard.tests compares the rules with a plain model. On the built server, test/run.py pauses and resumes 1,000 trucks, puts them through 250 bays and restores them, with kills in between, and test/pause.py stops the whole server to hold up reports. slow/compaction.py races a call against the store's stalls, and slow/hang_up.py races a van against a hang-up, with 900 trucks. Each needs strace and two minutes, so run them by hand:
 
-    stet build && PROGRAM=tmp/main PORT=7600 slow/compaction.py
+    stet build && for script in slow/*.py; do PROGRAM=tmp/main PORT=7600 $script; done

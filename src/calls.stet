@@ -60,24 +60,32 @@ fn run_round(policy: Policy) {
   Published.refresh(database.state().yard)
   shown = Published.yard()
   seen = live.snapshot()
+  in_doubt = live.in_doubt(seen.connected)
 
   // The change may get its turn later, and a call mustn't lapse on what was seen before its end.
   now = Moment.from_ms(Clock.now().ms())
 
   // Usually there's nothing to do, and a trial on a copy shows that without a write to the disk.
   var trial = copy database.state().yard
-  advance(edit trial, shown, seen, now, policy)
+  advance(edit trial, shown, seen, in_doubt, now, policy)
   if trial == database.state().yard { return }
 
   start = Clock.monotonic()
-  saved.change((yard, _) => advance(edit yard, shown, seen, now, policy))
+  saved.change((yard, _) => advance(edit yard, shown, seen, in_doubt, now, policy))
   if Clock.monotonic() - start >= long_wait and not listen_to_devices() { return }
   if not listener.is_stopping() { announce_calls() }
 }
 
 // A call that the last round didn't announce has to go first, or whoever is now in its bay would be
 // taken for its truck.
-fn advance(edit yard: Yard, shown: Yard, seen: Snapshot, now: Moment, policy: Policy) {
+fn advance(
+  edit yard: Yard,
+  shown: Yard,
+  seen: Snapshot,
+  in_doubt: Set<Text>,
+  now: Moment,
+  policy: Policy,
+) {
   // Only a truck whose driver has been shown a call is taken to have pulled in.
   claim every name, truck in yard.trucks {
     if truck.stage is :loading(bay) {
@@ -90,7 +98,7 @@ fn advance(edit yard: Yard, shown: Yard, seen: Snapshot, now: Moment, policy: Po
   // Whatever the sensors say, a driver who may have no signal and wasn't loading stays in line, and
   // doesn't begin a visit whose end would take them out of it.
   claim every name, was in (old yard).trucks {
-    if was.stage is not :loading(_) and (seen.saving.has(name) or not seen.connected.has(name)) {
+    if was.stage is not :loading(_) and (in_doubt.has(name) or not seen.connected.has(name)) {
       yard.trucks.get(name) is some(truck) and truck.stage is not :loading(_)
     }
   }
@@ -117,7 +125,7 @@ fn advance(edit yard: Yard, shown: Yard, seen: Snapshot, now: Moment, policy: Po
   }
 
   yard.withdraw_unheard_calls(shown)
-  yard.advance(seen.connected, seen.saving, seen.bays, now, policy)
+  yard.advance(seen.connected, in_doubt, seen.bays, now, policy)
 }
 
 // Looks at the devices and the clock again, since they may have changed during the save.

@@ -1,5 +1,6 @@
 // What's known only while the server runs. None of it is saved, since none of it would still be
 // true after a restart.
+import net
 import shared_state { SharedState, Table, Visitor }
 import tasks
 import ./roster { Roster, bay_of }
@@ -53,7 +54,7 @@ pub fn keep_time() {
 
 // The newest connection that a device has signed in on. It's remembered once it has closed, since
 // an older one's lines may still be on their way.
-data Link { connection_id: Int, is_open: Bool, is_saving: Bool = false }
+data Link { connection_id: Int, socket: net.ConnId, is_open: Bool, is_saving: Bool = false }
 
 // A connection that opens later gets a higher id, even if their times tie.
 pub data Opening { connection_id: Int, at: MonotonicTime }
@@ -72,14 +73,14 @@ pub unique type Session { name: Text, connection_id: Int } cleanup end_session(n
 
 // Replaces the device's older connection, which may have died without our noticing. Returns none if
 // the device has already signed in on a newer one.
-pub fn begin_session(name: Str, connection_id: Int) -> Session? {
+pub fn begin_session(name: Str, connection_id: Int, socket: net.ConnId) -> Session? {
   is_newest = shared_state.change(Live, (state, tx) => {
     if state.links.get(name) is some(link) {
       if link.connection_id > connection_id { return false }
       if link.is_open { tx.wake_all(news) }
     }
 
-    state.links.put(name, Link { connection_id, is_open: true })
+    state.links.put(name, Link { connection_id, socket, is_open: true })
     true
   })
 
@@ -133,7 +134,6 @@ fn arrival_time() -> MonotonicTime {
 // What the devices show of the yard, at one moment.
 pub data Snapshot {
   connected: Set<Text>,
-  saving: Set<Text>,      // Their own command is being saved, so they may have hung up unnoticed.
   bays: Map<Text, View>,  // In the order of their names.
 }
 
@@ -144,15 +144,35 @@ pub fn snapshot() -> Snapshot {
 
 fn State.snapshot(self, now: MonotonicTime) -> Snapshot {
   claim every name in result.connected { @links.at(name).is_open }
-  claim every name in @links.keys() { result.saving.has(name) == @links.at(name).is_saving }
   claim every name in @bays.keys() { result.bays.has(name) }
   claim every name, view in result.bays { view == @bays.at(name).view(now, @stale_after) }
 
   bays = Map.of(@bays.keys().sorted(), name => (name, @bays.at(name).view(now, @stale_after)))
   prove every name, view in bays { view == @bays.at(name).view(now, @stale_after) }
-  Snapshot {
-    connected: Set.of(@links.keys().filter(name => @links.at(name).is_open)),
-    saving: Set.of(@links.keys().filter(name => @links.at(name).is_saving)),
-    bays,
-  }
+  Snapshot { connected: Set.of(@links.keys().filter(name => @links.at(name).is_open)), bays }
 }
+
+// Returns those of these devices that may have hung up unnoticed, or whose command is being saved.
+pub fn in_doubt(connected: Set<Text>) -> Set<Text> {
+  claim every name in connected { result.has(name) or is_caught_up(name) returned true }
+  claim every name in result { is_caught_up(name) returned false }
+
+  var names = Set<Text>()
+  for name in connected {
+    if not is_caught_up(name) { names.add(name) }
+  }
+
+  names
+}
+
+// A connection only comes to a hang-up after the lines ahead of it, and may be slow to get its
+// turn. So this asks the system. Unread input could be a hang-up, or be holding one back.
+fn is_caught_up(name: Text) -> Bool {
+  claim last link_of(name) returned link
+    and result == (not link.is_saving and last Net.peek(link.socket) returned :quiet)
+
+  link = link_of(name)
+  not link.is_saving and Net.peek(link.socket) is :quiet
+}
+
+fn link_of(name: Text) -> Link { shared_state.read(Live, state => state.links.at(name)) }

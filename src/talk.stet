@@ -54,7 +54,7 @@ pub fn handle_connection(
 
 fn serve_device(edit connection: listener.Connection, opening: live.Opening, device: Device) {
   // It acts only in that device's name, and runs only the commands of its role.
-  claim before live.begin_session(name, _) { name == device.name }
+  claim before live.begin_session(name, _, _) { name == device.name }
   claim before run(sender, command) {
     sender == device and match command {
       :ping => true
@@ -90,12 +90,12 @@ fn serve_device(edit connection: listener.Connection, opening: live.Opening, dev
     after listener.Connection.send(_, _) returned _ { listener.Connection.flush(_) returned _ }
   }
 
-  // A hang-up goes unnoticed during that wait, so the rounds are told of it first.
+  // The rounds are told of that wait first, so that the truck doesn't pull in during it.
   claim before saved.change(_) {
     last live.Session.set_saving(_, is_saving) returned _ and is_saving
   }
 
-  session = live.begin_session(device.name, opening.connection_id)
+  session = live.begin_session(device.name, opening.connection_id, connection.socket)
     else return connection.send("BYE replaced\n")
 
   // A report is timed by its arrival, so one that was held up until it's stale must never be read.

@@ -313,12 +313,12 @@ spec fn keeps_dispatchers_pauses(after: Map<Text, Truck>, before: Map<Text, Truc
 // ## Calls
 
 // Follows the trucks into and out of their bays, and then calls a truck to each free one. The
-// trucks in `saving` may have hung up unnoticed. That can waste a call or count one as ignored,
+// trucks in `in_doubt` may have hung up unnoticed. That can waste a call or count one as ignored,
 // but mustn't cost a place.
 pub fn Yard.advance(
   edit self,
   connected: Set<Text>,
-  saving: Set<Text>,
+  in_doubt: Set<Text>,
   bays: Map<Text, View>,
   now: Moment,
   policy: Policy,
@@ -337,7 +337,7 @@ pub fn Yard.advance(
       :waiting => truck.stage is not :loading(_)
       :loading(_) | :paused(_) => truck.stage == was.stage
       :called(bay, until) => if bays.get(bay) is some(view) and (now < until or not view.is_clear) {
-        pulls_in = sees_vehicle(view) and connected.has(name) and not saving.has(name)
+        pulls_in = sees_vehicle(view) and connected.has(name) and not in_doubt.has(name)
         truck.stage == if pulls_in { :loading(bay) } else { was.stage }
       } else {
         truck.stage is not :loading(_)
@@ -404,7 +404,7 @@ pub fn Yard.advance(
     }
   }
 
-  @follow_trucks(connected, saving, bays, now, policy.ignore_limit)
+  @follow_trucks(connected, in_doubt, bays, now, policy.ignore_limit)
   @make_calls(connected, bays, now, now + policy.call_time)
 }
 
@@ -442,7 +442,7 @@ spec fn has_turn(name: Text, truck: Truck, trucks: Map<Text, Truck>, connected: 
 fn Yard.follow_trucks(
   edit self,
   connected: Set<Text>,
-  saving: Set<Text>,
+  in_doubt: Set<Text>,
   bays: Map<Text, View>,
   now: Moment,
   limit: CallLimit,
@@ -460,7 +460,7 @@ fn Yard.follow_trucks(
             truck.stage is :waiting
           }
       } else {
-        can_pull_in = connected.has(name) and not saving.has(name)
+        can_pull_in = connected.has(name) and not in_doubt.has(name)
         truck == Truck { ..was, stage: was.next_stage(can_pull_in, bays) }
       }
   }
@@ -471,12 +471,12 @@ fn Yard.follow_trucks(
     invariant every key, kept in staying {
       @trucks.get(key) is some(was)
         and not was.has_left(bays)
-        and kept == was.followed(connected.has(key), saving.has(key), bays, now, limit)
+        and kept == was.followed(connected.has(key), in_doubt.has(key), bays, now, limit)
         and if kept.stage is :called(bay, _) | :loading(bay) { was.holds(bay) }
     }
 
     if truck.has_left(bays) { continue }
-    staying[name] = truck.followed(connected.has(name), saving.has(name), bays, now, limit)
+    staying[name] = truck.followed(connected.has(name), in_doubt.has(name), bays, now, limit)
   }
 
   note_ended_visits(edit @exits, @trucks, bays)
@@ -486,13 +486,13 @@ fn Yard.follow_trucks(
 fn Truck.followed(
   self,
   is_connected: Bool,
-  is_saving: Bool,
+  is_in_doubt: Bool,
   bays: Map<Text, View>,
   now: Moment,
   limit: CallLimit,
 ) -> Truck {
   if @has_missed_call(bays, now) { return @after_missed_call(is_connected, limit) }
-  Truck { ..self, stage: @next_stage(is_connected and not is_saving, bays) }
+  Truck { ..self, stage: @next_stage(is_connected and not is_in_doubt, bays) }
 }
 
 fn note_ended_visits(

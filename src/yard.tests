@@ -87,7 +87,7 @@ fn Model.restore(edit self, name: Str) -> Bool {
   true
 }
 
-fn Model.advance(edit self, connected: Set<Text>, saving: Set<Text>, ignore_limit: Int) {
+fn Model.advance(edit self, connected: Set<Text>, in_doubt: Set<Text>, ignore_limit: Int) {
   var line = List<Entry>()
   for entry in @line {
     bay = entry.bay else {
@@ -110,7 +110,7 @@ fn Model.advance(edit self, connected: Set<Text>, saving: Set<Text>, ignore_limi
 
         lapsed
       } else {
-        pulls_in = @is_occupied(bay) and connected.has(entry.name) and not saving.has(entry.name)
+        pulls_in = @is_occupied(bay) and connected.has(entry.name) and not in_doubt.has(entry.name)
         Entry { ..entry, has_pulled_in: entry.has_pulled_in or pulls_in }
       }
     )
@@ -224,11 +224,11 @@ test "a long morning goes as the model says" (seed: u64) {
     if rng.below(2) == 0 {
       later = MonotonicTime.distant_past() + 1s * model.second
       views = Map.of_pairs(bays.map((key, value) => (key, value.view(later, 1s * stale_seconds))))
-      saving = connected.filter(_ => rng.below(4) == 0)
+      in_doubt = connected.filter(_ => rng.below(4) == 0)
       ignore_limit = rng.below(4)  // A restart can change it.
       policy = Policy { call_time: 1s * call_seconds, ignore_limit }
-      yard.advance(connected, saving, views, moment(model.second), policy)
-      model.advance(connected, saving, ignore_limit)
+      yard.advance(connected, in_doubt, views, moment(model.second), policy)
+      model.advance(connected, in_doubt, ignore_limit)
     }
 
     expect_same(yard, model)
