@@ -1897,6 +1897,38 @@ test "a restored call isn't heard if a vehicle enters its bay during either of i
   })
 }
 
+// Like `ask`, but it returns as the OK arrives, and not 100 ms later.
+fn ask_promptly(connection: Str, line: Str) {
+  post(connection, line)
+  while not write_bytes(connection, "", 0s).bytes().contains("OK\n") { wait(5ms) }
+}
+
+test "a passer-by during the save of a restored call doesn't leave its bay idle" {
+  with_server(sensors: north, () => {
+    checked_in = join_line("taco")
+    for name in ["dana", "north/a", "north/b"] { _ = sign_in(name) }
+    set_disk_fault(:slow(brief_sync))
+    report_at_once("EMPTY")
+    expect untimed(next_status("taco")) == north_call
+    ask_promptly("dana", "REMOVE taco")
+    wait(600ms)
+    ask_promptly("dana", "RESTORE taco")
+    wait(50ms * each(0..=8))
+    post("north/a", "OCCUPIED")
+    wait(300ms)
+    report_at_once("EMPTY")
+    wait(1.5s)
+
+    post("pho", "HELLO {token_of("pho")}\nCHECKIN")
+    wait(2s)
+    expect untimed(receive("taco")).ends_with(north_call)
+    expect untimed(receive("pho")).ends_with("WAITING TIME 1\n")
+    board = receive("dana")
+    expect board.contains("TRUCK taco 1 {checked_in} online 0 called north ")
+    expect board.lines().last_where(row => row.starts_with("BAY")) == "BAY north called taco"
+  })
+}
+
 test "a restored truck with no signal gives way to one that connects during either save" {
   with_server(settings: ["--stale-after", "5m"], sensors: north, () => {
     _ = call_taco()
