@@ -1,10 +1,11 @@
 // Keeps the yard in step with the sensors, the connections and the clock.
 import tasks
 import server/listener
+import server/saved_state
 import ./live { Snapshot, long_wait }
 import ./published { Published }
 import ./saved { database }
-import ./yard { Policy, Yard }
+import ./yard { Policy, Yard, is_unheard }
 
 const check_interval = 250ms
 const last_save_timeout = 10s
@@ -53,6 +54,17 @@ fn run_round(policy: Policy) {
   // A save that failed could yet turn out to have withdrawn a call, so nothing is announced then.
   claim before announce_calls() { last saved.change(_) returned _ }
   claim before announce_calls() { last listener.is_stopping() returned false }
+
+  // No saved call is left in limbo, holding a bay that the board shows as free. Unless a save fails
+  // or the server is stopping, a round that finds one goes on to announce whatever is still right.
+  claim if succeeds {
+    announce_calls() called
+      or listener.is_stopping() returned true
+      or listen_to_devices() returned false
+      or (last saved_state.Database<saved.State>.state(_) returned state
+        and last Published.yard() returned shown
+        and every name, truck in state.yard.trucks { not is_unheard(name, truck, shown) })
+  }
 
   // A save that seemed to fail may have gone through, so each round first refreshes what's shown.
   claim before Published.yard() { Published.refresh(_) called }

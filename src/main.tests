@@ -2251,3 +2251,45 @@ test "on a random morning with a slow disk, every call and alert fits the report
     morning.expect_settled()
   })
 }
+
+// Here things happen faster than they're saved, and each flurry ends with the bays empty.
+test "after any flurry, the board has no free bay while it has a truck online and waiting" (
+  seed: u64,
+) {
+  with_server(settings: ["--stale-after", "10m"], () => {
+    var rng = random.new(seed)
+    trucks = morning_trucks[..1 + rng.below(3)]
+    sensors = (north[..] + south)[..2 + 2 * rng.below(2)]
+    for name in trucks { _ = join_line(name) }
+    for name in sensors + ["dana"] { _ = sign_in(name) }
+    for name in sensors { post(name, "EMPTY") }
+    set_disk_fault(:slow([1ms, 100ms, brief_sync][rng.below(3)]), optional: true)
+    for _ in 0..8 {
+      for _ in 0..1 + rng.below(2) {
+        truck = trucks[rng.below(trucks.size)]
+        match rng.below(4) {
+          0 | 1 => post("dana", "REMOVE {truck}\nRESTORE {truck}")
+          2 => post(truck, ["CHECKIN", "PAUSE\nRESUME", "BLOCKED north"][rng.below(3)])
+          else => {
+            close(truck)
+            wait(1ms * rng.below(400))
+            post(truck, "HELLO {token_of(truck)}")
+          }
+        }
+
+        // Someone walks past a sensor.
+        wait(1ms * rng.below(1000))
+        post(sensors[rng.below(sensors.size)], "OCCUPIED")
+        wait(1ms * rng.below(400))
+        for name in sensors { post(name, "EMPTY") }
+      }
+
+      for name in trucks { post(name, "PING") }
+      wait(5s)
+      close("dana")
+      board = sign_in("dana")
+      is_waiting = board.lines().any(row => row.contains(" online ") and row.ends_with(" waiting"))
+      expect not (is_waiting and board.contains(" free\n"))
+    }
+  })
+}
