@@ -10,7 +10,7 @@ If no connected truck is left waiting, a truck with no signal does get its call 
 
 ## Rules that must always hold
 1. A bay is never given to two trucks at once.
-2. A free bay goes to the longest-waiting truck that's connected and not paused, and doesn't stand idle while such a truck waits.
+2. A free bay goes to the longest-waiting truck that's connected and not paused, and doesn't stand idle while such a truck waits. While the disk keeps up, a bay that the board shows as free never stays so while it shows a truck online and waiting.
 3. If I lose signal, or the server restarts, I keep my check-in time and hear any call that still stands. I only lose my place when I leave, the dispatcher removes me, or I've been through a bay.
 4. Nobody is sent to a bay, and no truck's stay in one ends, until every sensor there has freshly reported it empty.
 5. The dispatcher is told of every silent or disagreeing sensor.
@@ -34,7 +34,7 @@ If no connected truck is left waiting, a truck with no signal does get its call 
 - The line isn't emptied overnight.
 - If a truck loads without being taken to have pulled in, or the server was down for its whole visit, its call lapses and it's still in line. Its driver or the dispatcher takes it out.
 - A truck's visit ends when its bay is empty again. To come back, it checks in at the end of the line, unless a dispatcher restores it.
-- A truck that's restored to a call is shown as waiting until the server next looks at the sensors. The call is then made again, saved and announced like any other, or else dropped for good. A restart in between usually drops it, since the sensors start out silent.
+- A truck that's restored to a call is shown as waiting until the server next looks at the sensors. The call is then made again, saved and announced like any other, or else dropped for good. If it's no longer right once it's saved, it's announced only if it's right again at the next look. A restart in between usually drops it, since the sensors start out silent.
 - A truck that was loading is restored as loading whatever the sensors say, and even with no signal. If its bay is clear, that visit ends at once, and a second RESTORE makes it wait.
 - A truck's latest exit is kept until it checks in or is restored, even if it's gone from the devices file.
 - Nobody can override a sensor. To retire a broken one, or to add or revoke any device, edit the devices file and restart.

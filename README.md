@@ -117,7 +117,7 @@ For the same minute, a call that lapses counts as ignored. So a driver who has j
 ## What's proved
 Four times a second, the server takes a *snapshot* of the sensors and connections, and applies its rules to that in a *round*. A call is saved first, and then *announced* to the driver and the board. A paused truck doesn't count as *waiting*.
 
-The rules for the line, pauses and restoring are proved of the saved line, where a truck can have a call that hasn't been announced. It isn't proved that such a call is soon announced or withdrawn. Today a restored call can go unannounced until it ends, and its bay shows as free while trucks wait (REVIEWS.md, bug 1).
+The rules for the line, pauses and restoring are proved of the saved line, where a truck can have a call that hasn't been announced.
 
 **The line.**
 - No bay is ever held by two trucks.
@@ -146,7 +146,7 @@ The rules for the line, pauses and restoring are proved of the saved line, where
 **A call that was slow to save.**
 - While the server runs, a new call is announced only after a save has succeeded, before its end and before any shutdown has begun.
 - It must also pass a check on a new snapshot: its bay is clear, its truck is connected, and no earlier connected truck is waiting. A restored call's truck needn't be connected, if no connected truck is waiting.
-- When that check is made and the new calls all pass, they're all announced.
+- A round that finds an unannounced call always goes on to that check, unless its save fails or the server is stopping. When the check is made and the new calls all pass, they're all announced.
 - A call that has been announced is never withdrawn by that check, and a truck isn't taken to have pulled in on one that hasn't.
 
 **Sensors and alerts.**
@@ -170,6 +170,7 @@ A saved line is refused as it's read if a bay has two trucks, a ticket was never
 - That the server keeps each of the roster's bays with all of its sensors, and that a snapshot has every connected device. That it's up to date, even after a slow disk has stalled the server, and that a report goes stale on time even if it waited unread.
 - That each line is read as the right command, is carried out, and gets the right reply.
 - That rounds run, with the right time, options, snapshot, connections in doubt and list of announced calls, and that a connection wakes to send its news.
+- That the board doesn't go on showing a free bay and a truck that's online and waiting.
 - That a call is given back only after a RESTORE, and that the only commands that cancel it first are that truck's PAUSE, BLOCKED, LEAVE and REMOVE.
 - That a shutdown withdraws just the calls that weren't announced.
 - The wording of the lines, the board's rows for trucks and their order, and that nothing else is sent.

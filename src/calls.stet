@@ -78,9 +78,11 @@ fn run_round(policy: Policy) {
   now = Moment.from_ms(Clock.now().ms())
 
   // Usually there's nothing to do, and a trial on a copy shows that without a write to the disk.
-  var trial = copy database.state().yard
+  // A restored call that was held back may be right again, and then it still has to be announced.
+  state = database.state()
+  var trial = copy state.yard
   advance(edit trial, shown, seen, in_doubt, now, policy)
-  if trial == database.state().yard { return }
+  if trial == state.yard and shown.trucks == state.yard.trucks { return }
 
   start = Clock.monotonic()
   saved.change((yard, _) => advance(edit yard, shown, seen, in_doubt, now, policy))
