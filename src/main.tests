@@ -1810,6 +1810,50 @@ test "whatever a driver sent, and however it's scheduled, a later van leaves the
   })
 }
 
+// The old connection's lines wait for a slow save, and it reads nothing meanwhile. Their replies
+// are over the 64 KB that a link holds, so the server gets stuck partway through them.
+test "whatever a device's role, its stalled connection does nothing once it's replaced" {
+  with_server(sensors: north, () => {
+    (name, refused, undo) =
+      each(("taco", "LEAVE", "CHECKIN"), ("dana", "REMOVE taco", "RESTORE taco"))
+    _ = join_line("taco")
+    _ = send("taco", "LEAVE")
+    _ = sign_in("gyro")
+    _ = send("old", "HELLO {token_of(name)}")
+    set_disk_fault(:slow(sync_time))
+    expect send("gyro", "CHECKIN") == ""
+    set_disk_fault(:ok)
+    post("old", List.filled(4200, refused).join("\n"))
+    wait(sync_time * 2)
+
+    _ = send("new", "HELLO {token_of(name)}")
+    expect send("new", undo).starts_with("OK\n")
+    wait(30s)
+    heard = receive("old")
+    expect heard.ends_with("ERR not-in-line\nBYE replaced\n") and heard.lines().size < 4200
+    expect board_row("taco").ends_with(" 0 waiting")
+  })
+}
+
+test "a command that was being saved when its connection was replaced doesn't have the last word" {
+  with_server(sensors: north, () => {
+    (name, truck) = each(("taco", ""), ("dana", " taco"))
+    _ = join_line("taco")
+    _ = sign_in("gyro")
+    _ = send("old", "HELLO {token_of(name)}")
+    set_disk_fault(:slow(brief_sync))
+    simulate(only: [], () => {
+      post("gyro", "CHECKIN")
+      post("old", "PAUSE{truck}\nPAUSE{truck}")
+      post("new", "HELLO {token_of(name)}\nRESUME{truck}")
+      wait(2s)
+    })
+
+    expect receive("old").ends_with("BYE replaced\n")
+    expect board_row("taco") == "online 0 waiting"
+  })
+}
+
 test "a pause or its end that can't be saved isn't confirmed, and doesn't count" {
   with_server(() => {
     checked_in = call_taco()

@@ -64,8 +64,13 @@ fn serve_device(edit connection: listener.Connection, opening: live.Opening, dev
     }
   }
 
-  // A connection that has been replaced runs no more commands.
-  claim before run(_, _) { last live.Session.is_replaced(_) returned false }
+  // A connection that has been replaced runs no more commands, however long its link has stalled.
+  claim before run(_, _) {
+    last live.Session.is_replaced(_) returned false
+      and (after listener.Connection.send(_, _) returned _ { is_found_current() })
+      and (after listener.Connection.flush(_) returned _ { is_found_current() })
+      and (after listener.Connection.read_line_or(_, _, _, _) returned _ { is_found_current() })
+  }
 
   // A new connection starts from a blank screen, so a driver who reconnects is sent any call again.
   // After that, each update starts from the one before.
@@ -143,6 +148,8 @@ fn serve_device(edit connection: listener.Connection, opening: live.Opening, dev
     connection.send("{reply}\n")
   }
 }
+
+spec fn is_found_current() -> Bool { live.Session.is_replaced(_) returned false }
 
 fn reply_to(device: Device, command: Command) -> Text {
   // A reply has no room to say anything of another truck.
