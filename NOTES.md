@@ -20,6 +20,7 @@ If no connected truck is left waiting, a truck with no signal does get its call 
 9. Only I or a dispatcher can pause or resume my truck by a command, and only a dispatcher can end a dispatcher's pause. I can still leave the line, which costs my place unless a dispatcher restores it.
 10. When my truck is restored, it has the ticket and check-in time that it last had, and no other truck has that ticket.
 11. Only a dispatcher can restore a truck.
+12. Nothing that I sent on a replaced connection undoes what I've said on the new one.
 
 ## Other rules
 - A called truck has pulled in only when every sensor of its bay freshly sees a vehicle and its device is connected, both at once. Until then its call just stands, and the bay goes to nobody else. It can pull in past the call's end.

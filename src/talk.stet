@@ -140,6 +140,9 @@ fn serve_device(edit connection: listener.Connection, opening: live.Opening, dev
     needs_save = command is not :ping | :report(_)
     if needs_save {
       connection.flush()
+
+      // A stalled link holds that up for long enough that the device may have given up on it.
+      if session.is_replaced() { return connection.send("BYE replaced\n") }
       session.set_saving(true)
     }
 
