@@ -43,7 +43,7 @@ If no connected truck is left waiting, a truck with no signal does get its call 
 - Alerts have no grace period, so sensors that notice a truck a moment apart raise a brief one. A dispatcher who connects sees the alerts that stand, and not those that have ended.
 - The server looks at the sensors four times a second. A device is sent the latest state, so it may not hear of one that had already passed.
 - Of several free bays, the first by name goes first, except that a restored call is to its own bay.
-- A device has one connection: the last to open, of those that it has signed in on. An older one is refused, even if its HELLO arrives after the newer one has closed. Each dispatcher's screen needs its own name and token.
+- A device has one connection: the last to open, of those that it has signed in on. An older one is refused, even if its HELLO arrives after the newer one has closed. A command that an older one had already begun is saved first, and the newer one's commands wait for it. Each dispatcher's screen needs its own name and token.
 - A connection is closed after 10 s with no HELLO, or 60 s with no line. A sensor's is closed after `--stale-after`, counted at first from when it opened, even if the server was too busy to read it, and PING doesn't keep its report fresh. Hanging up doesn't withdraw a report.
 - A line that isn't one of the device's commands, or is over 256 bytes, closes the connection.
 - A call's end is a time on the server's clock, so setting that clock moves it. That doesn't affect the order of the line, or how fresh a report is.

@@ -158,7 +158,7 @@ The rules for the line, pauses and restoring are proved of the saved line, where
 - A driver's status says CALLED exactly when the truck has an announced call, and gives its bay and its end. It says PAUSED exactly when the truck is paused, and gives its place and the reason.
 - A connection is sent its whole screen before the server waits for its first command, so a driver who reconnects hears the call again. Each later update has the status if it changed, or every row that's new, changed or gone. None of it is held back while the device's next command is saved.
 - Only a dispatcher's screen is the board, and a sensor's is blank. A driver's depends on other trucks only by how many wait ahead, and a command's reply is one of seven fixed lines.
-- A connection acts only as its token's owner, and runs only the commands of the role that the devices file gives it. Only a dispatcher's REMOVE, RESTORE, PAUSE and RESUME can name another device, and only a dispatcher can restore a truck, or pause or resume as a dispatcher. A connection is checked for replacement between each wait for its link and its next command, and one that's found to have been replaced runs nothing more.
+- A connection acts only as its token's owner, and runs only the commands of the role that the devices file gives it. Only a dispatcher's REMOVE, RESTORE, PAUSE and RESUME can name another device, and only a dispatcher can restore a truck, or pause or resume as a dispatcher. A connection is checked for replacement between each wait for its link and its next command, and one that's found to have been replaced runs nothing more. A command is saved only after a wait for any that the device had begun on an older connection.
 
 The proofs take the libraries on trust, including the store, the listener and the check of a token. None says that anything happens on time.
 

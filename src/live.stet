@@ -54,7 +54,14 @@ pub fn keep_time() {
 
 // The newest connection that a device has signed in on. It's remembered once it has closed, since
 // an older one's lines may still be on their way.
-data Link { connection_id: Int, socket: net.ConnId, is_open: Bool, is_saving: Bool = false }
+data Link {
+  connection_id: Int,
+  socket: net.ConnId,
+  is_open: Bool,
+  saving_on: Int?,  // The connection whose command is being saved, which may be an older one.
+}
+
+fn link_of(name: Text) -> Link { shared_state.read(Live, state => state.links.at(name)) }
 
 // A connection that opens later gets a higher id, even if their times tie.
 pub data Opening { connection_id: Int, at: MonotonicTime }
@@ -80,7 +87,8 @@ pub fn begin_session(name: Str, connection_id: Int, socket: net.ConnId) -> Sessi
       if link.is_open { tx.wake_all(news) }
     }
 
-    state.links.put(name, Link { connection_id, socket, is_open: true })
+    saving_on = state.links.get(name)?.saving_on
+    state.links.put(name, Link { connection_id, socket, is_open: true, saving_on })
     true
   })
 
@@ -91,13 +99,19 @@ fn end_session(name: Str, connection_id: Int) {
   shared_state.change(Live, (state, _) => {
     edit link = state.links.at_to_edit(name)
     if link.connection_id == connection_id { link.is_open = false }
+    if link.saving_on == connection_id { link.saving_on = none }
   })
+}
+
+// The store may save two changes that overlap in either order. So a command has to wait for any
+// that the device began on an older connection. Returns false if a shutdown cuts that short.
+pub fn Session.wait_for_older_save(self) -> Bool {
+  news.wait_until(() => link_of(@name).saving_on is none)
 }
 
 pub fn Session.set_saving(self, is_saving: Bool) {
   shared_state.change(Live, (state, _) => {
-    edit link = state.links.at_to_edit(@name)
-    if link.connection_id == @connection_id { link.is_saving = is_saving }
+    state.links.at_to_edit(@name).saving_on = if is_saving { @connection_id } else { none }
   })
 }
 
@@ -169,10 +183,8 @@ pub fn in_doubt(connected: Set<Text>) -> Set<Text> {
 // turn. So this asks the system. Unread input could be a hang-up, or be holding one back.
 fn is_caught_up(name: Text) -> Bool {
   claim last link_of(name) returned link
-    and result == (not link.is_saving and last Net.peek(link.socket) returned :quiet)
+    and result == (link.saving_on is none and last Net.peek(link.socket) returned :quiet)
 
   link = link_of(name)
-  not link.is_saving and Net.peek(link.socket) is :quiet
+  link.saving_on is none and Net.peek(link.socket) is :quiet
 }
-
-fn link_of(name: Text) -> Link { shared_state.read(Live, state => state.links.at(name)) }

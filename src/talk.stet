@@ -70,7 +70,11 @@ fn serve_device(edit connection: listener.Connection, opening: live.Opening, dev
       and (after listener.Connection.send(_, _) returned _ { is_found_current() })
       and (after listener.Connection.flush(_) returned _ { is_found_current() })
       and (after listener.Connection.read_line_or(_, _, _, _) returned _ { is_found_current() })
+      and (after live.Session.wait_for_older_save(_) returned _ { is_found_current() })
   }
+
+  // Nor can a command that it had already begun be saved after one from the new connection.
+  claim before saved.change(_) { last live.Session.wait_for_older_save(_) returned true }
 
   // A new connection starts from a blank screen, so a driver who reconnects is sent any call again.
   // After that, each update starts from the one before.
@@ -140,8 +144,9 @@ fn serve_device(edit connection: listener.Connection, opening: live.Opening, dev
     needs_save = command is not :ping | :report(_)
     if needs_save {
       connection.flush()
+      if not session.wait_for_older_save() { fail listener.EndReason.draining }
 
-      // A stalled link holds that up for long enough that the device may have given up on it.
+      // The device may have given up on this connection during either wait.
       if session.is_replaced() { return connection.send("BYE replaced\n") }
       session.set_saving(true)
     }
