@@ -1973,6 +1973,45 @@ test "a passer-by during the save of a restored call doesn't leave its bay idle"
   })
 }
 
+// The rounds are timed so that each of these delays ends while taco's call is being saved.
+test "a truck that's removed before its call is announced isn't restored to that call" {
+  with_server(settings: ["--call-time", "10s"], sensors: north, () => {
+    for name in ["taco", "dana", "north/a", "north/b"] { _ = sign_in(name) }
+    set_disk_fault(:slow(brief_sync))
+    ask_promptly("taco", "CHECKIN")
+    wait(500ms)
+    report_at_once("EMPTY")
+    wait(each(200ms, 250ms, 300ms, 350ms))
+    close("taco")
+    var board = ask("dana", "REMOVE taco")
+    wait(2s)
+    board.add(ask("dana", "RESTORE taco"))
+    wait(1.5s)
+    board.add(receive("dana"))
+    expect untimed(board).ends_with("TRUCK taco 1 TIME offline 0 waiting\n")
+    expect not board.contains("called")
+
+    post("pho", "HELLO {token_of("pho")}\nCHECKIN")
+    wait(2s)
+    expect untimed(receive("pho")).ends_with(north_call)
+  })
+}
+
+test "a truck that heard its call and hung up gets it back, on a slow disk too" {
+  with_server(sensors: north, () => {
+    checked_in = join_line("taco")
+    _ = sign_in("dana")
+    set_disk_fault(:slow(brief_sync))
+    report(north, "EMPTY")
+    ["CALLED", _, "north", until] = next_status("taco").words().list() else panic("no call")
+    close("taco")
+    _ = dispatch("REMOVE taco")
+    wait(1s)
+    expect dispatch("RESTORE taco")
+      .contains("TRUCK taco 1 {checked_in} offline 0 called north {until}\n")
+  })
+}
+
 test "a restored truck with no signal gives way to one that connects during either save" {
   with_server(settings: ["--stale-after", "5m"], sensors: north, () => {
     _ = call_taco()
