@@ -14,14 +14,14 @@ with scenarios
 fn token_of(name: Str) -> Text { "secret-token-of-{name}" }
 
 fn devices_file(sensors: [Str]) -> Text {
-  var file = "dana 3 {token_of("dana")}\n"
+  var file = "dana 3 {token_of("dana")}\ndora 3 {token_of("dora")}\n"
   for name in ["taco", "pho", "gyro"] { file.add("{name} 1 {token_of(name)}\n") }
   for name in sensors { file.add("{name} 2 {token_of(name)}\n") }
   file
 }
 
-// The server has three trucks, a dispatcher called dana, and usually two bays with two sensors
-// each.
+// The server has three trucks, dispatchers called dana and dora, and usually two bays with two
+// sensors each.
 fn with_server(
   settings: [Str] = [],
   sensors: [Str] = ["north/a", "north/b", "south/a", "south/b"],
@@ -2009,6 +2009,39 @@ test "a truck that heard its call and hung up gets it back, on a slow disk too" 
     wait(1s)
     expect dispatch("RESTORE taco")
       .contains("TRUCK taco 1 {checked_in} offline 0 called north {until}\n")
+  })
+}
+
+// Dora only watches. Taco is restored with no signal, so any call that it then has is its old one.
+test "whenever and however a truck goes out, it gets back just a call that was shown" (seed: u64) {
+  with_server(sensors: north, () => {
+    var rng = random.new(seed)
+    _ = join_line("taco")
+    for name in ["dana", "dora", "north/a", "north/b"] { _ = sign_in(name) }
+    set_disk_fault(:slow([100ms, brief_sync, 1.2s][rng.below(3)]))
+    (sender, line) = [("dana", "REMOVE taco"), ("taco", "LEAVE")][rng.below(2)]
+    (mishap, delay) = (["none", "hang-up", "passer-by"][rng.below(3)], 1ms * rng.below(900))
+    simulate(only: [], () => {
+      report_at_once("EMPTY")
+      wait(delay)
+      if mishap == "passer-by" { post("north/a", "OCCUPIED") }
+      if mishap == "hang-up" and sender != "taco" { close("taco") }
+      ask_promptly(sender, line)
+    })
+
+    set_disk_fault(:ok)
+    has_crash = rng.below(2) == 0
+    if has_crash { kill() } else { wait(3s) }
+    was_shown = receive("dora").contains("called")
+    if has_crash { start([]) }
+    if mishap != "hang-up" or sender == "taco" { close("taco") }
+    for name in ["dana", "north/a", "north/b"] { close(name) }
+    report(north, "EMPTY")
+    _ = sign_in("dana")
+    _ = dispatch("RESTORE taco")
+    close("dana")
+    expect board_row("taco")
+      == if was_shown { "offline 0 called north TIME" } else { "offline 0 waiting" }
   })
 }
 
