@@ -19,7 +19,7 @@ If no connected truck is left waiting, a truck with no signal does get its call 
 8. While my truck is paused it's never called, and never taken to have pulled in. No pause changes my ticket or check-in time.
 9. Only I or a dispatcher can pause or resume my truck by a command, and only a dispatcher can end a dispatcher's pause. I can still leave the line, which costs my place unless a dispatcher restores it.
 10. When my truck is restored, it has the ticket and check-in time that it last had, and no other truck has that ticket.
-11. Only a dispatcher can restore a truck.
+11. Only a dispatcher can restore a truck. It only gets back a call that its driver or the board could have seen.
 12. Nothing that I sent on a replaced connection undoes what I've said on the new one.
 
 ## Other rules
@@ -37,6 +37,7 @@ If no connected truck is left waiting, a truck with no signal does get its call 
 - A truck's visit ends when its bay is empty again. To come back, it checks in at the end of the line, unless a dispatcher restores it.
 - A truck that's restored to a call is shown as waiting until the server next looks at the sensors. The call is then made again, saved and announced like any other, or else dropped for good. If it's no longer right once it's saved, it's announced only if it's right again at the next look. A restart in between usually drops it, since the sensors start out silent.
 - A truck that was loading is restored as loading whatever the sensors say, and even with no signal. If its bay is clear, that visit ends at once, and a second RESTORE makes it wait.
+- An exit that an older build saved doesn't say whether its call was announced, so that call can be given back either way.
 - A truck's latest exit is kept until it checks in or is restored, even if it's gone from the devices file.
 - Nobody can override a sensor. To retire a broken one, or to add or revoke any device, edit the devices file and restart.
 - After a restart every sensor is silent until it reports. If a bay is gone from the file, a truck that was called to it waits again, and one that was loading there stays until it leaves or is removed.
@@ -47,7 +48,7 @@ If no connected truck is left waiting, a truck with no signal does get its call 
 - A connection is closed after 10 s with no HELLO, or 60 s with no line. A sensor's is closed after `--stale-after`, counted at first from when it opened, even if the server was too busy to read it, and PING doesn't keep its report fresh. Hanging up doesn't withdraw a report.
 - A line that isn't one of the device's commands, or is over 256 bytes, closes the connection.
 - A call's end is a time on the server's clock, so setting that clock moves it. That doesn't affect the order of the line, or how fresh a report is.
-- A call is saved before anyone hears of it. If by then it has ended, its bay isn't clear, its truck has hung up, or a truck that has waited longer has reconnected, resumed or been restored, the call is withdrawn unheard and doesn't count as missed. A restored call is withdrawn for want of signal only if a connected truck is waiting. Its time runs from before the save, so `--call-time` has to be longer than a save takes.
+- A call is saved before anyone hears of it. If by then it has ended, its bay isn't clear, its truck has hung up or has a LEAVE or REMOVE on its way to disk, or a truck that has waited longer has reconnected, resumed or been restored, the call is withdrawn unheard and doesn't count as missed. A restored call is withdrawn for want of signal only if a connected truck is waiting. Its time runs from before the save, so `--call-time` has to be longer than a save takes.
 - After a crash, a saved call stands, whether or not anyone heard it. So does one whose withdrawal a shutdown couldn't save.
 - The server needn't keep up while its disk takes seconds to save or is full, so long as no bay is freed early and nobody loses their place.
 - A pull-in is judged before it's saved, and shown afterward. So on a slow disk, LOADING can appear after a hang-up or a silence that came during that save.

@@ -97,6 +97,7 @@ Pauses, reasons and counts survive reconnects, restarts and crashes. A line that
 | How it went out | How it comes back |
 |-|-|
 | REMOVE or LEAVE, while waiting or paused | Waiting, or paused for the same reason |
+| REMOVE or LEAVE, with a call that hadn't been announced yet | Waiting. Any call that it then gets is a new one |
 | REMOVE or LEAVE, while loading | Loading at the same bay. If another truck has that bay, it waits |
 | REMOVE or LEAVE, while called | Waiting for a moment, and then called to the same bay until the same time, if that call is still right |
 | Its visit to a bay ended | Waiting |
@@ -140,12 +141,12 @@ The rules for the line, pauses and restoring are proved of the saved line, where
 - However a truck goes out, it can be restored until it's in line again, and then has the ticket, check-in time and counts that it last had. For any other truck, RESTORE is refused and changes nothing.
 - No change makes two trucks share a ticket, counting those that could be restored.
 - A truck that left or was removed comes back waiting, paused or loading, as it was. It waits instead if another truck now has its bay, or if it was called. One whose visit ended comes back waiting.
-- If it was called, and is still waiting at the next round, that round gives it the same call. The call is dropped instead if it has ended, its bay isn't clear, or another truck has or gets the bay. This also brings back a call that the driver never heard (REVIEWS.md, bug 2).
+- If it had an announced call, and is still waiting at the next round, that round gives it the same call. The call is dropped instead if it has ended, its bay isn't clear, or another truck has or gets the bay. A call that hadn't been announced isn't kept with the truck's exit, unless it's one that had been restored before.
 - A restored call is to a clear bay, and hasn't ended. No connected truck that checked in earlier is left waiting, nor any connected truck at all if the restored one has no signal.
 
 **A call that was slow to save.**
 - While the server runs, a new call is announced only after a save has succeeded, before its end and before any shutdown has begun.
-- It must also pass a check on a new snapshot: its bay is clear, its truck is connected, and no earlier connected truck is waiting. A restored call's truck needn't be connected, if no connected truck is waiting.
+- It must also pass a check on a new snapshot: its bay is clear, its truck is connected and isn't being removed, and no earlier connected truck is waiting. A restored call's truck needn't be connected, if no connected truck is waiting.
 - A round that finds an unannounced call always goes on to that check, unless its save fails or the server is stopping. When the check is made and the new calls all pass, they're all announced.
 - A call that has been announced is never withdrawn by that check, and a truck isn't taken to have pulled in on one that hasn't.
 
@@ -171,7 +172,7 @@ A saved line is refused as it's read if a bay has two trucks, a ticket was never
 - That each line is read as the right command, is carried out, and gets the right reply.
 - That rounds run, with the right time, options, snapshot, connections in doubt and list of announced calls, and that a connection wakes to send its news.
 - That the board doesn't go on showing a free bay and a truck that's online and waiting.
-- That a call is given back only after a RESTORE, and that the only commands that cancel it first are that truck's PAUSE, BLOCKED, LEAVE and REMOVE.
+- That a removal is told rightly which calls were announced, and holds back any other for as long as it's being saved. That a call is given back only after a RESTORE, and that the only commands that cancel it first are that truck's PAUSE, BLOCKED, LEAVE and REMOVE.
 - That a shutdown withdraws just the calls that weren't announced.
 - The wording of the lines, the board's rows for trucks and their order, and that nothing else is sent.
 - That the line, its calls, its pauses, its counts and its exits survive crashes and a full disk, and that an older line opens.

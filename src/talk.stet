@@ -7,6 +7,7 @@ import server/auth_throttle
 import server/listener
 import ./live
 import ./protocol { Command }
+import ./published { Published }
 import ./roster { Device, Roster }
 import ./saved
 import ./screens { Screen }
@@ -187,7 +188,7 @@ fn run(device: Device, command: Command) {
   claim before Yard.check_in(_, name, _) { command is :check_in and name == device.name }
   claim before Yard.give_back(_, name, bay) { command == :blocked(bay) and name == device.name }
   claim before Yard.restore(_, name) { command == :restore(name) }
-  claim before Yard.remove(_, name) {
+  claim before Yard.remove(_, name, _) {
     command == :remove(name) or (command is :leave and name == device.name)
   }
 
@@ -208,13 +209,13 @@ fn run(device: Device, command: Command) {
   match command {
     :ping => {}
     :check_in => saved.change((yard, now) => yard.check_in(device.name, now))
-    :leave => saved.change((yard, _) => yard.remove(device.name))
+    :leave => remove(device.name)
     :blocked(bay) => saved.change((yard, _) => yard.give_back(device.name, bay))
     :pause => saved.change((yard, _) => yard.pause(device.name, :driver))
     :resume => saved.change((yard, _) => yard.resume(device.name, :driver))
     :report(sight) => live.record(device.name, sight)
     :remove(truck) => {
-      saved.change((yard, _) => yard.remove(truck))
+      remove(truck)
       Log.line("{device.name} removed {truck}")
     }
     :restore(truck) => {
@@ -224,6 +225,18 @@ fn run(device: Device, command: Command) {
     :pause_truck(truck) => saved.change((yard, _) => yard.pause(truck, :dispatcher))
     :resume_truck(truck) => saved.change((yard, _) => yard.resume(truck, :dispatcher))
   }
+}
+
+fn remove(name: Str) {
+  // What the truck has been shown can't change between this look and the end of the save.
+  claim before Published.yard() { Published.begin_removal(name) called }
+  claim before saved.change(_) {
+    Published.yard() called and Published.end_removal(_) never called
+  }
+
+  _removal = Published.begin_removal(name)
+  shown = Published.yard()
+  saved.change((yard, _) => yard.remove(name, shown))
 }
 
 pub fn send_goodbye(socket: net.Conn, reason: listener.EndReason) {

@@ -177,15 +177,21 @@ pub fn Yard.check_in(edit self, name: Str, now: Moment) {
   @trucks[name] = Truck { ticket: @last_ticket, checked_in: now }
 }
 
-pub fn Yard.remove(edit self, name: Str) fails Refusal {
+// `shown` is the yard as drivers have been shown it. A call that isn't there can't be restored,
+// unless it's one that was restored before.
+pub fn Yard.remove(edit self, name: Str, shown: Yard) fails Refusal {
   claim succeeds == (old @trucks).has(name)
   claim not @trucks.has(name) and same_apart_from(name, @trucks, old @trucks)
   claim if (old @trucks).get(name) is some(was) {
-    @exits.get(name)?.stage == ((old @restored_calls).get(name) else was.stage)
+    @exits.get(name)?.stage == match (old @restored_calls).get(name) {
+      some(call) => call
+      none => if is_unheard(name, was, shown) { Stage.waiting } else { was.stage }
+    }
   }
 
   truck = @trucks.get(name) else fail Refusal.not_in_line
-  @exits[name] = Truck { ..truck, stage: @restored_calls.swap_remove(name) else truck.stage }
+  stage: Stage = if truck.has_new_call(name, shown) { :waiting } else { truck.stage }
+  @exits[name] = Truck { ..truck, stage: @restored_calls.swap_remove(name) else stage }
   @trucks.retain((other, _) => other != name)
 }
 
@@ -695,12 +701,14 @@ pub spec fn is_right_call(
   truck: Truck,
   yard: Yard,
   connected: Set<Text>,
+  leaving: [Text],
   bays: Map<Text, View>,
   now: Moment,
 ) -> Bool {
   truck.stage is :called(bay, until)
     and now < until
     and is_clear(bays, bay)
+    and not leaving.has(name)
     and (connected.has(name) or yard.restored_calls.get(name) == truck.stage)
     and has_turn(name, truck, yard.trucks, connected)
 }
@@ -724,21 +732,27 @@ pub fn Yard.withdraw_unheard_calls(edit self, shown: Yard) {
   }
 }
 
-// Withdraws just those unheard calls that have ended, or that `advance` wouldn't make now.
+// Withdraws just those unheard calls that have ended, that `advance` wouldn't make now, or whose
+// truck's removal is being saved.
 pub fn Yard.withdraw_outdated_calls(
   edit self,
   shown: Yard,
   connected: Set<Text>,
+  leaving: [Text],
   bays: Map<Text, View>,
   now: Moment,
 ) {
   claim withholds_only_unheard_calls(self, old self, shown)
   claim every name, truck in @trucks {
-    if is_unheard(name, truck, shown) { is_right_call(name, truck, self, connected, bays, now) }
+    if is_unheard(name, truck, shown) {
+      is_right_call(name, truck, self, connected, leaving, bays, now)
+    }
   }
 
   claim if (every name, truck in old @trucks {
-    if is_unheard(name, truck, shown) { is_right_call(name, truck, old self, connected, bays, now) }
+    if is_unheard(name, truck, shown) {
+      is_right_call(name, truck, old self, connected, leaving, bays, now)
+    }
   }) {
     @trucks == old @trucks
   }
@@ -746,7 +760,9 @@ pub fn Yard.withdraw_outdated_calls(
   for name, edit truck in @trucks {
     is_eligible = connected.has(name) or @restored_calls.get(name) == truck.stage
     can_come = is_eligible and truck.has_clear_bay(bays) and not truck.is_out_of_time(now)
-    if truck.has_new_call(name, shown) and not can_come { truck.stage = :waiting }
+    if truck.has_new_call(name, shown) and (not can_come or leaving.has(name)) {
+      truck.stage = :waiting
+    }
   }
 
   @withdraw_calls_out_of_turn(shown, connected)
