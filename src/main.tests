@@ -2158,6 +2158,34 @@ test "whenever a shutdown begins, just the calls that were heard stand after it"
   })
 }
 
+// ## Changing the devices file
+
+// Restarts the server with another line for taco, or none.
+fn restart_with_taco_as(role: Int?) {
+  send_sigterm()
+  line = if role is some(number) { "taco {number} {token_of("taco")}\n" } else { "" }
+  write_file("devices", devices_file(north).replace("taco 1 {token_of("taco")}\n", line))
+  start_again()
+}
+
+test "a truck whose name goes to a dispatcher is offline, and keeps its place" {
+  with_server(sensors: north, () => {
+    checked_in = join_line("taco")
+    _ = join_line("pho")
+    restart_with_taco_as(3)
+    expect sign_in("taco").starts_with("OK dispatcher taco\n")
+    _ = sign_in("pho")
+    report(north, "EMPTY")
+    call = heard_by("pho")
+    expect untimed(call) == north_call
+    expect sign_in("dana").contains("TRUCK taco 1 {checked_in} offline 0 waiting\n")
+
+    restart_with_taco_as(1)
+    expect sign_in("taco") == "OK truck taco\nWAITING {checked_in} 1\n"
+    expect sign_in("pho") == "OK truck pho\n{call}"
+  })
+}
+
 // ## Older data
 
 // The last build that had no pauses wrote this data folder, and was then killed.
