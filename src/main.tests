@@ -2186,6 +2186,33 @@ test "a truck whose name goes to a dispatcher is offline, and keeps its place" {
   })
 }
 
+test "whatever its stage, a truck with a dispatcher's name fares like one that's gone from the file" {
+  with_server(settings: ["--call-time", "20s", "--ignore-limit", "1"], sensors: north, () => {
+    stage = each("waiting", "paused", "called", "loading")
+    match stage {
+      "called" => _ = call_taco()
+      "loading" => _ = load_taco()
+      else => for name in ["taco", "pho"] { _ = join_line(name) }
+    }
+
+    if stage == "paused" { _ = send("taco", "PAUSE") }
+    role: Int? = each(none, 3)
+    restart_with_taco_as(role)
+    if role is not none { _ = sign_in("taco") }
+    report(north, "OCCUPIED")
+    wait(1s)
+    expect board_row("taco").starts_with("offline 0 {stage}")
+
+    report(north, "EMPTY")
+    wait(20s)
+    match stage {
+      "called" => expect board_row("taco") == "offline 1 waiting"
+      "loading" => expect not sign_in("dana").contains("TRUCK taco")
+      else => expect board_row("taco").starts_with("offline 0 {stage}")
+    }
+  })
+}
+
 // ## Older data
 
 // The last build that had no pauses wrote this data folder, and was then killed.
