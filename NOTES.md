@@ -39,6 +39,7 @@ If no connected truck is left waiting, a truck with no signal does get its call 
 - A truck that was loading is restored as loading whatever the sensors say, and even with no signal. If its bay is clear, that visit ends at once, and a second RESTORE makes it wait.
 - An exit that an older build saved doesn't say whether its call was announced, so that call can be given back either way.
 - A truck's latest exit is kept until it checks in or is restored, even if it's gone from the devices file.
+- A truck counts as connected only through a driver's device. One that's gone from the devices file, or whose name is now a dispatcher's, is offline and keeps its place.
 - Nobody can override a sensor. To retire a broken one, or to add or revoke any device, edit the devices file and restart.
 - After a restart every sensor is silent until it reports. If a bay is gone from the file, a truck that was called to it waits again, and one that was loading there stays until it leaves or is removed.
 - Alerts have no grace period, so sensors that notice a truck a moment apart raise a brief one. A dispatcher who connects sees the alerts that stand, and not those that have ended.

@@ -3,7 +3,7 @@
 import net
 import shared_state { SharedState, Table, Visitor }
 import tasks
-import ./roster { Roster, bay_of }
+import ./roster { Device, Role, Roster, bay_of }
 import ./sensors { Bay, Report, Sight, View }
 
 const news_interval = 250ms
@@ -55,6 +55,7 @@ pub fn keep_time() {
 // The newest connection that a device has signed in on. It's remembered once it has closed, since
 // an older one's lines may still be on their way.
 data Link {
+  role: Role,
   connection_id: Int,
   socket: net.ConnId,
   is_open: Bool,
@@ -80,7 +81,8 @@ pub unique type Session { name: Text, connection_id: Int } cleanup end_session(n
 
 // Replaces the device's older connection, which may have died without our noticing. Returns none if
 // the device has already signed in on a newer one.
-pub fn begin_session(name: Str, connection_id: Int, socket: net.ConnId) -> Session? {
+pub fn begin_session(device: Device, connection_id: Int, socket: net.ConnId) -> Session? {
+  Device { name, role } = device
   is_newest = shared_state.change(Live, (state, tx) => {
     if state.links.get(name) is some(link) {
       if link.connection_id > connection_id { return false }
@@ -88,7 +90,7 @@ pub fn begin_session(name: Str, connection_id: Int, socket: net.ConnId) -> Sessi
     }
 
     saving_on = state.links.get(name)?.saving_on
-    state.links.put(name, Link { connection_id, socket, is_open: true, saving_on })
+    state.links.put(name, Link { role, connection_id, socket, is_open: true, saving_on })
     true
   })
 
@@ -147,7 +149,7 @@ fn arrival_time() -> MonotonicTime {
 
 // What the devices show of the yard, at one moment.
 pub data Snapshot {
-  connected: Set<Text>,
+  connected: Set<Text>,   // Only drivers, since a dispatcher may now have a truck's name.
   bays: Map<Text, View>,  // In the order of their names.
 }
 
@@ -157,16 +159,20 @@ pub fn snapshot() -> Snapshot {
 }
 
 fn State.snapshot(self, now: MonotonicTime) -> Snapshot {
-  claim every name in result.connected { @links.at(name).is_open }
+  claim every name in result.connected {
+    @links.at(name).is_open and @links.at(name).role is :truck
+  }
+
   claim every name in @bays.keys() { result.bays.has(name) }
   claim every name, view in result.bays { view == @bays.at(name).view(now, @stale_after) }
 
   bays = Map.of(@bays.keys().sorted(), name => (name, @bays.at(name).view(now, @stale_after)))
   prove every name, view in bays { view == @bays.at(name).view(now, @stale_after) }
-  Snapshot { connected: Set.of(@links.keys().filter(name => @links.at(name).is_open)), bays }
+  drivers = @links.keys().filter(name => @links.at(name).is_open and @links.at(name).role is :truck)
+  Snapshot { connected: Set.of(drivers), bays }
 }
 
-// Returns those of these devices that may have hung up unnoticed, or whose command is being saved.
+// Returns those of these drivers who may have hung up unnoticed, or whose command is being saved.
 pub fn in_doubt(connected: Set<Text>) -> Set<Text> {
   claim every name in connected { result.has(name) or is_caught_up(name) returned true }
   claim every name in result { is_caught_up(name) returned false }

@@ -55,7 +55,7 @@ pub fn handle_connection(
 
 fn serve_device(edit connection: listener.Connection, opening: live.Opening, device: Device) {
   // It acts only in that device's name, and runs only the commands of its role.
-  claim before live.begin_session(name, _, _) { name == device.name }
+  claim before live.begin_session(own, _, _) { own == device }
   claim before run(sender, command) {
     sender == device and match command {
       :ping => true
@@ -105,7 +105,7 @@ fn serve_device(edit connection: listener.Connection, opening: live.Opening, dev
     last live.Session.set_saving(_, is_saving) returned _ and is_saving
   }
 
-  session = live.begin_session(device.name, opening.connection_id, connection.socket)
+  session = live.begin_session(device, opening.connection_id, connection.socket)
     else return connection.send("BYE replaced\n")
 
   // A report is timed by its arrival, so one that was held up until it's stale must never be read.
