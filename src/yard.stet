@@ -705,12 +705,24 @@ pub spec fn is_right_call(
   bays: Map<Text, View>,
   now: Moment,
 ) -> Bool {
+  can_be_announced(name, truck, yard, connected, leaving, bays, now)
+    and has_turn(name, truck, yard.trucks, connected)
+}
+
+spec fn can_be_announced(
+  name: Text,
+  truck: Truck,
+  yard: Yard,
+  connected: Set<Text>,
+  leaving: [Text],
+  bays: Map<Text, View>,
+  now: Moment,
+) -> Bool {
   truck.stage is :called(bay, until)
     and now < until
     and is_clear(bays, bay)
     and not leaving.has(name)
     and (connected.has(name) or yard.restored_calls.get(name) == truck.stage)
-    and has_turn(name, truck, yard.trucks, connected)
 }
 
 // Every truck is as it was, except that one with an unheard call may be waiting in its old place.
@@ -758,6 +770,17 @@ pub fn Yard.withdraw_outdated_calls(
   }
 
   for name, edit truck in @trucks {
+    invariant every key, was in old @trucks {
+      @trucks.get(key)
+        == if not _rest.has(key)
+            and is_unheard(key, was, shown)
+            and not can_be_announced(key, was, old self, connected, leaving, bays, now) {
+              Truck { ..was, stage: :waiting }
+            } else {
+              was
+            }
+    }
+
     is_eligible = connected.has(name) or @restored_calls.get(name) == truck.stage
     can_come = is_eligible and truck.has_clear_bay(bays) and not truck.is_out_of_time(now)
     if truck.has_new_call(name, shown) and (not can_come or leaving.has(name)) {
