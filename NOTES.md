@@ -24,7 +24,7 @@ If no connected truck is left waiting, a truck with no signal does get its call 
 
 ## Other rules
 - A called truck has pulled in only when every sensor of its bay freshly sees a vehicle and its device is connected, both at once. Until then its call just stands, and the bay goes to nobody else. It can pull in past the call's end.
-- A truck isn't taken to have pulled in while input from its device is waiting to be read, since a hang-up may be behind it. So a device that floods the server without a break can stay called.
+- A truck isn't taken to have pulled in while a line from its device is unread or unanswered, since a hang-up may be behind it. So a device that floods the server without a break can stay called.
 - A truck that's loading stays so if it loses signal, a sensor goes silent or the server restarts.
 - BLOCKED is taken on trust, so a driver who has loaded can use it to keep their place.
 - A call lapses only when its time is up and the bay is known to be empty. It counts as one missed call, which the dispatcher sees, and the truck is in its old place.

@@ -125,7 +125,7 @@ The rules for the line, pauses and restoring are proved of the saved line, where
 - A new call, unless it's a restored one, is to a clear bay, for a connected truck and for exactly the call time, and no connected truck that checked in earlier is left waiting.
 - If a round leaves a connected truck waiting, every clear bay has been given to some truck.
 - In a round, a called truck becomes loading exactly when every sensor of its bay freshly sees a vehicle, its device is connected, and its connection isn't *in doubt*. Otherwise the round lets the call stand until it lapses or its bay is gone, and the truck stays in line.
-- A connection is in doubt exactly when a command of its own is being saved, or the system says that it's broken or has unread input, which a hang-up counts as.
+- A driver's connection is in doubt exactly when it's marked as having a line to deal with or a command being saved, or the system says that it's broken or has unread input, which a hang-up counts as.
 - In a round, a call to a bay that still exists lapses exactly when its time is up and the bay is clear. Each lapse adds one to the truck's missed calls, and no command or withdrawal does.
 - A truck's ticket and check-in time never change while it's in line. Checking in, leaving, being removed or restored, giving a bay back, pausing and resuming each affect only the truck that's named.
 - Only a device's command, a round or a shutdown changes the saved line.
@@ -168,7 +168,7 @@ The proofs take the libraries on trust, including the store, the listener and th
 A saved line is refused as it's read if a bay has two trucks, a ticket was never issued, or a truck is both in line and out.
 
 ## What's only tested
-- Tokens, TLS, timeouts, and which connections count as live, replaced or saving a command, in whatever order their lines arrive.
+- Tokens, TLS, timeouts, and which connections count as live, replaced, behind with their lines or saving a command, in whatever order their lines arrive.
 - That the server keeps each of the roster's bays with all of its sensors, and that a snapshot has every connected driver. That it's up to date, even after a slow disk has stalled the server, and that a report goes stale on time even if it waited unread.
 - That each line is read as the right command, is carried out, and gets the right reply.
 - That rounds run, with the right time, options, snapshot, connections in doubt and list of announced calls, and that a connection wakes to send its news.

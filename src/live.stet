@@ -59,6 +59,7 @@ data Link {
   connection_id: Int,
   socket: net.ConnId,
   is_open: Bool,
+  is_listening: Bool = false,  // It has dealt with every line that it has read.
   saving_on: Int?,  // The connection whose command is being saved, which may be an older one.
 }
 
@@ -102,6 +103,13 @@ fn end_session(name: Str, connection_id: Int) {
     edit link = state.links.at_to_edit(name)
     if link.connection_id == connection_id { link.is_open = false }
     if link.saving_on == connection_id { link.saving_on = none }
+  })
+}
+
+pub fn Session.set_listening(self, is_listening: Bool) {
+  shared_state.change(Live, (state, _) => {
+    edit link = state.links.at_to_edit(@name)
+    if link.connection_id == @connection_id { link.is_listening = is_listening }
   })
 }
 
@@ -185,12 +193,15 @@ pub fn in_doubt(connected: Set<Text>) -> Set<Text> {
   names
 }
 
-// A connection only comes to a hang-up after the lines ahead of it, and may be slow to get its
-// turn. So this asks the system. Unread input could be a hang-up, or be holding one back.
+// Any line that hasn't been dealt with may have a hang-up behind it. The system is asked too, since
+// a connection that's listening may be slow to get its turn.
 fn is_caught_up(name: Text) -> Bool {
   claim last link_of(name) returned link
-    and result == (link.saving_on is none and last Net.peek(link.socket) returned :quiet)
+    and result
+      == (link.is_listening
+        and link.saving_on is none
+        and last Net.peek(link.socket) returned :quiet)
 
   link = link_of(name)
-  link.saving_on is none and Net.peek(link.socket) is :quiet
+  link.is_listening and link.saving_on is none and Net.peek(link.socket) is :quiet
 }

@@ -105,6 +105,11 @@ fn serve_device(edit connection: listener.Connection, opening: live.Opening, dev
     last live.Session.set_saving(_, is_saving) returned _ and is_saving
   }
 
+  // Nor does it pull in while any other line is being dealt with.
+  claim before run(_, _) {
+    last live.Session.set_listening(_, is_listening) returned _ and not is_listening
+  }
+
   session = live.begin_session(device, opening.connection_id, connection.socket)
     else return connection.send("BYE replaced\n")
 
@@ -119,6 +124,7 @@ fn serve_device(edit connection: listener.Connection, opening: live.Opening, dev
     shown = latest
 
     connection.mark_idle()
+    session.set_listening(not connection.buffered().has('\n'))
     input = connection.read_line_or(
       max_line_size,
       live.news,
@@ -129,6 +135,7 @@ fn serve_device(edit connection: listener.Connection, opening: live.Opening, dev
     if session.is_replaced() { return connection.send("BYE replaced\n") }
 
     line = input else continue
+    session.set_listening(false)
 
     // The timeout misses a line that was held up with the HELLO, or that arrived while a slow disk
     // had paused the whole server.
