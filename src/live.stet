@@ -78,7 +78,8 @@ pub fn note_opening() -> Opening {
 }
 
 // A device counts as connected for as long as its newest connection's Session exists.
-pub unique type Session { name: Text, connection_id: Int } cleanup end_session(name, connection_id)
+pub unique type Session { name: Text, connection_id: Int, is_listening: Bool = false }
+  cleanup end_session(name, connection_id)
 
 // Replaces the device's older connection, which may have died without our noticing. Returns none if
 // the device has already signed in on a newer one.
@@ -106,7 +107,9 @@ fn end_session(name: Str, connection_id: Int) {
   })
 }
 
-pub fn Session.set_listening(self, is_listening: Bool) {
+pub fn Session.set_listening(edit self, is_listening: Bool) {
+  if is_listening == @is_listening { return }  // A burst of lines makes just one change.
+  @is_listening = is_listening
   shared_state.change(Live, (state, _) => {
     edit link = state.links.at_to_edit(@name)
     if link.connection_id == @connection_id { link.is_listening = is_listening }

@@ -110,7 +110,7 @@ fn serve_device(edit connection: listener.Connection, opening: live.Opening, dev
     last live.Session.set_listening(_, is_listening) returned _ and not is_listening
   }
 
-  session = live.begin_session(device, opening.connection_id, connection.socket)
+  var session = live.begin_session(device, opening.connection_id, connection.socket)
     else return connection.send("BYE replaced\n")
 
   // A report is timed by its arrival, so one that was held up until it's stale must never be read.
