@@ -1,12 +1,7 @@
 # Notes
 
 ## Open questions about the spec
-RESTORE is meant to put a truck back just as it was, but its bay may have moved on. Where that would break a rule below, the rule wins: RESTORE is OK, and the truck waits in its old place, with no missed call. Is that what's wanted in each of these cases?
-- Another truck has been called to the bay, or is loading there (rule 1). That truck keeps it.
-- The truck was called, and its bay isn't clear now (rule 4). The vehicle there may be the truck itself, which then stays in line after it has loaded.
-- The truck was called, and its free bay is due to a connected truck: one that has waited longer, or any at all if the restored truck has no signal (rule 2).
-
-If no connected truck is left waiting, a truck with no signal does get its call back, since nobody is passed over. Should rule 2 forbid even that?
+None.
 
 ## Rules that must always hold
 1. A bay is never given to two trucks at once.
@@ -35,7 +30,9 @@ If no connected truck is left waiting, a truck with no signal does get its call 
 - The line isn't emptied overnight.
 - If a truck loads without being taken to have pulled in, or the server was down for its whole visit, its call lapses and it's still in line. Its driver or the dispatcher takes it out.
 - A truck's visit ends when its bay is empty again. To come back, it checks in at the end of the line, unless a dispatcher restores it.
-- A truck that's restored to a call is shown as waiting until the server next looks at the sensors. The call is then made again, saved and announced like any other, or else dropped for good. If it's no longer right once it's saved, it's announced only if it's right again at the next look. A restart in between usually drops it, since the sensors start out silent.
+- Where putting a truck back as it was would break a rule above, RESTORE is OK, and the truck waits in its old place with no missed call. That's when another truck has its bay (rule 1), or it was called and the bay isn't clear (rule 4) or is due to a connected truck (rule 2).
+- A truck with no signal gets its announced call back if no connected truck is left waiting, since nobody is passed over.
+- A truck that's restored to a call is shown as waiting until the server next looks at the sensors. The call is then made again, saved and announced like any other, or else dropped for good. A restart in between usually drops it, since the sensors start out silent. If it's no longer right once it's saved, it's announced only if it's right again at the next look.
 - A truck that was loading is restored as loading whatever the sensors say, and even with no signal. If its bay is clear, that visit ends at once, and a second RESTORE makes it wait.
 - An exit that an older build saved doesn't say whether its call was announced, so that call can be given back either way.
 - A truck's latest exit is kept until it checks in or is restored, even if it's gone from the devices file.

@@ -115,6 +115,18 @@ The sensors can't say whose vehicle they see. So a called truck is taken to have
 
 For the same minute, a call that lapses counts as ignored. So a driver who has just lost signal can come back to find their truck paused, in its old place.
 
+The owner has accepted those limits, and these too:
+- Undoing the removal of a called truck seldom gives its call back in a busy line, since the next truck has the bay within a quarter of a second. If the call is dropped because the truck itself is in the bay, it's called again once it has driven off.
+- A truck with no signal can be restored to its call, even if it's gone from the devices file. One that checks in a second later waits out that call.
+- A truck that was loading is restored as loading, whatever is in the bay. If the bay is clear it's OUT again at once, and if another truck is there, that truck's visit is taken for its own.
+- A call that nobody heard stands after a crash, and holds the bay for a driver who may not be back.
+- A driver can escape a dispatcher's pause by LEAVE and CHECKIN, at the cost of their place.
+- A sensor that has hung up is believed until its report goes stale, with no alert. Meanwhile a passer-by at the other sensor can cost a connected truck its place.
+- The first driver in line can keep an empty bay for as long as they like, by BLOCKED or by PAUSE and RESUME, and show no missed call.
+- Setting the clock back stretches every standing call by as much. Setting it forward ends calls at once, and they count as ignored.
+- A call that ran out while the server was down counts as ignored, if the driver is back before the sensors.
+- A truck that loads while the disk is full is called again afterward, with a missed call.
+
 ## What's proved
 Four times a second, the server takes a *snapshot* of the sensors and connections, and applies its rules to that in a *round*. A call is saved first, and then *announced* to the driver and the board. A paused truck doesn't count as *waiting*.
 

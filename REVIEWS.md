@@ -110,3 +110,6 @@ NOTES.md names each of these gaps, and the first review doesn't list them. I rep
 - Syncs and writes that fail with EIO or ENOSPC, and then work again. A repeated or refused command isn't answered until the save that it depends on is done. Each file of the data folder deleted, emptied or with a bit flipped: the line opened whole, or was refused.
 - Going back to the builds from before pauses and before RESTORE, and then forward again. Each opened the line whole, or refused it and left it intact.
 - 1,000 trucks, 250 bays and 20 dispatchers, with one device flooding PING, CHECKIN, EMPTY, or PAUSE and RESUME. A visit still went through in about half a second. A first truck that keeps pausing and resuming, or reconnecting, didn't keep the others from the spare bays.
+
+## 2027-01-07, since those reviews
+Bugs 1 to 5 are fixed, and each has tests. The owner has accepted the twelve gaps, which README.md lists under Limits.
