@@ -170,7 +170,7 @@ The rules for the line, pauses and restoring are proved of the saved line, where
 **What devices may do and see.**
 - A driver's status says CALLED exactly when the truck has an announced call, and gives its bay and its end. It says PAUSED exactly when the truck is paused, and gives its place and the reason.
 - A connection is sent its whole screen before the server waits for its first command, so a driver who reconnects hears the call again. Each later update has the status if it changed, or every row that's new, changed or gone. None of it is held back while the device's next command is saved.
-- A snapshot counts a truck as connected only through a connection that's open and is a driver's.
+- A snapshot counts a truck as connected only through a connection that's marked as open and as a driver's.
 - Only a dispatcher's screen is the board, and a sensor's is blank. A driver's depends on other trucks only by how many wait ahead, and a command's reply is one of seven fixed lines.
 - A connection acts only as its token's owner, and runs only the commands of the role that the devices file gives it. Only a dispatcher's REMOVE, RESTORE, PAUSE and RESUME can name another device, and only a dispatcher can restore a truck, or pause or resume as a dispatcher. A connection is checked for replacement between each wait for its link and its next command, and one that's found to have been replaced runs nothing more. A command is saved only after a wait for any that the device had begun on an older connection.
 
@@ -180,7 +180,7 @@ The proofs take the libraries on trust, including the store, the listener and th
 A saved line is refused as it's read if a bay has two trucks, a ticket was never issued, or a truck is both in line and out.
 
 ## What's only tested
-- Tokens, TLS, timeouts, and which connections count as live, replaced, behind with their lines or saving a command, in whatever order their lines arrive.
+- Tokens, TLS, timeouts, and which connections count as a driver's, live, replaced, behind with their lines or saving a command, in whatever order their lines arrive.
 - That the server keeps each of the roster's bays with all of its sensors, and that a snapshot has every connected driver. That it's up to date, even after a slow disk has stalled the server, and that a report goes stale on time even if it waited unread.
 - That each line is read as the right command, is carried out, and gets the right reply.
 - That rounds run, with the right time, options, snapshot, connections in doubt and list of announced calls, and that a connection wakes to send its news.
@@ -190,6 +190,6 @@ A saved line is refused as it's read if a bay has two trucks, a ticket was never
 - The wording of the lines, the board's rows for trucks and their order, and that nothing else is sent.
 - That the line, its calls, its pauses, its counts and its exits survive crashes and a full disk, and that an older line opens.
 
-src/main.tests runs the whole server on a simulated network and disk, including random mornings on a slow one, and src/yard.tests compares the rules with a plain model. On the built server, test/run.py pauses and resumes 1,000 trucks, puts them through 250 bays and restores them, with kills in between, test/pause.py stops the whole server to hold up reports, and test/stalled_link.py replaces a dispatcher's connection while it's stuck. slow/compaction.py races a call against the store's stalls, and slow/hang_up.py races a van against a hang-up, with 900 trucks. Each needs strace and two minutes, so run them by hand:
+src/main.tests runs the whole server on a simulated network and disk, including random mornings on a slow one, and src/yard.tests compares the rules with a plain model. On the built server, test/run.py pauses and resumes 1,000 trucks, puts them through 250 bays and restores them, with kills in between, test/pause.py stops the whole server to hold up reports, test/stalled_link.py replaces a dispatcher's connection while it's stuck, and test/tls.py hides a hang-up behind a flood of lines. slow/compaction.py races a call against the store's stalls, and slow/hang_up.py races a van against a hang-up, with 900 trucks. Each needs strace and two minutes, so run them by hand:
 
     stet build && for script in slow/*.py; do PROGRAM=tmp/main PORT=7600 $script; done

@@ -178,6 +178,8 @@ fn State.snapshot(self, now: MonotonicTime) -> Snapshot {
   claim every name, view in result.bays { view == @bays.at(name).view(now, @stale_after) }
 
   bays = Map.of(@bays.keys().sorted(), name => (name, @bays.at(name).view(now, @stale_after)))
+
+  // Without this step, the last claim takes a long search.
   prove every name, view in bays { view == @bays.at(name).view(now, @stale_after) }
   drivers = @links.keys().filter(name => @links.at(name).is_open and @links.at(name).role is :truck)
   Snapshot { connected: Set.of(drivers), bays }
