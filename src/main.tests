@@ -1,4 +1,5 @@
 // These tests run the real main on a simulated network, disk and clock.
+import io
 import random
 import tasks
 import time
@@ -120,6 +121,17 @@ test "a stranger is turned away, and its later lines aren't run" {
   })
 }
 
+test "a line that's over 256 bytes or in lower case closes the connection, and isn't run" {
+  with_server(sensors: north, () => {
+    checked_in = join_line("taco")
+    expect send("taco", "PING".pad_end(256)) == "OK\n"
+    for line in ["LEAVE".pad_end(257), "leave"] {
+      expect send("taco", line) == "BYE bad-command\n"
+      expect sign_in("taco") == "OK truck taco\nWAITING {checked_in} 1\n"
+    }
+  })
+}
+
 test "a device's new connection replaces its old one" {
   with_server(() => {
     _ = sign_in("north/a")
@@ -195,6 +207,45 @@ test "the server won't start with a mistake in the devices file" {
       expect result.exit_code == 2
       expect result.stderr.contains(problem)
     }
+  })
+}
+
+test "the server starts with the shortest times and the longest names, and no others" {
+  scenarios.run(main, autostart: false, () => {
+    name = "a".repeat(32)
+    sensor = "{name}/{name}"
+    write_file("devices", "{name} 1 {token_of(name)}\n{sensor} 2 {token_of(sensor)}\n")
+    options = "--listen 127.0.0.1:8090 --devices devices"
+    start("{options} --call-time 1s --stale-after 1s".words().map(word => "{word}"))
+    expect sign_in(name) == "OK truck {name}\nOUT\n"
+    expect sign_in(sensor) == "OK sensor {sensor}\n"
+    send_sigterm()
+
+    for option in ["--call-time", "--stale-after"] {
+      result = run_command("{options} {option} 999ms")
+      expect result.exit_code == 2 and result.stderr.contains(option)
+    }
+
+    for truck in ["{name}a", "Taco"] {
+      write_file("devices", "{truck} 1 {token_of(truck)}\n")
+      result = run_command(options)
+      expect result.exit_code == 2 and result.stderr.contains("isn't a name for a")
+    }
+  })
+}
+
+test "the exit code says whether the data is in use, the port is taken or the data is damaged" {
+  with_server(sensors: north, () => {
+    _ = join_line("taco")
+    expect run_command("--listen 127.0.0.1:8091 --devices devices").exit_code == 3
+    expect run_command("--listen 127.0.0.1:8090 --devices devices --data other").exit_code == 1
+    expect send("taco", "PING") == "OK\n"
+    since = checkpoint()
+    send_sigterm()
+    expect since.exit_codes() == [0]
+
+    for name in io.list_names("data") { write_file("data/{name}", "garbage\n") }
+    expect run_command("--listen 127.0.0.1:8090 --devices devices").exit_code == 4
   })
 }
 
@@ -281,6 +332,26 @@ test "a dispatcher can remove a truck, whose driver is told" {
     expect send("dana", "REMOVE taco") == "OK\nGONE TRUCK taco\n"
     expect receive("taco") == "OUT\n"
     expect send("dana", "REMOVE taco") == "ERR not-in-line\n"
+  })
+}
+
+test "the log has each REMOVE and RESTORE that succeeded, and nothing else about a truck" {
+  with_server(sensors: north, () => {
+    since = checkpoint()
+    _ = join_line("taco")
+    _ = sign_in("dana")
+    for (line, reply) in [
+      ("REMOVE taco", "OK"),
+      ("REMOVE taco", "ERR not-in-line"),
+      ("RESTORE taco", "OK"),
+      ("RESTORE taco", "ERR nothing-to-restore"),
+    ] {
+      expect send("dana", line).starts_with("{reply}\n")
+    }
+
+    expect send("taco", "LEAVE").ends_with("OK\nOUT\n")
+    expect since.log_lines().filter(line => line.contains("taco"))
+      == [`"dana" removed taco`, `"dana" restored taco`]
   })
 }
 
@@ -442,6 +513,19 @@ test "a free bay goes to the truck that has waited longest, and to it alone" {
     report(south, "EMPTY")
     expect untimed(heard_by("pho")) == "CALLED TIME south TIME\n"
     expect heard_by("taco") == ""
+  })
+}
+
+test "bays are called and listed in the order of their names, and not that of the devices file" {
+  with_server(sensors: ["south/a", "north/a"], () => {
+    report(["south/a", "north/a"], "EMPTY")
+    for (name, bay) in [("taco", "north"), ("pho", "south")] {
+      _ = sign_in(name)
+      expect untimed(send(name, "CHECKIN") + heard_by(name))
+        == "OK\nWAITING TIME 1\nCALLED TIME {bay} TIME\n"
+    }
+
+    expect sign_in("dana").ends_with("BAY north called taco\nBAY south called pho\n")
   })
 }
 
@@ -2160,6 +2244,24 @@ test "whenever a shutdown begins, just the calls that were heard stand after it"
 
 // ## Changing the devices file
 
+test "a truck that's loading at a bay that's gone from the file stays there until it leaves" {
+  with_server(sensors: north, () => {
+    checked_in = load_taco()
+    send_sigterm()
+    write_file("devices", devices_file(["south/a"]))
+    start_again()
+    report(["south/a"], "EMPTY")
+    expect sign_in("taco") == "OK truck taco\nLOADING {checked_in} north\n"
+    expect untimed(sign_in("pho") + heard_by("pho")).ends_with("CALLED TIME south TIME\n")
+    board = sign_in("dana")
+    expect board.contains("TRUCK taco 1 {checked_in} online 0 loading north\n")
+    expect not board.contains("BAY north")
+
+    expect send("taco", "PAUSE") == "ERR already-loading\n"
+    expect send("taco", "LEAVE") == "OK\nOUT\n"
+  })
+}
+
 // Restarts the server with another line for taco, or none.
 fn restart_with_taco_as(role: Int?) {
   send_sigterm()
@@ -2210,6 +2312,23 @@ test "whatever its stage, a truck with a dispatcher's name fares like one that's
       "loading" => expect not sign_in("dana").contains("TRUCK taco")
       else => expect board_row("taco").starts_with("offline 0 {stage}")
     }
+  })
+}
+
+test "a truck that's gone from the file can be restored, and is passed over" {
+  with_server(sensors: north, () => {
+    (taco, pho) = (join_line("taco"), join_line("pho"))
+    _ = sign_in("dana")
+    _ = dispatch("REMOVE taco")
+    restart_with_taco_as(none)
+    close("dana")
+    expect sign_in("taco") == "BYE bad-token\n"
+    for name in ["pho", "dana"] { _ = sign_in(name) }
+    expect dispatch("RESTORE taco") == "TRUCK taco 1 {taco} offline 0 waiting\n"
+    expect receive("pho") == "WAITING {pho} 2\n"
+
+    report(north, "EMPTY")
+    expect heard_by("pho").starts_with("CALLED {pho} north ")
   })
 }
 
