@@ -54,12 +54,10 @@ fn Truck.after_missed_call(self, is_connected: Bool, limit: CallLimit) -> Truck 
   Truck { ..missed, stage, ignored_calls }
 }
 
-// The sensors can't say whose vehicle they see, and a driver with no signal can't say that it's
-// someone else's.
-fn Truck.next_stage(self, is_connected: Bool, bays: Map<Text, View>) -> Stage {
+fn Truck.next_stage(self, can_pull_in: Bool, bays: Map<Text, View>) -> Stage {
   :called(bay, _) = @stage else return @stage
   view = bays.get(bay) else return :waiting  // The server was restarted without this bay.
-  if is_connected and view.has_vehicle() { :loading(bay) } else { @stage }
+  if can_pull_in and view.has_vehicle() { :loading(bay) } else { @stage }
 }
 
 pub type Yard {
@@ -403,15 +401,11 @@ pub fn Yard.advance(
     }
   }
 
-  // No clear bay stands idle while a connected truck waits.
-  claim every bay, view in bays {
-    if view.is_clear and (every _, truck in @trucks { not truck.holds(bay) }) {
-      every name, truck in @trucks { not (truck.stage is :waiting and connected.has(name)) }
-    }
-  }
+  claim leaves_no_bay_idle(@trucks, connected, bays)
 
   @follow_trucks(connected, in_doubt, bays, now, policy.ignore_limit)
-  @make_calls(connected, bays, now, now + policy.call_time)
+  @fill_bays(connected, bays, now, policy.call_time)
+  @settle_restored_calls(bays, now)
 }
 
 spec fn is_clear(bays: Map<Text, View>, bay: Str) -> Bool {
@@ -430,13 +424,20 @@ spec fn sees_vehicle(view: View) -> Bool {
   view.occupied.size > 0 and view.empty.size == 0 and view.silent.size == 0
 }
 
-spec fn is_next(truck: Truck, trucks: Map<Text, Truck>, connected: Set<Text>) -> Bool {
-  every name, other in trucks {
-    if other.stage is :waiting and connected.has(name) { truck.ticket <= other.ticket }
+// No clear bay stands idle while a connected truck waits.
+spec fn leaves_no_bay_idle(
+  trucks: Map<Text, Truck>,
+  connected: Set<Text>,
+  bays: Map<Text, View>,
+) -> Bool {
+  every bay, view in bays {
+    if view.is_clear and (every _, truck in trucks { not truck.holds(bay) }) {
+      every name, truck in trucks { not (truck.stage is :waiting and connected.has(name)) }
+    }
   }
 }
 
-// A truck with no signal comes after every truck that's connected.
+// No connected truck is left waiting ahead of this one. One with no signal comes after them all.
 spec fn has_turn(name: Text, truck: Truck, trucks: Map<Text, Truck>, connected: Set<Text>) -> Bool {
   every other_name, other in trucks {
     if other.stage is :waiting and connected.has(other_name) {
@@ -498,7 +499,11 @@ fn Truck.followed(
   limit: CallLimit,
 ) -> Truck {
   if @has_missed_call(bays, now) { return @after_missed_call(is_connected, limit) }
-  Truck { ..self, stage: @next_stage(is_connected and not is_in_doubt, bays) }
+
+  // The sensors can't say whose vehicle they see, and a driver who may have no signal can't say
+  // that it's someone else's.
+  can_pull_in = is_connected and not is_in_doubt
+  Truck { ..self, stage: @next_stage(can_pull_in, bays) }
 }
 
 fn note_ended_visits(
@@ -519,72 +524,30 @@ fn note_ended_visits(
   }
 }
 
-fn Yard.make_calls(
-  edit self,
-  connected: Set<Text>,
-  bays: Map<Text, View>,
-  now: Moment,
-  until: Moment,
-) {
-  claim every name, _ in old @trucks { @trucks.has(name) }
-  claim every name, truck in @trucks {
-    (old @trucks).get(name) is some(was)
-      and (truck == was
-        or (was == Truck { ..truck, stage: :waiting }
-          and truck.stage is :called(bay, end)
-          and is_clear(bays, bay)
-          and ((connected.has(name) and end == until)
-            or ((old @restored_calls).get(name) == truck.stage and now < end))))
-  }
-
-  claim every name, truck in @trucks {
-    (old @trucks).get(name) == truck or has_turn(name, truck, @trucks, connected)
-  }
-
-  claim every bay, view in bays {
-    if view.is_clear and (every _, truck in @trucks { not truck.holds(bay) }) {
-      every name, truck in @trucks { not (truck.stage is :waiting and connected.has(name)) }
-    }
-  }
-
-  claim every name, call in old @restored_calls {
-    if (old @trucks).get(name)?.stage == :waiting {
-      @trucks.get(name)?.stage == call or not is_open_to(name, call, @trucks, bays, now)
-    }
-  }
-
-  claim every name, call in @restored_calls { @trucks.get(name)?.stage == call }
-
-  @fill_bays(connected, bays, now, until)
-  @settle_restored_calls(bays, now)
-}
-
+// Calls the connected trucks in their turn, until they or the free bays run out.
 fn Yard.fill_bays(
   edit self,
   connected: Set<Text>,
   bays: Map<Text, View>,
   now: Moment,
-  until: Moment,
+  call_time: Duration,
 ) {
   claim every name: Text { @trucks.has(name) == (old @trucks).has(name) }
   claim every name, truck in @trucks {
     (old @trucks).get(name) is some(was)
       and (truck == was
         or (was.stage is :waiting
-          and truck.stage is :called(bay, end)
-          and (end == until or (@restored_calls.get(name) == truck.stage and now < end))
+          and truck.stage is :called(bay, until)
+          and (until == now + call_time
+            or (@restored_calls.get(name) == truck.stage and now < until))
           and truck.missed_calls == was.missed_calls
           and truck.ignored_calls == was.ignored_calls
           and is_clear(bays, bay)
           and connected.has(name)
-          and is_next(truck, @trucks, connected)))
+          and has_turn(name, truck, @trucks, connected)))
   }
 
-  claim every bay, view in bays {
-    if view.is_clear and (every _, truck in @trucks { not truck.holds(bay) }) {
-      every name, truck in @trucks { not (truck.stage is :waiting and connected.has(name)) }
-    }
-  }
+  claim leaves_no_bay_idle(@trucks, connected, bays)
 
   claim every name, call in @restored_calls {
     if is_open_to(name, call, @trucks, bays, now) {
@@ -596,7 +559,7 @@ fn Yard.fill_bays(
     // A restored call may be to another bay, which leaves this one for the next truck.
     while view.is_clear and @holder_of(bay) is none {
       name = @next_to_call(connected) else return
-      @trucks[name].stage = @call_to_restore(name, bays, now) else :called(bay, until)
+      @trucks[name].stage = @call_to_restore(name, bays, now) else :called(bay, now + call_time)
     }
   }
 }
@@ -638,9 +601,7 @@ spec fn adds_only_restored_calls(
       and (truck == was
         or (was == Truck { ..truck, stage: :waiting }
           and before.restored_calls.get(name) == truck.stage
-          and truck.stage is :called(bay, until)
-          and now < until
-          and is_clear(bays, bay)))
+          and is_open_to(name, truck.stage, before.trucks, bays, now)))
   }
 }
 
@@ -670,7 +631,7 @@ fn Yard.next_to_call(self, connected: Set<Text>) -> Text? {
     some(name) => @trucks.get(name) is some(truck)
       and truck.stage is :waiting
       and connected.has(name)
-      and is_next(truck, @trucks, connected)
+      and has_turn(name, truck, @trucks, connected)
     none => every name, truck in @trucks { not (truck.stage is :waiting and connected.has(name)) }
   }
 
