@@ -3,9 +3,9 @@ import tasks
 import server/listener
 import server/saved_state
 import ./live { Snapshot, long_wait }
-import ./published { Published }
+import ./announcer { Announcer }
 import ./saved { database }
-import ./yard { Policy, Yard, is_unheard }
+import ./yard { Policy, Yard, is_unannounced }
 
 const check_interval = 250ms
 const last_save_timeout = 10s
@@ -27,14 +27,14 @@ pub fn run(policy: Policy) {
     was_failing = false
   }
 
-  withdraw_unheard_calls()
+  withdraw_at_shutdown()
 }
 
-// The next server lets every saved call stand, since it can't tell which were heard.
-fn withdraw_unheard_calls() {
-  shown = Published.yard()
+// The next server lets every saved call stand, since it can't tell which were announced.
+fn withdraw_at_shutdown() {
+  announced = Announcer.announced_yard()
   tasks.uncanceled(last_save_timeout, () => {
-    saved.change((yard, _) => yard.withdraw_unheard_calls(shown))
+    saved.change((yard, _) => yard.withdraw_unannounced_calls(announced))
   }) catch e {
     Log.line("can't save a change, so a call that nobody heard may stand: {e}")
   }
@@ -62,15 +62,15 @@ fn run_round(policy: Policy) {
       or listener.is_stopping() returned true
       or listen_to_devices() returned false
       or (last saved_state.Database<saved.State>.state(_) returned state
-        and last Published.yard() returned shown
-        and every name, truck in state.yard.trucks { not is_unheard(name, truck, shown) })
+        and last Announcer.announced_yard() returned announced
+        and every name, truck in state.yard.trucks { not is_unannounced(name, truck, announced) })
   }
 
-  // A save that seemed to fail may have gone through, so each round first refreshes what's shown.
-  claim before Published.yard() { Published.refresh(_) called }
+  // A save that seemed to fail may have gone through, so each round first refreshes the announcer.
+  claim before Announcer.announced_yard() { Announcer.refresh(_) called }
 
-  Published.refresh(database.state().yard)
-  shown = Published.yard()
+  Announcer.refresh(database.state().yard)
+  announced = Announcer.announced_yard()
   seen = live.snapshot()
   in_doubt = live.in_doubt(seen.connected)
 
@@ -81,11 +81,11 @@ fn run_round(policy: Policy) {
   // A restored call that was held back may be right again, and then it still has to be announced.
   state = database.state()
   var trial = copy state.yard
-  advance(edit trial, shown, seen, in_doubt, now, policy)
-  if trial == state.yard and shown.trucks == state.yard.trucks { return }
+  advance(edit trial, announced, seen, in_doubt, now, policy)
+  if trial == state.yard and announced.trucks == state.yard.trucks { return }
 
   start = Clock.monotonic()
-  saved.change((yard, _) => advance(edit yard, shown, seen, in_doubt, now, policy))
+  saved.change((yard, _) => advance(edit yard, announced, seen, in_doubt, now, policy))
   if Clock.monotonic() - start >= long_wait and not listen_to_devices() { return }
   if not listener.is_stopping() { announce_calls() }
 }
@@ -94,18 +94,18 @@ fn run_round(policy: Policy) {
 // taken for its truck.
 fn advance(
   edit yard: Yard,
-  shown: Yard,
+  announced: Yard,
   seen: Snapshot,
   in_doubt: Set<Text>,
   now: Moment,
   policy: Policy,
 ) {
-  // Only a truck whose driver has been shown a call is taken to have pulled in.
+  // Only a truck whose call has been announced is taken to have pulled in.
   claim every name, truck in yard.trucks {
     if truck.stage is :loading(bay) {
       (old yard).trucks.get(name) is some(was)
         and (was.stage == truck.stage
-          or (was.holds(bay) and shown.trucks.get(name)?.stage == was.stage))
+          or (was.holds(bay) and announced.trucks.get(name)?.stage == was.stage))
     }
   }
 
@@ -129,26 +129,26 @@ fn advance(
     if was.stage is :paused(_) { yard.trucks.get(name) == was }
   }
 
-  // No round pauses a driver who has no signal or wasn't shown the call that lapsed.
+  // No round pauses a driver who has no signal, or for a call that wasn't announced.
   claim every name, truck in yard.trucks {
     if truck.stage is :paused(_) {
       (old yard).trucks.get(name) is some(was)
         and (was.stage == truck.stage
-          or (seen.connected.has(name) and shown.trucks.get(name)?.stage == was.stage))
+          or (seen.connected.has(name) and announced.trucks.get(name)?.stage == was.stage))
     }
   }
 
-  yard.withdraw_unheard_calls(shown)
+  yard.withdraw_unannounced_calls(announced)
   yard.advance(seen.connected, in_doubt, seen.bays, now, policy)
 }
 
 // Looks at the devices and the clock again, since they may have changed during the save.
 fn announce_calls() {
-  claim before Published.announce(_, seen, now) {
+  claim before Announcer.announce(_, seen, now) {
     (last live.snapshot returned latest and identical(seen, latest))
       and (last Clock.now() returned time and now == time)
   }
 
-  Published.announce(database.state().yard, live.snapshot(), Clock.now())
+  Announcer.announce(database.state().yard, live.snapshot(), Clock.now())
   live.news.wake_all()
 }

@@ -9,7 +9,7 @@ import server/listener
 import server/saved_state
 import ./calls
 import ./live { Live }
-import ./published { Published }
+import ./announcer { Announcer }
 import ./roster { Roster }
 import ./saved { database }
 import ./screens
@@ -44,11 +44,11 @@ claim never uses talk.serve_device except [talk.handle_connection]
 
 // Nor can a call be made, or reach a driver, by any other way than the ones in calls.stet.
 claim never uses yard.Yard.advance except [calls.advance]
-claim never uses Published.announce except [calls.announce_calls]
+claim never uses Announcer.announce except [calls.announce_calls]
 claim never uses calls.announce_calls except [calls.run_round]
 
 // Nothing else changes the saved line.
-claim never uses saved.change except [talk.run, calls.run_round, calls.withdraw_unheard_calls]
+claim never uses saved.change except [talk.run, calls.run_round, calls.withdraw_at_shutdown]
 claim never uses saved_state.Database.change except [saved.change]
 
 // The exit code is 2 for a bad option, 3 if the data is in use, 4 if it's damaged, and 1 for any
@@ -61,7 +61,7 @@ fn main() {
   data: Path = options.data?.path() else "data"
   policy = Policy { call_time: options.call_time, ignore_limit: options.ignore_limit }
   with saved_state.Store = database.open_in(data), Live = live.new(roster, options.stale_after) {
-    with Published = published.new(database.state().yard) {
+    with Announcer = announcer.new(database.state().yard) {
       database.upkeep().run(() => serve(options.listen, identity, roster, policy))
     }
   }

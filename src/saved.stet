@@ -3,7 +3,7 @@ import server/rules
 import server/saved_state
 import server/store
 import ./live
-import ./published { Published }
+import ./announcer { Announcer }
 import ./yard { Refusal, Yard }
 
 // The yard is saved whole, since its rules look at all of it and the roster keeps it small.
@@ -20,6 +20,6 @@ pub const database = saved_state.Database<State>.new()
 // Runs `apply` on a draft of the yard, with the time, and returns once its edits are on disk.
 pub fn change(apply: pure fn(edit Yard, Moment) fails Refusal uses nothing) {
   database.change(rules.no_caller(), (state, tx) => apply(edit state.yard, tx.now))
-  Published.refresh(database.state().yard)
+  Announcer.refresh(database.state().yard)
   live.news.wake_all()
 }

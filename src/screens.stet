@@ -1,7 +1,7 @@
 // What each device is shown. A connection sends only what differs from what it sent before, so
 // there's no backlog to keep for a device that's slow or away.
 import ./live { Snapshot }
-import ./published { Published }
+import ./announcer { Announcer }
 import ./roster { Device }
 import ./sensors { View }
 import ./yard { Stage, Yard }
@@ -27,7 +27,7 @@ pub fn current(device: Device) -> Screen {
 
   // A driver is shown only the calls that have been announced.
   claim before driver_status(yard, _) {
-    last Published.yard returned published and identical(yard, published.value)
+    last Announcer.announced_yard returned announced and identical(yard, announced.value)
   }
 
   // A dispatcher's board is made from a new snapshot.
@@ -36,24 +36,24 @@ pub fn current(device: Device) -> Screen {
   }
 
   match device.role {
-    :truck => :status(driver_status(Published.yard(), device.name))
+    :truck => :status(driver_status(Announcer.announced_yard(), device.name))
     :sensor => :blank
-    :dispatcher => :board(dispatcher_board(Published.yard(), live.snapshot()))
+    :dispatcher => :board(dispatcher_board(Announcer.announced_yard(), live.snapshot()))
   }
 }
 
 // Returns the lines that bring a device up to date.
-pub fn updates(shown: Screen, latest: Screen) -> Text {
+pub fn updates(last_sent: Screen, latest: Screen) -> Text {
   claim match latest {
     :blank => result == ""
-    :status(line) => result == if shown == latest { "" } else { "{line}\n" }
+    :status(line) => result == if last_sent == latest { "" } else { "{line}\n" }
     :board(board) => every subject, row in board {
-      (shown is :board(earlier) and earlier.get(subject) == row)
+      (last_sent is :board(earlier) and earlier.get(subject) == row)
         or result.contains("{subject.words()} {row}\n")
     }
   }
 
-  claim if (shown, latest) is (:board(earlier), :board(board)) {
+  claim if (last_sent, latest) is (:board(earlier), :board(board)) {
     every subject, _ in earlier {
       board.has(subject) or result.contains("GONE {subject.words()}\n")
     }
@@ -61,28 +61,29 @@ pub fn updates(shown: Screen, latest: Screen) -> Text {
 
   match latest {
     :blank => ""
-    :status(line) => if latest == shown { "" } else { "{line}\n" }
-    :board(board) => board_updates(if shown is :board(earlier) { earlier } else { Map() }, board)
+    :status(line) => if latest == last_sent { "" } else { "{line}\n" }
+    :board(board) =>
+      board_updates(if last_sent is :board(earlier) { earlier } else { Map() }, board)
   }
 }
 
-fn board_updates(shown: Board, latest: Board) -> Text {
+fn board_updates(last_sent: Board, latest: Board) -> Text {
   // The dispatcher is sent each row that's new or has changed, and is told of each that has ended.
   claim every subject, row in latest {
-    shown.get(subject) == row or result.contains("{subject.words()} {row}\n")
+    last_sent.get(subject) == row or result.contains("{subject.words()} {row}\n")
   }
 
-  claim every subject, _ in shown {
+  claim every subject, _ in last_sent {
     latest.has(subject) or result.contains("GONE {subject.words()}\n")
   }
 
   var lines = ""
-  for subject, _ in shown {
+  for subject, _ in last_sent {
     if not latest.has(subject) { lines.add("GONE {subject.words()}\n") }
   }
 
   for subject, row in latest {
-    if shown.get(subject) != row { lines.add("{subject.words()} {row}\n") }
+    if last_sent.get(subject) != row { lines.add("{subject.words()} {row}\n") }
   }
 
   lines

@@ -7,7 +7,7 @@ import server/auth_throttle
 import server/listener
 import ./live
 import ./protocol { Command }
-import ./published { Published }
+import ./announcer { Announcer }
 import ./roster { Device, Roster }
 import ./saved
 import ./screens { Screen }
@@ -117,18 +117,18 @@ fn serve_device(edit connection: listener.Connection, opening: live.Opening, dev
   connection.idle_timeout = if device.role is :sensor { live.stale_after() } else { quiet_timeout }
   var last_line_at = opening.at
   connection.send("OK {device.role.name} {device.name}\n")
-  var shown = Screen.blank
+  var last_sent = Screen.blank
   loop {
     latest = screens.current(device)
-    connection.send(screens.updates(shown, latest))
-    shown = latest
+    connection.send(screens.updates(last_sent, latest))
+    last_sent = latest
 
     connection.mark_idle()
     session.set_listening(not connection.buffered().has('\n'))
     input = connection.read_line_or(
       max_line_size,
       live.news,
-      () => session.is_replaced() or screens.current(device) != shown,
+      () => session.is_replaced() or screens.current(device) != last_sent,
     )
 
     // A line that straggles in on an old connection mustn't undo what the new one has said.
@@ -235,15 +235,15 @@ fn run(device: Device, command: Command) {
 }
 
 fn remove(name: Str) {
-  // What the truck has been shown can't change between this look and the end of the save.
-  claim before Published.yard() { Published.begin_removal(name) called }
+  // No call is announced to the truck between this look and the end of the save.
+  claim before Announcer.announced_yard() { Announcer.begin_removal(name) called }
   claim before saved.change(_) {
-    Published.yard() called and Published.end_removal(_) never called
+    Announcer.announced_yard() called and Announcer.end_removal(_) never called
   }
 
-  _removal = Published.begin_removal(name)
-  shown = Published.yard()
-  saved.change((yard, _) => yard.remove(name, shown))
+  _removal = Announcer.begin_removal(name)
+  announced = Announcer.announced_yard()
+  saved.change((yard, _) => yard.remove(name, announced))
 }
 
 pub fn send_goodbye(socket: net.Conn, reason: listener.EndReason) {

@@ -175,20 +175,19 @@ pub fn Yard.check_in(edit self, name: Str, now: Moment) {
   @trucks[name] = Truck { ticket: @last_ticket, checked_in: now }
 }
 
-// `shown` is the yard as drivers have been shown it. A call that isn't there can't be restored,
-// unless it's one that was restored before.
-pub fn Yard.remove(edit self, name: Str, shown: Yard) fails Refusal {
+// A call that isn't in the announced yard can't be restored, unless it was restored before.
+pub fn Yard.remove(edit self, name: Str, announced: Yard) fails Refusal {
   claim succeeds == (old @trucks).has(name)
   claim not @trucks.has(name) and same_apart_from(name, @trucks, old @trucks)
   claim if (old @trucks).get(name) is some(was) {
     @exits.get(name)?.stage == match (old @restored_calls).get(name) {
       some(call) => call
-      none => if is_unheard(name, was, shown) { Stage.waiting } else { was.stage }
+      none => if is_unannounced(name, was, announced) { Stage.waiting } else { was.stage }
     }
   }
 
   truck = @trucks.get(name) else fail Refusal.not_in_line
-  stage: Stage = if truck.has_new_call(name, shown) { :waiting } else { truck.stage }
+  stage: Stage = if truck.has_unannounced_call(name, announced) { :waiting } else { truck.stage }
   @exits[name] = Truck { ..truck, stage: @restored_calls.swap_remove(name) else stage }
   @trucks.retain((other, _) => other != name)
 }
@@ -645,16 +644,16 @@ fn Yard.next_to_call(self, connected: Set<Text>) -> Text? {
   next
 }
 
-// ## Calls that nobody has heard yet
+// ## Unannounced calls
 
-// `shown` is the yard as drivers have been shown it.
-fn Truck.has_new_call(self, name: Str, shown: Yard) -> Bool {
-  @stage is :called(_, _) and shown.trucks.get(name)?.stage != @stage
+// `announced` is the yard that devices see.
+fn Truck.has_unannounced_call(self, name: Str, announced: Yard) -> Bool {
+  @stage is :called(_, _) and announced.trucks.get(name)?.stage != @stage
 }
 
-pub spec fn is_unheard(name: Text, truck: Truck, shown: Yard) -> Bool {
+pub spec fn is_unannounced(name: Text, truck: Truck, announced: Yard) -> Bool {
   truck.stage is :called(_, _)
-    and not (shown.trucks.get(name) is some(told) and told.stage == truck.stage)
+    and not (announced.trucks.get(name) is some(known) and known.stage == truck.stage)
 }
 
 pub spec fn is_right_call(
@@ -686,44 +685,45 @@ spec fn can_be_announced(
     and (connected.has(name) or yard.restored_calls.get(name) == truck.stage)
 }
 
-// Every truck is as it was, except that one with an unheard call may be waiting in its old place.
-pub spec fn withholds_only_unheard_calls(after: Yard, before: Yard, shown: Yard) -> Bool {
+// Every truck is as it was, except that one with an unannounced call may be waiting in its old
+// place.
+pub spec fn withholds_only_unannounced_calls(after: Yard, before: Yard, announced: Yard) -> Bool {
   (every name, _ in before.trucks { after.trucks.has(name) })
     and every name, truck in after.trucks {
       before.trucks.get(name) is some(was)
         and (truck == was
-          or (is_unheard(name, was, shown) and truck == Truck { ..was, stage: :waiting }))
+          or (is_unannounced(name, was, announced) and truck == Truck { ..was, stage: :waiting }))
     }
 }
 
-pub fn Yard.withdraw_unheard_calls(edit self, shown: Yard) {
-  claim withholds_only_unheard_calls(self, old self, shown)
-  claim every name, truck in @trucks { not is_unheard(name, truck, shown) }
+pub fn Yard.withdraw_unannounced_calls(edit self, announced: Yard) {
+  claim withholds_only_unannounced_calls(self, old self, announced)
+  claim every name, truck in @trucks { not is_unannounced(name, truck, announced) }
 
   for name, edit truck in @trucks {
-    if truck.has_new_call(name, shown) { truck.stage = :waiting }
+    if truck.has_unannounced_call(name, announced) { truck.stage = :waiting }
   }
 }
 
-// Withdraws just those unheard calls that have ended, that `advance` wouldn't make now, or whose
-// truck's removal is being saved.
+// Withdraws just those unannounced calls that have ended, that `advance` wouldn't make now, or
+// whose truck's removal is being saved.
 pub fn Yard.withdraw_outdated_calls(
   edit self,
-  shown: Yard,
+  announced: Yard,
   connected: Set<Text>,
   leaving: [Text],
   bays: Map<Text, View>,
   now: Moment,
 ) {
-  claim withholds_only_unheard_calls(self, old self, shown)
+  claim withholds_only_unannounced_calls(self, old self, announced)
   claim every name, truck in @trucks {
-    if is_unheard(name, truck, shown) {
+    if is_unannounced(name, truck, announced) {
       is_right_call(name, truck, self, connected, leaving, bays, now)
     }
   }
 
   claim if (every name, truck in old @trucks {
-    if is_unheard(name, truck, shown) {
+    if is_unannounced(name, truck, announced) {
       is_right_call(name, truck, old self, connected, leaving, bays, now)
     }
   }) {
@@ -734,7 +734,7 @@ pub fn Yard.withdraw_outdated_calls(
     invariant every key, was in old @trucks {
       @trucks.get(key)
         == if not _rest.has(key)
-            and is_unheard(key, was, shown)
+            and is_unannounced(key, was, announced)
             and not can_be_announced(key, was, old self, connected, leaving, bays, now) {
               Truck { ..was, stage: :waiting }
             } else {
@@ -744,29 +744,29 @@ pub fn Yard.withdraw_outdated_calls(
 
     is_eligible = connected.has(name) or @restored_calls.get(name) == truck.stage
     can_come = is_eligible and truck.has_clear_bay(bays) and not truck.is_out_of_time(now)
-    if truck.has_new_call(name, shown) and (not can_come or leaving.has(name)) {
+    if truck.has_unannounced_call(name, announced) and (not can_come or leaving.has(name)) {
       truck.stage = :waiting
     }
   }
 
-  @withdraw_calls_out_of_turn(shown, connected)
+  @withdraw_calls_out_of_turn(announced, connected)
 }
 
-fn Yard.withdraw_calls_out_of_turn(edit self, shown: Yard, connected: Set<Text>) {
-  claim withholds_only_unheard_calls(self, old self, shown)
+fn Yard.withdraw_calls_out_of_turn(edit self, announced: Yard, connected: Set<Text>) {
+  claim withholds_only_unannounced_calls(self, old self, announced)
   claim every name, was in old @trucks {
     if has_turn(name, was, old @trucks, connected) { @trucks.get(name) == was }
   }
 
   claim every name, truck in @trucks {
-    if is_unheard(name, truck, shown) { has_turn(name, truck, @trucks, connected) }
+    if is_unannounced(name, truck, announced) { has_turn(name, truck, @trucks, connected) }
   }
 
   next = @next_to_call(connected) else return
   next_ticket = @trucks[next].ticket
   for name, edit truck in @trucks {
     is_out_of_turn = truck.ticket > next_ticket or not connected.has(name)
-    if truck.has_new_call(name, shown) and is_out_of_turn { truck.stage = :waiting }
+    if truck.has_unannounced_call(name, announced) and is_out_of_turn { truck.stage = :waiting }
   }
 }
 

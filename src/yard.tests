@@ -23,8 +23,8 @@ data Entry {
   misses: Int = 0,
   ignores: Int = 0,
   paused_for: Text? = none,
-  was_called_to: Text? = none,   // From when it's restored until the next round.
-  is_call_unseen: Bool = false,  // Nobody could have seen it yet.
+  was_called_to: Text? = none,  // From when it's restored until the next round.
+  is_call_unannounced: Bool = false,
 }
 
 data Model {
@@ -71,7 +71,7 @@ fn Model.resume(edit self, name: Str, who: Str) {
 fn Model.remove(edit self, name: Str) {
   at = @line.find_where(entry => entry.name == name) else return
   entry = @line.remove(at)
-  @exits.push(if entry.is_call_unseen { Entry { ..entry, bay: none } } else { entry })
+  @exits.push(if entry.is_call_unannounced { Entry { ..entry, bay: none } } else { entry })
 }
 
 // Returns false if there's nothing to restore.
@@ -129,7 +129,7 @@ fn Model.advance(edit self, connected: Set<Text>, in_doubt: Set<Text>, ignore_li
       } else if has_signal and not free.is_empty() {
         entry.bay = free.remove(0)
         entry.called_at = @second
-        entry.is_call_unseen = true
+        entry.is_call_unannounced = true
       }
     }
   }
@@ -139,7 +139,7 @@ fn Model.advance(edit self, connected: Set<Text>, in_doubt: Set<Text>, ignore_li
 }
 
 fn Model.announce(edit self) {
-  for edit entry in @line { entry.is_call_unseen = false }
+  for edit entry in @line { entry.is_call_unannounced = false }
 }
 
 fn moment(second: Int) -> Moment { Moment.epoch() + 1s * second }
@@ -168,7 +168,7 @@ fn expect_same(yard: Yard, model: Model) {
 
 test "a long morning goes as the model says" (seed: u64) {
   var rng = random.new(seed), model = Model {}, yard = Yard(), connected = Set<Text>()
-  var bays = Map<Text, Bay>(), shown = Yard()
+  var bays = Map<Text, Bay>(), announced = Yard()
   for bay in bay_names { bays[bay] = Bay(sensor_names) }
 
   for _ in 0..450 {
@@ -184,7 +184,7 @@ test "a long morning goes as the model says" (seed: u64) {
         }
       }
       3 => {
-        yard.remove(name, shown) catch _ {}
+        yard.remove(name, announced) catch _ {}
         model.remove(name)
       }
       4 => {
@@ -209,7 +209,7 @@ test "a long morning goes as the model says" (seed: u64) {
       14..=16 => {
         // A removal is often undone at once, while the truck's bay is still as it was.
         if rng.below(2) == 0 {
-          yard.remove(name, shown) catch _ {}
+          yard.remove(name, announced) catch _ {}
           model.remove(name)
         }
 
@@ -236,12 +236,12 @@ test "a long morning goes as the model says" (seed: u64) {
       policy = Policy { call_time: 1s * call_seconds, ignore_limit }
 
       // A round's calls are announced at once, or else just before the next round.
-      shown = yard
+      announced = yard
       model.announce()
       yard.advance(connected, in_doubt, views, moment(model.second), policy)
       model.advance(connected, in_doubt, ignore_limit)
       if rng.below(2) == 0 {
-        shown = yard
+        announced = yard
         model.announce()
       }
     }
