@@ -2,13 +2,13 @@
 // it may be the wrong one. So devices only see the announced yard, which is the saved yard with
 // each unannounced call's truck still waiting.
 import ./live { Snapshot }
-import ./yard { Yard, is_right_call, is_unannounced, withholds_only_unannounced_calls }
+import ./yard { Conditions, Yard, is_still_right, is_unannounced, withholds_only_unannounced_calls }
 
 pub shared port Announcer = State { announced_yard, refresh, announce, begin_removal, end_removal }
 
 pub type State {
   announced: Frozen<Yard>,
-  leaving: List<Text> = [],  // The truck of each Removal that exists.
+  being_removed: List<Text> = [],  // The truck of each Removal that exists.
 }
 
 // Any call that was saved before a restart may have been announced, so those all count as such.
@@ -27,6 +27,13 @@ fn State.refresh(edit self, take saved: Yard) {
 
 // Takes in all that has been saved, and announces each call that's still right.
 fn State.announce(edit self, take saved: Yard, seen: Snapshot, now: Moment) {
+  spec as_seen = Conditions {
+    connected: seen.connected,
+    being_removed: old @being_removed,
+    bays: seen.bays,
+    now,
+  }
+
   claim withholds_only_unannounced_calls(@announced, old saved, old @announced)
 
   // Nobody is sent to a bay that isn't clear now, or ahead of a connected truck that has waited
@@ -35,20 +42,27 @@ fn State.announce(edit self, take saved: Yard, seen: Snapshot, now: Moment) {
   // none.
   claim every name, truck in @announced.trucks {
     if is_unannounced(name, truck, old @announced) {
-      is_right_call(name, truck, @announced, seen.connected, @leaving, seen.bays, now)
+      is_still_right(name, truck, @announced, as_seen)
     }
   }
 
   // If the unannounced calls are all still right, they're all announced.
   claim if (every name, truck in (old saved).trucks {
     if is_unannounced(name, truck, old @announced) {
-      is_right_call(name, truck, old saved, seen.connected, @leaving, seen.bays, now)
+      is_still_right(name, truck, old saved, as_seen)
     }
   }) {
     @announced.trucks == (old saved).trucks
   }
 
-  saved.withdraw_outdated_calls(@announced, seen.connected, @leaving, seen.bays, now)
+  conditions = Conditions {
+    connected: seen.connected,
+    being_removed: @being_removed,
+    bays: seen.bays,
+    now,
+  }
+
+  saved.withdraw_outdated_calls(@announced, conditions)
   @announced = Frozen.of(saved)
 }
 
@@ -57,10 +71,10 @@ fn State.announce(edit self, take saved: Yard, seen: Snapshot, now: Moment) {
 pub unique type Removal { name: Text } cleanup Announcer.end_removal(name)
 
 fn State.begin_removal(edit self, name: Str) -> Removal {
-  @leaving.push(name)
+  @being_removed.push(name)
   Removal { name }
 }
 
 fn State.end_removal(edit self, name: Str) {
-  if @leaving.find(name) is some(at) { @leaving.swap_remove(at) }
+  if @being_removed.find(name) is some(at) { @being_removed.swap_remove(at) }
 }

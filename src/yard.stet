@@ -656,33 +656,27 @@ pub spec fn is_unannounced(name: Text, truck: Truck, announced: Yard) -> Bool {
     and not (announced.trucks.get(name) is some(known) and known.stage == truck.stage)
 }
 
-pub spec fn is_right_call(
-  name: Text,
-  truck: Truck,
-  yard: Yard,
-  connected: Set<Text>,
-  leaving: [Text],
-  bays: Map<Text, View>,
+// What a call is checked against once it has been saved, just before it's announced.
+pub data Conditions {
+  connected: read Set<Text>,
+  being_removed: [Text],  // The trucks whose LEAVE or REMOVE is being saved.
+  bays: read Map<Text, View>,
   now: Moment,
-) -> Bool {
-  can_be_announced(name, truck, yard, connected, leaving, bays, now)
-    and has_turn(name, truck, yard.trucks, connected)
 }
 
-spec fn can_be_announced(
-  name: Text,
-  truck: Truck,
-  yard: Yard,
-  connected: Set<Text>,
-  leaving: [Text],
-  bays: Map<Text, View>,
-  now: Moment,
-) -> Bool {
+// This is the whole test of whether a call can be announced.
+pub spec fn is_still_right(name: Text, truck: Truck, yard: Yard, conditions: Conditions) -> Bool {
+  could_come(name, truck, yard, conditions)
+    and has_turn(name, truck, yard.trucks, conditions.connected)
+}
+
+// The truck could come to its bay on this call, leaving aside whose turn it is.
+spec fn could_come(name: Text, truck: Truck, yard: Yard, conditions: Conditions) -> Bool {
   truck.stage is :called(bay, until)
-    and now < until
-    and is_clear(bays, bay)
-    and not leaving.has(name)
-    and (connected.has(name) or yard.restored_calls.get(name) == truck.stage)
+    and conditions.now < until
+    and is_clear(conditions.bays, bay)
+    and not conditions.being_removed.has(name)
+    and (conditions.connected.has(name) or yard.restored_calls.get(name) == truck.stage)
 }
 
 // Every truck is as it was, except that one with an unannounced call may be waiting in its old
@@ -707,25 +701,14 @@ pub fn Yard.withdraw_unannounced_calls(edit self, announced: Yard) {
 
 // Withdraws just those unannounced calls that have ended, that `advance` wouldn't make now, or
 // whose truck's removal is being saved.
-pub fn Yard.withdraw_outdated_calls(
-  edit self,
-  announced: Yard,
-  connected: Set<Text>,
-  leaving: [Text],
-  bays: Map<Text, View>,
-  now: Moment,
-) {
+pub fn Yard.withdraw_outdated_calls(edit self, announced: Yard, conditions: Conditions) {
   claim withholds_only_unannounced_calls(self, old self, announced)
   claim every name, truck in @trucks {
-    if is_unannounced(name, truck, announced) {
-      is_right_call(name, truck, self, connected, leaving, bays, now)
-    }
+    if is_unannounced(name, truck, announced) { is_still_right(name, truck, self, conditions) }
   }
 
   claim if (every name, truck in old @trucks {
-    if is_unannounced(name, truck, announced) {
-      is_right_call(name, truck, old self, connected, leaving, bays, now)
-    }
+    if is_unannounced(name, truck, announced) { is_still_right(name, truck, old self, conditions) }
   }) {
     @trucks == old @trucks
   }
@@ -735,21 +718,24 @@ pub fn Yard.withdraw_outdated_calls(
       @trucks.get(key)
         == if not _rest.has(key)
             and is_unannounced(key, was, announced)
-            and not can_be_announced(key, was, old self, connected, leaving, bays, now) {
+            and not could_come(key, was, old self, conditions) {
               Truck { ..was, stage: :waiting }
             } else {
               was
             }
     }
 
-    is_eligible = connected.has(name) or @restored_calls.get(name) == truck.stage
-    can_come = is_eligible and truck.has_clear_bay(bays) and not truck.is_out_of_time(now)
-    if truck.has_unannounced_call(name, announced) and (not can_come or leaving.has(name)) {
-      truck.stage = :waiting
-    }
+    if not truck.has_unannounced_call(name, announced) { continue }
+    is_eligible = conditions.connected.has(name) or @restored_calls.get(name) == truck.stage
+    can_come = is_eligible
+      and truck.has_clear_bay(conditions.bays)
+      and not truck.is_out_of_time(conditions.now)
+      and not conditions.being_removed.has(name)
+
+    if not can_come { truck.stage = :waiting }
   }
 
-  @withdraw_calls_out_of_turn(announced, connected)
+  @withdraw_calls_out_of_turn(announced, conditions.connected)
 }
 
 fn Yard.withdraw_calls_out_of_turn(edit self, announced: Yard, connected: Set<Text>) {
