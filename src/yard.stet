@@ -47,8 +47,7 @@ pub type Yard {
   last_ticket: Int = 0,
   exits: Map<Text, Truck> = Map(),  // The trucks that are out, as `restore` would bring them back.
 
-  // The calls that restored trucks had. Only a round can tell whether one is still right, so its
-  // truck waits until then. It's kept here until a round drops it, or the call ends.
+  // The calls that restored trucks had. The top of yard/exits.stet follows one from start to end.
   restored_calls: Map<Text, Stage> = Map(),
 }
   // No bay is held by two trucks.

@@ -40,6 +40,8 @@ pub fn Yard.give_back(edit self, name: Str, bay: Str) fails Refusal {
   edit truck = @trucks.get(name) else fail Refusal.not_in_line
   if not truck.holds(bay) { fail Refusal.not_your_bay }
   truck.stage = :waiting
+
+  // Otherwise the next round could give the truck the very call that it has given back.
   @restored_calls.swap_remove(name)
 }
 
@@ -68,6 +70,7 @@ pub fn Yard.pause(edit self, name: Str, sender: Sender) fails Refusal {
     (_, :dispatcher) => truck.stage = :paused(:dispatcher)
   }
 
+  // A restored call ends too, or a RESUME before the next round would bring it back.
   @restored_calls.swap_remove(name)
 }
 

@@ -1,7 +1,19 @@
 // Taking a truck out of line, and putting it back.
+//
+// A called truck can get its call back too, but only a round can tell whether that's still right.
+// So the call makes this journey:
+// 1. `remove` keeps it in `exits`, as the truck's stage, if it had been announced.
+// 2. `restore` moves it to `restored_calls`, and the truck comes back waiting.
+// 3. The next round makes it the truck's stage again, if it hasn't ended and its bay is free.
+//    `fill_bays` does that for a connected truck in its turn, and then `settle_restored_calls` does
+//    for one with no signal. Like any call, it's then saved, checked and announced.
+// 4. It stays in `restored_calls` all the while. That lets it be announced to a truck with no
+//    signal, be made again if that check withdraws it, and go back to `exits` at another removal.
+// 5. The first round that leaves the truck at any other stage drops it for good. `give_back` and
+//    `pause` end a call between rounds, so they drop it themselves.
 part of yard
 
-// A call that isn't in the announced yard can't be restored, unless it was restored before.
+// Takes a truck out of line, and keeps what `restore` needs to bring it back.
 pub fn Yard.remove(edit self, name: Str, announced: Yard) fails Refusal {
   claim succeeds == (old @trucks).has(name)
   claim not @trucks.has(name) and same_apart_from(name, @trucks, old @trucks)
@@ -13,9 +25,18 @@ pub fn Yard.remove(edit self, name: Str, announced: Yard) fails Refusal {
   }
 
   truck = @trucks.get(name) else fail Refusal.not_in_line
-  stage: Stage = if truck.has_unannounced_call(name, announced) { :waiting } else { truck.stage }
-  @exits[name] = Truck { ..truck, stage: @restored_calls.swap_remove(name) else stage }
+  @exits[name] = Truck { ..truck, stage: @stage_to_restore(name, truck, announced) }
   @trucks.retain((other, _) => other != name)
+
+  // The exit has any restored call now, and a new check-in mustn't inherit it.
+  @restored_calls.swap_remove(name)
+}
+
+// A truck only gets back a call that its driver or the board could have seen. A restored call is
+// one of those, even if it's yet to be made or announced again.
+fn Yard.stage_to_restore(self, name: Str, truck: Truck, announced: Yard) -> Stage {
+  if @restored_calls.get(name) is some(call) { return call }
+  if truck.has_unannounced_call(name, announced) { :waiting } else { truck.stage }
 }
 
 // Undoes a truck's latest exit. It waits if another truck has its bay by now, and any call is left
