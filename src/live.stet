@@ -59,8 +59,8 @@ data Link {
   connection_id: Int,
   socket: net.ConnId,
   is_open: Bool,
-  is_listening: Bool = false,  // It has dealt with every line that it has read.
-  saving_on: Int?,  // The connection whose command is being saved, which may be an older one.
+  has_line_pending: Bool = true,  // It has a line left to deal with, which is at first its HELLO.
+  is_saving: Bool,  // A command is being saved, which may have come on an older connection.
 }
 
 fn link_of(name: Text) -> Link { shared_state.read(Live, state => state.links.at(name)) }
@@ -78,8 +78,7 @@ pub fn note_opening() -> Opening {
 }
 
 // A device counts as connected for as long as its newest connection's Session exists.
-pub unique type Session { name: Text, connection_id: Int, is_listening: Bool = false }
-  cleanup end_session(name, connection_id)
+pub unique type Session { name: Text, connection_id: Int } cleanup end_session(name, connection_id)
 
 // Replaces the device's older connection, which may have died without our noticing. Returns none if
 // the device has already signed in on a newer one.
@@ -91,8 +90,8 @@ pub fn begin_session(device: Device, connection_id: Int, socket: net.ConnId) -> 
       if link.is_open { tx.wake_all(news) }
     }
 
-    saving_on = state.links.get(name)?.saving_on
-    state.links.put(name, Link { role, connection_id, socket, is_open: true, saving_on })
+    is_saving = state.links.get(name)?.is_saving else false
+    state.links.put(name, Link { role, connection_id, socket, is_open: true, is_saving })
     true
   })
 
@@ -103,29 +102,33 @@ fn end_session(name: Str, connection_id: Int) {
   shared_state.change(Live, (state, _) => {
     edit link = state.links.at_to_edit(name)
     if link.connection_id == connection_id { link.is_open = false }
-    if link.saving_on == connection_id { link.saving_on = none }
   })
 }
 
-pub fn Session.set_listening(edit self, is_listening: Bool) {
-  if is_listening == @is_listening { return }  // A burst of lines makes just one change.
-  @is_listening = is_listening
+pub fn Session.set_line_pending(self, is_pending: Bool) {
   shared_state.change(Live, (state, _) => {
     edit link = state.links.at_to_edit(@name)
-    if link.connection_id == @connection_id { link.is_listening = is_listening }
+    if link.connection_id == @connection_id { link.has_line_pending = is_pending }
   })
 }
 
 // The store may save two changes that overlap in either order. So a command has to wait for any
 // that the device began on an older connection. Returns false if a shutdown cuts that short.
 pub fn Session.wait_for_older_save(self) -> Bool {
-  news.wait_until(() => link_of(@name).saving_on is none)
+  news.wait_until(() => not link_of(@name).is_saving)
 }
 
-pub fn Session.set_saving(self, is_saving: Bool) {
-  shared_state.change(Live, (state, _) => {
-    state.links.at_to_edit(@name).saving_on = if is_saving { @connection_id } else { none }
-  })
+// A device counts as saving a command for as long as this exists. It has at most one, since each
+// waits for the one before.
+pub unique type Save { name: Text } cleanup set_saving(name, false)
+
+pub fn Session.begin_save(self) -> Save {
+  set_saving(@name, true)
+  Save { name: @name }
+}
+
+fn set_saving(name: Str, is_saving: Bool) {
+  shared_state.change(Live, (state, _) => state.links.at_to_edit(name).is_saving = is_saving)
 }
 
 pub fn Session.is_replaced(self) -> Bool {
@@ -199,14 +202,14 @@ pub fn in_doubt(connected: Set<Text>) -> Set<Text> {
 }
 
 // Any line that hasn't been dealt with may have a hang-up behind it. The system is asked too, since
-// a connection that's listening may be slow to get its turn.
+// a connection that's waiting for a line may be slow to get its turn.
 fn is_caught_up(name: Text) -> Bool {
   claim last link_of(name) returned link
     and result
-      == (link.is_listening
-        and link.saving_on is none
+      == (not link.has_line_pending
+        and not link.is_saving
         and last Net.peek(link.socket) returned :quiet)
 
   link = link_of(name)
-  link.is_listening and link.saving_on is none and Net.peek(link.socket) is :quiet
+  not link.has_line_pending and not link.is_saving and Net.peek(link.socket) is :quiet
 }

@@ -15,6 +15,8 @@ pub type Command =
   | pause_truck(truck: Text)
   | resume_truck(truck: Text)
 
+pub fn Command.needs_save(self) -> Bool { self is not :ping | :report(_) }
+
 // Returns the token from a connection's first line.
 pub fn parse_hello(line: [u8]) -> Text? {
   ["HELLO", token] = (try line.utf8()).words().list() else return none

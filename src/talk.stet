@@ -5,7 +5,7 @@ import net
 import tls { Tls }
 import server/auth_throttle
 import server/listener
-import ./live
+import ./live { Session }
 import ./protocol { Command }
 import ./announcer { Announcer }
 import ./roster { Device, Roster }
@@ -25,6 +25,9 @@ pub const options: listener.Options = listener.Options {
   shutdown_timeout: 4s,
   files_per_connection: 0,
 }
+
+// The device has signed in on a newer connection.
+type Replaced {}
 
 pub fn handle_connection(
   edit connection: listener.Connection,
@@ -47,7 +50,9 @@ pub fn handle_connection(
     else return connection.send("BYE bad-command\n")
 
   match auth_throttle.verify_token_text(connection.socket, token, roster.tokens) {
-    :valid(name) => serve_device(edit connection, opening, roster.device(name))
+    :valid(name) => serve_device(edit connection, opening, roster.device(name)) catch Replaced(_) {
+      connection.send("BYE replaced\n")
+    }
     :invalid => connection.send("BYE bad-token\n")
     :try_later => connection.send("BYE try-later\n")
   }
@@ -101,71 +106,115 @@ fn serve_device(edit connection: listener.Connection, opening: live.Opening, dev
   }
 
   // The rounds are told of that wait first, so that the truck doesn't pull in during it.
-  claim before saved.change(_) {
-    last live.Session.set_saving(_, is_saving) returned _ and is_saving
-  }
+  claim before saved.change(_) { last live.set_saving(_, is_saving) returned _ and is_saving }
 
   // Nor does it pull in while any other line is being dealt with.
-  claim before run(_, _) {
-    last live.Session.set_listening(_, is_listening) returned _ and not is_listening
-  }
+  claim before run(_, _) { is_marked_pending() }
 
-  var session = live.begin_session(device, opening.connection_id, connection.socket)
-    else return connection.send("BYE replaced\n")
+  session = live.begin_session(device, opening.connection_id, connection.socket)
+    else fail Replaced {}
 
   // A report is timed by its arrival, so one that was held up until it's stale must never be read.
   connection.idle_timeout = if device.role is :sensor { live.stale_after() } else { quiet_timeout }
-  var last_line_at = opening.at
   connection.send("OK {device.role.name} {device.name}\n")
-  var last_sent = Screen.blank
+  var last_sent = Screen.blank, last_line_at = opening.at
   loop {
-    latest = screens.current(device)
-    connection.send(screens.updates(last_sent, latest))
-    last_sent = latest
+    invariant is_marked_pending()
 
+    line = next_line(edit connection, session, device, edit last_sent)
+    if device.role is :sensor { time_sensor_line(edit last_line_at) }
+    command =
+      protocol.parse_command(device.role, line) else return connection.send("BYE bad-command\n")
+
+    // A sensor never waits for the disk, and its last reports have to count even if it has hung up.
+    reply = if command.needs_save() {
+      reply_once_saved(edit connection, session, device, command)
+    } else {
+      reply_to(device, command)
+    }
+
+    connection.send("{reply}\n")
+  }
+}
+
+spec fn is_found_current() -> Bool { live.Session.is_replaced(_) returned false }
+
+// A session begins with a line pending.
+spec fn is_marked_pending() -> Bool {
+  live.Session.set_line_pending never called
+    or (last live.Session.set_line_pending(_, is_pending) returned _ and is_pending)
+}
+
+// A line that straggles in on an old connection mustn't undo what the new one has said. So this
+// comes between each wait and the next command.
+fn stop_if_replaced(session: Session) {
+  if session.is_replaced() { fail Replaced {} }
+}
+
+fn send_news(edit connection: listener.Connection, device: Device, edit last_sent: Screen) {
+  latest = screens.current(device)
+  connection.send(screens.updates(last_sent, latest))
+  last_sent = latest
+}
+
+// Keeps the device's screen up to date until it has sent a line. The connection is marked as having
+// a line pending at all times but while this waits for one, since a hang-up may be behind any line.
+fn next_line(
+  edit connection: listener.Connection,
+  session: Session,
+  device: Device,
+  edit last_sent: Screen,
+) -> List<u8> {
+  var has_waited = false  // Most lines of a burst needn't, and marking each would be slow.
+  loop {
+    invariant has_waited or is_marked_pending()
+
+    // The news goes first, since the wait only ends early for a screen that has changed again.
+    send_news(edit connection, device, edit last_sent)
     connection.mark_idle()
-    session.set_listening(not connection.buffered().has('\n'))
+    if not has_waited and not connection.buffered().has('\n') {
+      has_waited = true
+      session.set_line_pending(false)
+    }
+
     input = connection.read_line_or(
       max_line_size,
       live.news,
       () => session.is_replaced() or screens.current(device) != last_sent,
     )
 
-    // A line that straggles in on an old connection mustn't undo what the new one has said.
-    if session.is_replaced() { return connection.send("BYE replaced\n") }
-
+    stop_if_replaced(session)
     line = input else continue
-    session.set_listening(false)
-
-    // The timeout misses a line that was held up with the HELLO, or that arrived while a slow disk
-    // had paused the whole server.
-    now = Clock.monotonic()
-    if device.role is :sensor and now - last_line_at >= live.stale_after() {
-      fail listener.EndReason.idle
-    }
-
-    last_line_at = now
-    command =
-      protocol.parse_command(device.role, line) else return connection.send("BYE bad-command\n")
-
-    // A sensor never waits for the disk, and its last reports have to count even if it has hung up.
-    needs_save = command is not :ping | :report(_)
-    if needs_save {
-      connection.flush()
-      if not session.wait_for_older_save() { fail listener.EndReason.draining }
-
-      // The device may have given up on this connection during either wait.
-      if session.is_replaced() { return connection.send("BYE replaced\n") }
-      session.set_saving(true)
-    }
-
-    reply = reply_to(device, command)
-    if needs_save { session.set_saving(false) }
-    connection.send("{reply}\n")
+    if has_waited { session.set_line_pending(true) }
+    return line
   }
 }
 
-spec fn is_found_current() -> Bool { live.Session.is_replaced(_) returned false }
+// Ends the connection if the line that has just been read may be stale. The idle timeout misses one
+// that was held up with the HELLO, or that arrived while a slow disk had paused the whole server.
+fn time_sensor_line(edit last_line_at: MonotonicTime) {
+  now = Clock.monotonic()
+  if now - last_line_at >= live.stale_after() { fail listener.EndReason.idle }
+  last_line_at = now
+}
+
+// These steps have to stay in this order.
+fn reply_once_saved(
+  edit connection: listener.Connection,
+  session: Session,
+  device: Device,
+  command: Command,
+) -> Text {
+  // First come the waits: for the link to take what was held back, and for any older command.
+  connection.flush()
+  if not session.wait_for_older_save() { fail listener.EndReason.draining }
+
+  // The device may have given up on this connection during either. Nothing waits between this check
+  // and the mark, so any connection that replaces it later will find the mark and wait its turn.
+  stop_if_replaced(session)
+  _save = session.begin_save()
+  reply_to(device, command)
+}
 
 fn reply_to(device: Device, command: Command) -> Text {
   // A reply has no room to say anything of another truck.
