@@ -7,92 +7,14 @@ import server/scenarios {
   checkpoint, close, kill, move_clock, power_loss, run_command, send_sigterm, set_disk_fault, start,
   wait, write_bytes, write_bytes_until, write_file,
 }
+import ./scenes/helpers {
+  ask, ask_promptly, begin_slow_call, board_row, brief_sync, call_taco, devices_file, dispatch,
+  heard_by, join_line, line_up_three, load_taco, next_status, north, north_call, post, receive,
+  report, report_at_once, send, send_text, sign_in, silence_north_a, silent_bays, south,
+  start_again, status_of, sync_time, token_of, untimed, wait_for_disk, with_server,
+}
 
 with scenarios
-
-// ## Helpers
-
-fn token_of(name: Str) -> Text { "secret-token-of-{name}" }
-
-fn devices_file(sensors: [Str]) -> Text {
-  var file = "dana 3 {token_of("dana")}\ndora 3 {token_of("dora")}\n"
-  for name in ["taco", "pho", "gyro"] { file.add("{name} 1 {token_of(name)}\n") }
-  for name in sensors { file.add("{name} 2 {token_of(name)}\n") }
-  file
-}
-
-// The server has three trucks, dispatchers called dana and dora, and usually two bays with two
-// sensors each.
-fn with_server(
-  settings: [Str] = [],
-  sensors: [Str] = ["north/a", "north/b", "south/a", "south/b"],
-  scenario: fn(),
-) {
-  scenarios.run(
-    main,
-    settings: ["--listen", "127.0.0.1:8090", "--devices", "devices"] + settings,
-    files: [("devices", devices_file(sensors))],
-    scenario,
-  )
-}
-
-// Sends text on the named connection, which stays open, and returns what arrives within a second.
-fn exchange(connection: Str, text: Str) -> Text {
-  write_bytes(connection, text, 1s).bytes().utf8_lossy()
-}
-
-fn send(connection: Str, line: Str) -> Text { exchange(connection, "{line}\n") }
-
-fn receive(connection: Str) -> Text { exchange(connection, "") }
-
-// Signs a device in, on a connection that has the device's name.
-fn sign_in(name: Str) -> Text { send(name, "HELLO {token_of(name)}") }
-
-// Replaces each time in the text with TIME.
-fn untimed(text: Str) -> Text {
-  text.lines()
-    .map(line => {
-      words: List<Text> = line.words().map(word => if is_time(word) { "TIME" } else { word })
-      "{words.join(" ")}\n"
-    })
-    .join("")
-}
-
-fn is_time(word: Str) -> Bool { time.parse(word) is not none }
-
-// Signs a truck in and puts it in line. Returns its check-in time.
-fn join_line(name: Str) -> Text {
-  _ = sign_in(name)
-  ["OK", "WAITING", checked_in, ..] =
-    send(name, "CHECKIN").words().list() else panic("{name} wasn't put in line")
-  checked_in
-}
-
-// Each of these sensors connects, reports and hangs up.
-fn report(sensors: [Str], sight: Str) {
-  for name in sensors {
-    expect exchange(name, "HELLO {token_of(name)}\n{sight}\n") == "OK sensor {name}\nOK\n"
-    close(name)
-  }
-}
-
-const north = ["north/a", "north/b"]
-const south = ["south/a", "south/b"]
-
-// The end of a dispatcher's board, before any sensor has reported.
-const silent_bays = """
-  BAY north held
-  ALERT north silent north/a north/b
-  BAY south held
-  ALERT south silent south/a south/b
-
-  """
-
-// Returns all that arrives within the next second, even if it comes in several bursts.
-fn heard_by(connection: Str) -> Text {
-  wait(1s)
-  receive(connection)
-}
 
 // ## Connections
 
@@ -101,7 +23,7 @@ test "a token says who the device is" {
     expect sign_in("taco") == "OK truck taco\nOUT\n"
     expect sign_in("north/a") == "OK sensor north/a\n"
     expect sign_in("dana") == "OK dispatcher dana\n{silent_bays}"
-    expect exchange("taco", "PING\r\nPING\n") == "OK\nOK\n"
+    expect send_text("taco", "PING\r\nPING\n") == "OK\nOK\n"
   })
 }
 
@@ -625,22 +547,6 @@ test "calls wait for a full disk, and then go on" {
 
 // ## Loading
 
-// Leaves taco called to north and pho waiting, with nothing unread. Returns taco's check-in time.
-fn call_taco() -> Text {
-  checked_in = join_line("taco")
-  _ = join_line("pho")
-  report(north, "EMPTY")
-  for name in ["taco", "pho"] { _ = heard_by(name) }
-  checked_in
-}
-
-fn load_taco() -> Text {
-  checked_in = call_taco()
-  report(north, "OCCUPIED")
-  expect heard_by("taco") == "LOADING {checked_in} north\n"
-  checked_in
-}
-
 test "a bay stays taken until every sensor has reported it empty" {
   with_server(() => {
     _ = load_taco()
@@ -861,14 +767,6 @@ test "a driver who reconnects after their call's end is loading if the vehicle i
   })
 }
 
-// Lets north/a's report go stale, while north/b goes on reporting this sight.
-fn silence_north_a(sight: Str) {
-  for _ in 0..3 {
-    wait(10s)
-    report(["north/b"], sight)
-  }
-}
-
 test "a passer-by doesn't cost a truck its call while the other sensor is silent" {
   with_server(() => {
     _ = call_taco()
@@ -1009,18 +907,6 @@ test "the operator chooses how long calls stand and reports are believed" {
 }
 
 // ## Pauses
-
-// Leaves taco called to north, and pho and gyro waiting in that order, with nothing unread. Returns
-// their check-in times.
-fn line_up_three() -> (Text, Text, Text) {
-  times = (join_line("taco"), join_line("pho"), join_line("gyro"))
-  report(north, "EMPTY")
-  wait(500ms)
-  expect untimed(receive("taco")) == "CALLED TIME north TIME\n"
-  expect untimed(receive("pho")) == "WAITING TIME 1\n"
-  expect untimed(receive("gyro")) == "WAITING TIME 2\n"
-  times
-}
 
 test "a driver who pauses passes their call on, and resumes in their old place" {
   with_server(sensors: north, () => {
@@ -1206,22 +1092,6 @@ test "whatever fails, a confirmed pause is kept" {
 
 // ## Ignored calls
 
-// Returns a driver's next status, which may be a call's length away.
-fn next_status(name: Str) -> Text {
-  write_bytes_until(name, "", 10s, so_far => so_far.bytes().ends_with("\n")).bytes().utf8_lossy()
-}
-
-// Returns the missed calls and the stage that the board has for a truck.
-fn board_row(name: Str) -> Text {
-  board = ask("dana", "HELLO {token_of("dana")}")
-  close("dana")
-  row = untimed(board).lines().first_where(line => line.starts_with("TRUCK {name} "))
-    else panic("{name} isn't on the board")
-  row.words().list()[4..].join(" ")
-}
-
-const north_call = "CALLED TIME north TIME\n"
-
 test "a truck that ignores two calls is paused, and its count starts again when it resumes" {
   with_server(settings: ["--call-time", "2s"], sensors: north, () => {
     (taco, _, _) = line_up_three()
@@ -1308,14 +1178,6 @@ test "the server won't start with an ignore limit that isn't a whole number" {
 }
 
 // ## Restoring a truck
-
-// Has dana, who is signed in, give a command that's accepted. Returns all that she then hears.
-fn dispatch(line: Str) -> Text {
-  _ = receive("dana")
-  heard = send("dana", line) + heard_by("dana")
-  expect heard.starts_with("OK\n")
-  heard.trim_prefix("OK\n")
-}
 
 test "a dispatcher can put a removed truck back in its place, and nobody else can" {
   with_server(sensors: north, () => {
@@ -1461,12 +1323,6 @@ fn remove_called_taco() -> (Text, Text) {
   expect dispatch("REMOVE taco") == "GONE TRUCK taco\nBAY north free\n"
   expect receive("taco") == "OUT\n"
   (checked_in, call)
-}
-
-// Reconnects a driver, and returns the status that they're sent.
-fn status_of(name: Str) -> Text {
-  close(name)
-  sign_in(name).trim_prefix("OK truck {name}\n")
 }
 
 test "a restored truck gets its call back, which then stands like any other" {
@@ -1620,23 +1476,6 @@ test "whatever fails, a confirmed RESTORE is kept, and any other can be repeated
 
 // ## A slow disk
 
-const sync_time = 5s
-
-// Leaves taco and pho in line, and a call for taco to north on its way to a slow disk. If the disk
-// is busy, that has to wait for another save first.
-fn begin_slow_call(is_disk_busy: Bool) -> Text {
-  checked_in = join_line("taco")
-  _ = join_line("pho")
-  _ = sign_in("gyro")
-  set_disk_fault(:slow(sync_time))
-  if is_disk_busy { expect send("gyro", "CHECKIN") == "" }
-  report(north, "EMPTY")
-  expect heard_by("taco") == ""
-  checked_in
-}
-
-fn wait_for_disk() { wait(sync_time * 4) }
-
 test "a call is made once a slow disk has saved it" {
   with_server(() => {
     checked_in = begin_slow_call(each(false, true))
@@ -1771,16 +1610,6 @@ test "a driver who stays connected is loading once their command has been saved"
     wait_for_disk()
     expect receive("taco") == "OK\nLOADING {checked_in} north\n"
   })
-}
-
-const brief_sync = 300ms
-
-// Sends lines without waiting for an answer, and drops any news that had already arrived.
-fn post(connection: Str, lines: Str) { _ = write_bytes(connection, "{lines}\n", 0s) }
-
-// North's sensors, which are signed in, both report at the same moment.
-fn report_at_once(sight: Str) {
-  for name in north { post(name, sight) }
 }
 
 // Taco's lines wait for gyro's save, which ends at about the time that a round is due.
@@ -2025,12 +1854,6 @@ test "a restored call isn't heard if a vehicle enters its bay during either of i
   })
 }
 
-// Like `ask`, but it returns as the OK arrives, and not 100 ms later.
-fn ask_promptly(connection: Str, line: Str) {
-  post(connection, line)
-  while not write_bytes(connection, "", 0s).bytes().contains("OK\n") { wait(5ms) }
-}
-
 test "a passer-by during the save of a restored call doesn't leave its bay idle" {
   with_server(sensors: north, () => {
     checked_in = join_line("taco")
@@ -2191,17 +2014,11 @@ test "alerts don't wait for a slow disk" {
 
 // ## Shutting down
 
-fn start_again() {
-  set_disk_fault(:ok)
-  start([])
-  for name in ["taco", "pho"] { close(name) }
-}
-
 test "a shutdown doesn't give a bay to the truck that it's slowest to hang up on" {
   with_server(sensors: ["north/a"], () => {
     for name in ["taco", "pho"] { _ = join_line(name) }
     _ = sign_in("north/a")
-    _ = exchange("pho", "PI")  // The shutdown waits for the rest of this line.
+    _ = send_text("pho", "PI")  // The shutdown waits for the rest of this line.
     _ = write_bytes("north/a", "EMPTY\n", 1ms)
     send_sigterm()
     start_again()
@@ -2225,7 +2042,7 @@ test "whenever a shutdown begins, just the calls that were heard stand after it"
     for name in ["taco", "pho"] { _ = join_line(name) }
     _ = sign_in("north/a")
     for name in ["taco", "pho"] {
-      if rng.below(2) == 0 { _ = exchange(name, "PI") }
+      if rng.below(2) == 0 { _ = send_text(name, "PI") }
     }
 
     set_disk_fault(:slow([1ms, 300ms, 2s][rng.below(3)]), optional: true)
@@ -2390,16 +2207,6 @@ data Morning {
   reports: List<(Text, Text)> = [],   // Each sensor's name and what it said, oldest first.
   statuses: Map<Text, Text> = Map(),  // The last that each connected driver was sent.
   board: Map<Text, Text> = Map(),     // The dispatcher's rows, by their subjects.
-}
-
-// Returns all that arrives up to the line's reply. The store may pause the whole server for several
-// slow syncs, so that can take a while.
-fn ask(connection: Str, line: Str) -> Text {
-  reply = write_bytes_until(connection, "{line}\n", 30s, so_far => {
-    so_far.bytes().contains("OK") or so_far.bytes().contains("ERR")
-  })
-
-  reply.bytes().utf8_lossy()
 }
 
 // A pause can outlast the 10 s that a connection has for its HELLO, and then a driver tries again.
