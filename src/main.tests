@@ -457,7 +457,7 @@ test "a truck with no signal is passed over, and is next once it's back" {
     for name in ["pho", "gyro"] { _ = join_line(name) }
     close("taco")
     report(north, "EMPTY")
-    expect untimed(heard_by("pho")) == "CALLED TIME north TIME\n"
+    expect untimed(heard_by("pho")) == north_call
 
     expect sign_in("taco") == "OK truck taco\nWAITING {checked_in} 1\n"
     report(south, "EMPTY")
@@ -492,8 +492,8 @@ test "removing a no-show passes its bay on" {
     _ = heard_by("pho")
     _ = sign_in("dana")
     expect send("dana", "REMOVE taco").starts_with("OK\n")
-    expect untimed(heard_by("taco")) == "CALLED TIME north TIME\nOUT\n"
-    expect untimed(heard_by("pho")) == "CALLED TIME north TIME\n"
+    expect untimed(heard_by("taco")) == "{north_call}OUT\n"
+    expect untimed(heard_by("pho")) == north_call
   })
 }
 
@@ -541,7 +541,7 @@ test "calls wait for a full disk, and then go on" {
     report(north, "EMPTY")
     expect heard_by("taco") == ""
     set_disk_fault(:ok)
-    expect untimed(heard_by("taco")) == "CALLED TIME north TIME\n"
+    expect untimed(heard_by("taco")) == north_call
   })
 }
 
@@ -557,7 +557,7 @@ test "a bay stays taken until every sensor has reported it empty" {
 
     report(["north/b"], "EMPTY")
     expect heard_by("taco") == "OUT\n"
-    expect untimed(heard_by("pho")) == "CALLED TIME north TIME\n"
+    expect untimed(heard_by("pho")) == north_call
   })
 }
 
@@ -599,7 +599,7 @@ test "a bay stays taken when its truck leaves the line or is removed" {
     expect send(name, line).starts_with("OK\n")
     expect heard_by("pho") == ""
     report(north, "EMPTY")
-    expect untimed(heard_by("pho")) == "CALLED TIME north TIME\n"
+    expect untimed(heard_by("pho")) == north_call
   })
 }
 
@@ -729,7 +729,7 @@ test "a driver who reconnects while a vehicle is in their bay is loading, and ca
     report(north, "OCCUPIED")
     wait(1s)
     expect untimed(sign_in("taco") + heard_by("taco"))
-      == "OK truck taco\nCALLED TIME north TIME\nLOADING TIME north\n"
+      == "OK truck taco\n{north_call}LOADING TIME north\n"
     expect send("taco", "BLOCKED north") == "OK\nWAITING {checked_in} 1\n"
 
     report(north, "EMPTY")
@@ -755,7 +755,7 @@ test "a call to a driver with no signal lapses only once the vehicle in the bay 
   with_server(settings: ["--call-time", "3s"], () => {
     checked_in = outstay_call()
     report(north, "EMPTY")
-    expect untimed(heard_by("pho")) == "CALLED TIME north TIME\n"
+    expect untimed(heard_by("pho")) == north_call
     expect heard_by("dana").contains("TRUCK taco 1 {checked_in} offline 1 waiting\n")
   })
 }
@@ -793,7 +793,7 @@ test "a truck is loading once a silent sensor returns and sees it too" {
 
     report(north, "EMPTY")
     expect heard_by("taco") == "OUT\n"
-    expect untimed(heard_by("pho")) == "CALLED TIME north TIME\n"
+    expect untimed(heard_by("pho")) == north_call
   })
 }
 
@@ -811,7 +811,7 @@ test "a bay that no truck has is shown as held, and not occupied, while a sensor
 
 fn expect_visit_to_end() {
   report(north, "EMPTY")
-  expect untimed(heard_by("pho")) == "CALLED TIME north TIME\n"
+  expect untimed(heard_by("pho")) == north_call
   expect heard_by("dana").contains("GONE TRUCK taco\n")
 }
 
@@ -871,7 +871,7 @@ test "a call lapses after five minutes, and its truck keeps its place" {
     checked_in = call_taco()
     close("taco")
     expect pass_time(280s, north, ["pho"]) == ""
-    expect pass_time(30s, north, ["pho"]) == "CALLED TIME north TIME\n"
+    expect pass_time(30s, north, ["pho"]) == north_call
     expect sign_in("dana").contains("TRUCK taco 1 {checked_in} offline 1 waiting\n")
     expect sign_in("taco") == "OK truck taco\nWAITING {checked_in} 1\n"
   })
@@ -880,7 +880,7 @@ test "a call lapses after five minutes, and its truck keeps its place" {
 test "a connected truck that misses its call is called again" {
   with_server(() => {
     checked_in = call_taco()
-    expect pass_time(310s, north, ["taco", "pho"]) == "CALLED TIME north TIME\n"
+    expect pass_time(310s, north, ["taco", "pho"]) == north_call
     expect sign_in("dana").contains("TRUCK taco 1 {checked_in} online 1 called north ")
   })
 }
@@ -891,7 +891,7 @@ test "a call doesn't lapse while a sensor is silent" {
     close("taco")
     expect pass_time(330s, ["north/a"], ["pho"]) == ""
     report(north, "EMPTY")
-    expect untimed(heard_by("pho")) == "CALLED TIME north TIME\n"
+    expect untimed(heard_by("pho")) == north_call
   })
 }
 
@@ -944,8 +944,7 @@ test "a paused truck isn't called to a free bay, or taken for a vehicle in its o
       close("dana")
     }
 
-    expect untimed(send("taco", "RESUME") + heard_by("taco"))
-      == "OK\nWAITING TIME 1\nCALLED TIME north TIME\n"
+    expect untimed(send("taco", "RESUME") + heard_by("taco")) == "OK\nWAITING TIME 1\n{north_call}"
   })
 }
 
@@ -999,8 +998,7 @@ test "a bay stays free while every truck is paused, and one that checks in again
     expect heard_by("dana").ends_with("BAY north free\n")
 
     expect send("pho", "LEAVE") == "OK\nOUT\n"
-    expect untimed(send("pho", "CHECKIN") + heard_by("pho"))
-      == "OK\nWAITING TIME 1\nCALLED TIME north TIME\n"
+    expect untimed(send("pho", "CHECKIN") + heard_by("pho")) == "OK\nWAITING TIME 1\n{north_call}"
     expect untimed(heard_by("dana")).contains("TRUCK pho 4 TIME online 0 called north TIME\n")
     expect heard_by("gyro") == ""
 
@@ -1478,16 +1476,16 @@ test "whatever fails, a confirmed RESTORE is kept, and any other can be repeated
 
 test "a call is made once a slow disk has saved it" {
   with_server(() => {
-    checked_in = begin_slow_call(each(false, true))
+    checked_in = begin_slow_call(each(:idle_disk, :busy_disk))
     wait_for_disk()
-    expect untimed(receive("taco")) == "CALLED TIME north TIME\n"
+    expect untimed(receive("taco")) == north_call
     expect sign_in("dana").contains("TRUCK taco 1 {checked_in} online 0 called north ")
   })
 }
 
 test "nobody is sent to a bay that a vehicle entered while the call was being saved" {
   with_server(() => {
-    checked_in = begin_slow_call(each(false, true))
+    checked_in = begin_slow_call(each(:idle_disk, :busy_disk))
     report(north[..each(1, 2)], "OCCUPIED")
     wait_for_disk()
     for name in ["taco", "pho"] { expect receive(name) == "" }
@@ -1496,13 +1494,13 @@ test "nobody is sent to a bay that a vehicle entered while the call was being sa
     // That vehicle wasn't taco, so its leaving doesn't end taco's turn.
     set_disk_fault(:ok)
     report(north, "EMPTY")
-    expect untimed(heard_by("taco")) == "CALLED TIME north TIME\n"
+    expect untimed(heard_by("taco")) == north_call
   })
 }
 
 test "nobody is sent to a bay whose reports went stale while the call was being saved" {
   with_server(settings: ["--stale-after", "4s"], () => {
-    _ = begin_slow_call(each(false, true))
+    _ = begin_slow_call(each(:idle_disk, :busy_disk))
     wait_for_disk()
     expect receive("taco") == ""
   })
@@ -1510,20 +1508,20 @@ test "nobody is sent to a bay whose reports went stale while the call was being 
 
 test "a call that ends while it's being saved isn't announced, and doesn't count as missed" {
   with_server(settings: ["--call-time", "4s"], () => {
-    checked_in = begin_slow_call(false)
+    checked_in = begin_slow_call(:idle_disk)
     set_disk_fault(:ok)
     wait(sync_time)
-    expect untimed(receive("taco")) == "CALLED TIME north TIME\n"
+    expect untimed(receive("taco")) == north_call
     expect sign_in("dana").contains("TRUCK taco 1 {checked_in} online 0 called north ")
   })
 }
 
 test "a truck that hangs up while its call is being saved is passed over, and keeps its place" {
   with_server(() => {
-    checked_in = begin_slow_call(each(false, true))
+    checked_in = begin_slow_call(each(:idle_disk, :busy_disk))
     close("taco")
     wait_for_disk()
-    expect untimed(receive("pho")) == "CALLED TIME north TIME\n"
+    expect untimed(receive("pho")) == north_call
     expect sign_in("dana").contains("TRUCK taco 1 {checked_in} offline 0 waiting\n")
   })
 }
@@ -1538,7 +1536,7 @@ test "a truck that reconnects while a later truck's call is being saved gets the
     wait(1s)
     expect sign_in("taco") == "OK truck taco\nWAITING {checked_in} 1\n"
     wait_for_disk()
-    expect untimed(receive("taco")) == "CALLED TIME north TIME\n"
+    expect untimed(receive("taco")) == north_call
     expect untimed(receive("pho")) == "WAITING TIME 1\n"
   })
 }
@@ -1552,14 +1550,14 @@ test "a call that was heard stands, whatever happens while another is being save
     close("taco")
     report(["north/a", "south/a"], "OCCUPIED")
     wait_for_disk()
-    expect untimed(sign_in("taco")) == "OK truck taco\nCALLED TIME north TIME\n"
+    expect untimed(sign_in("taco")) == "OK truck taco\n{north_call}"
     expect receive("pho") == ""
   })
 }
 
 test "a call that can't be taken back on a full disk still isn't heard" {
   with_server(() => {
-    _ = begin_slow_call(false)
+    _ = begin_slow_call(:idle_disk)
     report(north, "OCCUPIED")
     set_disk_fault(:full)
     wait_for_disk()
@@ -1567,7 +1565,7 @@ test "a call that can't be taken back on a full disk still isn't heard" {
     set_disk_fault(:ok)
     expect heard_by("taco") == ""
     report(north, "EMPTY")
-    expect untimed(heard_by("taco")) == "CALLED TIME north TIME\n"
+    expect untimed(heard_by("taco")) == north_call
   })
 }
 
@@ -1579,7 +1577,7 @@ test "a driver who reconnects and checks in at once hears their call, though the
     set_disk_fault(:slow(sync_time))
     expect send("gyro", "CHECKIN") == ""
     expect untimed(send("taco", "HELLO {token_of("taco")}\nCHECKIN"))
-      == "OK truck taco\nCALLED TIME north TIME\n"
+      == "OK truck taco\n{north_call}"
   })
 }
 
@@ -1790,7 +1788,7 @@ test "a pause or its end that can't be saved isn't confirmed, and doesn't count"
 
 test "a truck that's paused while its call is being saved passes the bay on, and misses nothing" {
   with_server(() => {
-    checked_in = begin_slow_call(each(false, true))
+    checked_in = begin_slow_call(each(:idle_disk, :busy_disk))
     expect send("taco", "PAUSE") == ""
     wait_for_disk()
     wait(sync_time)
@@ -2004,7 +2002,7 @@ test "a dispatcher who removes several trucks at once hears an alert before they
 
 test "alerts don't wait for a slow disk" {
   with_server(() => {
-    _ = begin_slow_call(false)
+    _ = begin_slow_call(:idle_disk)
     _ = sign_in("dana")
     report(["north/a"], "OCCUPIED")
     expect heard_by("dana")
@@ -2028,7 +2026,7 @@ test "a shutdown doesn't give a bay to the truck that it's slowest to hang up on
 
 test "a call that nobody heard doesn't outlast a shutdown" {
   with_server(() => {
-    checked_in = begin_slow_call(false)
+    checked_in = begin_slow_call(:idle_disk)
     report(north, "OCCUPIED")
     send_sigterm()
     start_again()
@@ -2151,15 +2149,22 @@ test "a truck that's gone from the file can be restored, and is passed over" {
 
 // ## Older data
 
+// Runs a scene on a copy of a data folder, with the clock set to shortly after it was saved.
+fn with_older_data(folder: [(Str, [u8])], date: Str, scenario: fn()) {
+  scenarios.run(main, autostart: false, () => {
+    for (name, contents) in folder { write_file("data/{name}", contents) }
+    write_file("devices", devices_file(["north/a", "south/a"]))
+    move_clock((time.parse(date) else panic("not a time")) - Clock.now())
+    start(["--listen", "127.0.0.1:8090", "--devices", "devices"])
+    scenario()
+  })
+}
+
 // The last build that had no pauses wrote this data folder, and was then killed.
 const line_before_pauses = embed "../test/line-before-pauses/"
 
 test "a line that was saved before there were pauses opens as it was" {
-  scenarios.run(main, autostart: false, () => {
-    for (name, contents) in line_before_pauses { write_file("data/{name}", contents) }
-    write_file("devices", devices_file(["north/a", "south/a"]))
-    move_clock((time.parse("2027-01-06T11:18:00Z") else panic("not a time")) - Clock.now())
-    start(["--listen", "127.0.0.1:8090", "--devices", "devices"])
+  with_older_data(line_before_pauses, "2027-01-06T11:18:00Z", () => {
     expect sign_in("dana").starts_with("""
       OK dispatcher dana
       TRUCK taco 1 2027-01-06T11:17:29.200Z offline 0 loading north
@@ -2180,11 +2185,7 @@ test "a line that was saved before there were pauses opens as it was" {
 const line_before_restore = embed "../test/line-before-restore/"
 
 test "a line that was saved before there was RESTORE opens as it was" {
-  scenarios.run(main, autostart: false, () => {
-    for (name, contents) in line_before_restore { write_file("data/{name}", contents) }
-    write_file("devices", devices_file(["north/a", "south/a"]))
-    move_clock((time.parse("2027-01-06T13:55:00Z") else panic("not a time")) - Clock.now())
-    start(["--listen", "127.0.0.1:8090", "--devices", "devices"])
+  with_older_data(line_before_restore, "2027-01-06T13:55:00Z", () => {
     expect sign_in("dana").starts_with("""
       OK dispatcher dana
       TRUCK taco 1 2027-01-06T13:54:23.487Z offline 0 loading north

@@ -198,7 +198,7 @@ pub fn line_up_three() -> (Text, Text, Text) {
   times = (join_line("taco"), join_line("pho"), join_line("gyro"))
   report(north, "EMPTY")
   wait(500ms)
-  expect untimed(receive("taco")) == "CALLED TIME north TIME\n"
+  expect untimed(receive("taco")) == north_call
   expect untimed(receive("pho")) == "WAITING TIME 1\n"
   expect untimed(receive("gyro")) == "WAITING TIME 2\n"
   times
@@ -211,14 +211,16 @@ pub const brief_sync = 300ms
 
 pub fn wait_for_disk() { wait(sync_time * 4) }
 
-// Leaves taco and pho in line, and a call for taco to north on its way to a slow disk. If the disk
-// is busy, that has to wait for another save first.
-pub fn begin_slow_call(is_disk_busy: Bool) -> Text {
+// On a busy disk, a save has to wait for another one first.
+pub type DiskLoad = idle_disk | busy_disk
+
+// Leaves taco and pho in line, and a call for taco to north on its way to a slow disk.
+pub fn begin_slow_call(load: DiskLoad) -> Text {
   checked_in = join_line("taco")
   _ = join_line("pho")
   _ = sign_in("gyro")
   set_disk_fault(:slow(sync_time))
-  if is_disk_busy { expect send("gyro", "CHECKIN") == "" }
+  if load is :busy_disk { expect send("gyro", "CHECKIN") == "" }
   report(north, "EMPTY")
   expect heard_by("taco") == ""
   checked_in
