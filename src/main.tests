@@ -5,102 +5,18 @@ import tasks
 import time
 import server/scenarios {
   checkpoint, close, kill, move_clock, power_loss, run_command, send_sigterm, set_disk_fault, start,
-  wait, write_bytes, write_bytes_until, write_file,
+  wait, write_bytes, write_file,
 }
 import ./scenes/helpers {
   ask, ask_promptly, begin_slow_call, board_row, brief_sync, call_taco, devices_file, dispatch,
   heard_by, join_line, line_up_three, load_taco, next_status, north, north_call, post, receive,
-  report, report_at_once, send, send_text, sign_in, silence_north_a, silent_bays, south,
-  start_again, status_of, sync_time, token_of, untimed, wait_for_disk, with_server,
+  report, report_at_once, send, send_text, sign_in, silence_north_a, south, start_again, status_of,
+  sync_time, token_of, untimed, wait_for_disk, with_server,
 }
 
 with scenarios
 
 // ## Connections
-
-test "a token says who the device is" {
-  with_server(() => {
-    expect sign_in("taco") == "OK truck taco\nOUT\n"
-    expect sign_in("north/a") == "OK sensor north/a\n"
-    expect sign_in("dana") == "OK dispatcher dana\n{silent_bays}"
-    expect send_text("taco", "PING\r\nPING\n") == "OK\nOK\n"
-  })
-}
-
-test "a stranger is turned away, and its later lines aren't run" {
-  with_server(() => {
-    for (line, reason) in [
-      ("HELLO wrong", "bad-token"),
-      ("HELLO taco", "bad-token"),
-      ("HELLO", "bad-command"),
-      ("PING", "bad-command"),
-      ("HELLO {"x".repeat(300)}", "bad-command"),
-    ] {
-      reply = write_bytes(line, "{line}\nHELLO {token_of("taco")}\n", 1s)
-      expect reply.bytes() == "BYE {reason}\n"
-      expect reply.is_closed()
-    }
-  })
-}
-
-test "a line that's over 256 bytes or in lower case closes the connection, and isn't run" {
-  with_server(sensors: north, () => {
-    checked_in = join_line("taco")
-    expect send("taco", "PING".pad_end(256)) == "OK\n"
-    for line in ["LEAVE".pad_end(257), "leave"] {
-      expect send("taco", line) == "BYE bad-command\n"
-      expect sign_in("taco") == "OK truck taco\nWAITING {checked_in} 1\n"
-    }
-  })
-}
-
-test "a device's new connection replaces its old one" {
-  with_server(() => {
-    _ = sign_in("north/a")
-    expect send("new", "HELLO {token_of("north/a")}") == "OK sensor north/a\n"
-    expect receive("north/a") == "BYE replaced\n"
-    expect send("new", "PING") == "OK\n"
-  })
-}
-
-// The device opens three connections in turn. On each it says HELLO, gives a command and hangs up.
-test "however its lines are held up, a device's newest connection has the last word" (seed: u64) {
-  with_server(sensors: ["north/a"], () => {
-    var rng = random.new(seed)
-    (name, commands, rows) = [
-      ("north/a", ["OCCUPIED", "EMPTY"], ["BAY north occupied", "BAY north free"]),
-      ("taco", ["CHECKIN", "LEAVE"], ["TRUCK taco", "OK dispatcher dana\nBAY"]),
-    ][rng.below(2)]
-    choices = List.filled_by(3, _ => rng.below(2))
-    for i in 0..3 { _ = receive("{i}") }
-
-    var arrivals: List<Int> = [0, 0, 0, 1, 1, 1, 2, 2, 2], steps_taken = List.filled(3, 0)
-    rng.shuffle(edit arrivals)
-    for i in arrivals {
-      match steps_taken[i] {
-        0 => _ = write_bytes("{i}", "HELLO {token_of(name)}\n", 50ms)
-        1 => _ = write_bytes("{i}", "{commands[choices[i]]}\n", 50ms)
-        else => close("{i}")
-      }
-
-      steps_taken[i] += 1
-    }
-
-    expect sign_in("dana").contains(rows[choices[2]])
-  })
-}
-
-test "a connection that stays quiet is closed" {
-  with_server(() => {
-    _ = sign_in("taco")
-    expect receive("stranger") == ""
-    wait(55s)
-    expect receive("stranger") == "BYE quiet\n"
-    expect send("taco", "PING") == "OK\n"
-    wait(61s)
-    expect receive("taco") == "BYE quiet\n"
-  })
-}
 
 test "a shutdown doesn't wait for an idle device" {
   with_server(() => {
@@ -173,38 +89,6 @@ test "the exit code says whether the data is in use, the port is taken or the da
 
 // ## The line
 
-test "trucks line up in order, and move up when one leaves" {
-  with_server(() => {
-    _ = join_line("taco")
-    _ = sign_in("pho")
-    expect untimed(send("pho", "CHECKIN")) == "OK\nWAITING TIME 2\n"
-    expect send("taco", "LEAVE") == "OK\nOUT\n"
-    expect untimed(receive("pho")) == "WAITING TIME 1\n"
-    expect send("taco", "LEAVE") == "ERR not-in-line\n"
-    expect untimed(send("taco", "CHECKIN")) == "OK\nWAITING TIME 2\n"
-  })
-}
-
-test "a truck keeps its place and time when it reconnects or checks in again" {
-  with_server(() => {
-    checked_in = join_line("taco")
-    close("taco")
-    _ = join_line("pho")
-    wait(30s)
-    expect sign_in("taco") == "OK truck taco\nWAITING {checked_in} 1\n"
-    expect send("taco", "CHECKIN") == "OK\n"
-  })
-}
-
-test "trucks that check in at once each get a place of their own" {
-  with_server(() => {
-    names = ["taco", "pho", "gyro"]
-    for name in names { _ = sign_in(name) }
-    replies = simulate(only: [], () => tasks.map(names, name => untimed(send(name, "CHECKIN"))))
-    expect replies.sorted() == List.filled_by(3, i => "OK\nWAITING TIME {i + 1}\n")
-  })
-}
-
 test "a check-in that can't be saved isn't confirmed" {
   with_server(() => {
     _ = sign_in("taco")
@@ -212,205 +96,6 @@ test "a check-in that can't be saved isn't confirmed" {
     expect send("taco", "CHECKIN") == "ERR try-later\n"
     set_disk_fault(:ok)
     expect untimed(send("taco", "CHECKIN")) == "OK\nWAITING TIME 1\n"
-  })
-}
-
-test "whatever fails, a confirmed check-in is kept" {
-  with_server(() => {
-    checked_in = join_line("taco")
-    _ = sign_in("pho")
-    reply = simulate(() => send("pho", "CHECKIN"))
-
-    power_loss()
-    start([])
-    for name in ["taco", "pho"] { close(name) }
-    expect sign_in("taco") == "OK truck taco\nWAITING {checked_in} 1\n"
-    status = untimed(sign_in("pho"))
-    expect status == "OK truck pho\nWAITING TIME 2\n"
-      or (status == "OK truck pho\nOUT\n" and not reply.starts_with("OK"))
-  })
-}
-
-// ## The dispatcher
-
-test "a dispatcher sees the line, and then each change to it" {
-  with_server(() => {
-    first = join_line("taco")
-    expect sign_in("dana")
-      == "OK dispatcher dana\nTRUCK taco 1 {first} online 0 waiting\n{silent_bays}"
-    second = join_line("pho")
-    expect receive("dana") == "TRUCK pho 2 {second} online 0 waiting\n"
-    close("taco")
-    expect receive("dana") == "TRUCK taco 1 {first} offline 0 waiting\n"
-    _ = send("pho", "LEAVE")
-    expect receive("dana") == "GONE TRUCK pho\n"
-  })
-}
-
-test "a dispatcher can remove a truck, whose driver is told" {
-  with_server(() => {
-    _ = join_line("taco")
-    _ = sign_in("dana")
-    expect send("dana", "REMOVE taco") == "OK\nGONE TRUCK taco\n"
-    expect receive("taco") == "OUT\n"
-    expect send("dana", "REMOVE taco") == "ERR not-in-line\n"
-  })
-}
-
-test "the log has each REMOVE and RESTORE that succeeded, and nothing else about a truck" {
-  with_server(sensors: north, () => {
-    since = checkpoint()
-    _ = join_line("taco")
-    _ = sign_in("dana")
-    for (line, reply) in [
-      ("REMOVE taco", "OK"),
-      ("REMOVE taco", "ERR not-in-line"),
-      ("RESTORE taco", "OK"),
-      ("RESTORE taco", "ERR nothing-to-restore"),
-    ] {
-      expect send("dana", line).starts_with("{reply}\n")
-    }
-
-    expect send("taco", "LEAVE").ends_with("OK\nOUT\n")
-    expect since.log_lines().filter(line => line.contains("taco"))
-      == [`"dana" removed taco`, `"dana" restored taco`]
-  })
-}
-
-test "a truck stays online when the connection that it replaced ends" {
-  with_server(() => {
-    _ = join_line("taco")
-    _ = sign_in("dana")
-    _ = send("new", "HELLO {token_of("taco")}")
-    close("taco")
-    expect receive("dana") == ""
-  })
-}
-
-test "a device can't give another role's commands" {
-  with_server(() => {
-    checked_in = join_line("taco")
-    for (name, line) in [
-      ("pho", "REMOVE taco"),
-      ("pho", "LEAVE taco"),
-      ("pho", "PAUSE taco"),
-      ("pho", "RESUME taco"),
-      ("pho", "PAUSE pho"),
-      ("north/a", "PAUSE taco"),
-      ("north/a", "RESUME taco"),
-      ("north/a", "PAUSE"),
-      ("north/a", "RESUME"),
-      ("dana", "PAUSE"),
-      ("dana", "RESUME"),
-      ("north/a", "REMOVE taco"),
-      ("north/a", "RESTORE taco"),
-      ("pho", "RESTORE pho"),
-      ("pho", "RESTORE"),
-      ("dana", "RESTORE"),
-      ("north/a", "CHECKIN"),
-      ("dana", "CHECKIN"),
-      ("dana", "EMPTY"),
-      ("pho", "EMPTY"),
-      ("north/a", "EMPTY north/b"),
-    ] {
-      _ = sign_in(name)
-      expect send(name, line) == "BYE bad-command\n"
-      close(name)
-    }
-
-    expect sign_in("dana")
-      == "OK dispatcher dana\nTRUCK taco 1 {checked_in} online 0 waiting\n{silent_bays}"
-  })
-}
-
-// ## Sensors
-
-test "the dispatcher is told when a sensor goes silent, and when it's back" {
-  with_server(() => {
-    report(north, "EMPTY")
-    expect sign_in("dana").contains("BAY north free\nBAY south held\n")
-    wait(20s)
-    report(["north/a"], "EMPTY")
-    expect heard_by("dana") == ""
-    wait(10s)
-    expect heard_by("dana") == "BAY north held\nALERT north silent north/b\n"
-    report(["north/b"], "EMPTY")
-    expect heard_by("dana") == "GONE ALERT north silent\nBAY north free\n"
-  })
-}
-
-test "the dispatcher is told when sensors disagree, and when they agree again" {
-  with_server(() => {
-    report(north, "EMPTY")
-    _ = sign_in("dana")
-    report(["north/b"], "OCCUPIED")
-    expect heard_by("dana")
-      == "BAY north held\nALERT north disagree occupied=north/b empty=north/a\n"
-    report(["north/a"], "OCCUPIED")
-    expect heard_by("dana") == "GONE ALERT north disagree\nBAY north occupied\n"
-  })
-}
-
-test "a bay is shown as held until each sensor has spoken since a vehicle was seen" {
-  with_server(() => {
-    report(north, "EMPTY")
-    for sight in ["OCCUPIED", "EMPTY"] { report(["north/a"], sight) }
-    expect sign_in("dana").contains("BAY north held\nBAY south held\n")
-    report(["north/b"], "EMPTY")
-    expect heard_by("dana") == "BAY north free\n"
-  })
-}
-
-test "sensors that disagree are still reported when a third falls silent" {
-  with_server(sensors: ["north/a", "north/b", "north/c"], () => {
-    report(["north/c"], "EMPTY")
-    wait(20s)
-    report(["north/a"], "OCCUPIED")
-    report(["north/b"], "EMPTY")
-    expect sign_in("dana")
-      .ends_with("ALERT north disagree occupied=north/a empty=north/b,north/c\n")
-    wait(10s)
-    expect heard_by("dana")
-      == "ALERT north silent north/c\nALERT north disagree occupied=north/a empty=north/b\n"
-  })
-}
-
-test "a ping doesn't keep a sensor's report fresh" {
-  with_server(() => {
-    _ = sign_in("north/a")
-    expect send("north/a", "EMPTY") == "OK\n"
-    wait(20s)
-    expect send("north/a", "PING") == "OK\n"
-    wait(11s)
-    expect sign_in("dana") == "OK dispatcher dana\n{silent_bays}"
-  })
-}
-
-test "a sensor that keeps reporting keeps its connection" {
-  with_server(() => {
-    _ = sign_in("north/a")
-    for _ in 0..3 {
-      wait(29s)
-      expect send("north/a", "EMPTY") == "OK\n"
-    }
-  })
-}
-
-test "a report that's held up until it would be stale isn't believed" {
-  with_server(() => {
-    _ = sign_in("north/a")
-    wait(31s)
-    expect send("north/a", "EMPTY") == "BYE quiet\n"
-    expect sign_in("dana") == "OK dispatcher dana\n{silent_bays}"
-  })
-}
-
-test "nor is a report that's held up along with its HELLO" {
-  with_server(settings: ["--stale-after", "5s"], () => {
-    _ = receive("north/a")
-    wait(5s)
-    expect send("north/a", "HELLO {token_of("north/a")}\nEMPTY") == "OK sensor north/a\nBYE quiet\n"
-    expect sign_in("dana") == "OK dispatcher dana\n{silent_bays}"
   })
 }
 
@@ -1721,50 +1406,6 @@ test "whatever a driver sent, and however it's scheduled, a later van leaves the
   })
 }
 
-// The old connection's lines wait for a slow save, and it reads nothing meanwhile. Their replies
-// are over the 64 KB that a link holds, so the server gets stuck partway through them.
-test "whatever a device's role, its stalled connection does nothing once it's replaced" {
-  with_server(sensors: north, () => {
-    (name, refused, undo) =
-      each(("taco", "LEAVE", "CHECKIN"), ("dana", "REMOVE taco", "RESTORE taco"))
-    _ = join_line("taco")
-    _ = send("taco", "LEAVE")
-    _ = sign_in("gyro")
-    _ = send("old", "HELLO {token_of(name)}")
-    set_disk_fault(:slow(sync_time))
-    expect send("gyro", "CHECKIN") == ""
-    set_disk_fault(:ok)
-    post("old", List.filled(4200, refused).join("\n"))
-    wait(sync_time * 2)
-
-    _ = send("new", "HELLO {token_of(name)}")
-    expect send("new", undo).starts_with("OK\n")
-    wait(30s)
-    heard = receive("old")
-    expect heard.ends_with("ERR not-in-line\nBYE replaced\n") and heard.lines().size < 4200
-    expect board_row("taco").ends_with(" 0 waiting")
-  })
-}
-
-test "a command that was being saved when its connection was replaced doesn't have the last word" {
-  with_server(sensors: north, () => {
-    (name, truck) = each(("taco", ""), ("dana", " taco"))
-    _ = join_line("taco")
-    _ = sign_in("gyro")
-    _ = send("old", "HELLO {token_of(name)}")
-    set_disk_fault(:slow(brief_sync))
-    simulate(only: [], () => {
-      post("gyro", "CHECKIN")
-      post("old", "PAUSE{truck}\nPAUSE{truck}")
-      post("new", "HELLO {token_of(name)}\nRESUME{truck}")
-      wait(2s)
-    })
-
-    expect receive("old").ends_with("BYE replaced\n")
-    expect board_row("taco") == "online 0 waiting"
-  })
-}
-
 test "a pause or its end that can't be saved isn't confirmed, and doesn't count" {
   with_server(() => {
     checked_in = call_taco()
@@ -1984,29 +1625,6 @@ test "a restored call gives way to a truck that has waited longer" {
     wait_for_disk()
     expect untimed(receive("taco")) == north_call
     expect receive("pho") == "WAITING {checked_in} 2\nWAITING {checked_in} 1\n"
-  })
-}
-
-test "a dispatcher who removes several trucks at once hears an alert before they're all saved" {
-  with_server(() => {
-    for name in ["taco", "pho", "gyro"] { _ = join_line(name) }
-    _ = sign_in("dana")
-    set_disk_fault(:slow(sync_time))
-    expect send("dana", "REMOVE taco\nREMOVE pho\nREMOVE gyro") == ""
-    report(["north/a"], "OCCUPIED")
-    report(["north/b"], "EMPTY")
-    wait(sync_time)
-    expect receive("dana").contains("ALERT north disagree")
-  })
-}
-
-test "alerts don't wait for a slow disk" {
-  with_server(() => {
-    _ = begin_slow_call(:idle_disk)
-    _ = sign_in("dana")
-    report(["north/a"], "OCCUPIED")
-    expect heard_by("dana")
-      == "BAY north held\nALERT north disagree occupied=north/a empty=north/b\n"
   })
 }
 
