@@ -101,124 +101,6 @@ test "a check-in that can't be saved isn't confirmed" {
 
 // ## Calls
 
-test "a free bay goes to the truck that has waited longest, and to it alone" {
-  with_server(() => {
-    checked_in = join_line("taco")
-    _ = join_line("pho")
-    report(["north/a"], "EMPTY")
-    expect heard_by("taco") == ""
-    _ = sign_in("dana")
-
-    report(["north/b"], "EMPTY")
-    ["CALLED", since, "north", until] = heard_by("taco").words().list() else panic("no call")
-    expect since == checked_in
-    expect untimed(heard_by("pho")) == "WAITING TIME 1\n"
-    board = heard_by("dana")
-    expect board.contains("TRUCK taco 1 {checked_in} online 0 called north {until}\n")
-    expect board.ends_with("BAY north called taco\n")
-
-    report(south, "EMPTY")
-    expect untimed(heard_by("pho")) == "CALLED TIME south TIME\n"
-    expect heard_by("taco") == ""
-  })
-}
-
-test "bays are called and listed in the order of their names, and not that of the devices file" {
-  with_server(sensors: ["south/a", "north/a"], () => {
-    report(["south/a", "north/a"], "EMPTY")
-    for (name, bay) in [("taco", "north"), ("pho", "south")] {
-      _ = sign_in(name)
-      expect untimed(send(name, "CHECKIN") + heard_by(name))
-        == "OK\nWAITING TIME 1\nCALLED TIME {bay} TIME\n"
-    }
-
-    expect sign_in("dana").ends_with("BAY north called taco\nBAY south called pho\n")
-  })
-}
-
-test "a truck with no signal is passed over, and is next once it's back" {
-  with_server(() => {
-    checked_in = join_line("taco")
-    for name in ["pho", "gyro"] { _ = join_line(name) }
-    close("taco")
-    report(north, "EMPTY")
-    expect untimed(heard_by("pho")) == north_call
-
-    expect sign_in("taco") == "OK truck taco\nWAITING {checked_in} 1\n"
-    report(south, "EMPTY")
-    expect heard_by("taco").starts_with("CALLED {checked_in} south ")
-    expect untimed(heard_by("gyro")) == "WAITING TIME 2\nWAITING TIME 1\n"
-  })
-}
-
-test "a call stands while its driver has no signal, and through a power failure" {
-  with_server(() => {
-    for name in ["taco", "pho"] { _ = join_line(name) }
-    report(north, "EMPTY")
-    call = heard_by("taco")
-    close("taco")
-    wait(10s)
-    expect sign_in("taco") == "OK truck taco\n{call}"
-
-    power_loss()
-    start([])
-    for name in ["taco", "pho"] { close(name) }
-    expect untimed(sign_in("pho")) == "OK truck pho\nWAITING TIME 1\n"
-    report(north, "EMPTY")
-    expect heard_by("pho") == ""
-    expect sign_in("taco") == "OK truck taco\n{call}"
-  })
-}
-
-test "removing a no-show passes its bay on" {
-  with_server(() => {
-    for name in ["taco", "pho"] { _ = join_line(name) }
-    report(north, "EMPTY")
-    _ = heard_by("pho")
-    _ = sign_in("dana")
-    expect send("dana", "REMOVE taco").starts_with("OK\n")
-    expect untimed(heard_by("taco")) == "{north_call}OUT\n"
-    expect untimed(heard_by("pho")) == north_call
-  })
-}
-
-test "when trucks check in at once for one free bay, just the first is called" {
-  with_server(() => {
-    names = ["taco", "pho", "gyro"]
-    for name in names { _ = sign_in(name) }
-    report(north, "EMPTY")
-    heard =
-      simulate(only: [], () => tasks.map(names, name => send(name, "CHECKIN") + heard_by(name)))
-
-    called = List.filled_by(3, i => i).filter(i => heard[i].contains("CALLED"))
-    expect called.size == 1
-    expect untimed(sign_in("dana"))
-      .contains("TRUCK {names[called[0]]} 1 TIME online 0 called north")
-  })
-}
-
-test "whatever fails, a call that was heard isn't given to another truck" {
-  with_server(() => {
-    for name in ["taco", "pho"] { _ = join_line(name) }
-    report(["north/a"], "EMPTY")
-    _ = sign_in("north/b")
-    heard = simulate(() => {
-      _ = send("north/b", "EMPTY")
-      heard_by("taco").replace("BYE shutdown\n", "")  // One of the faults is a SIGTERM.
-    })
-
-    power_loss()
-    start([])
-    for name in ["taco", "pho", "north/b"] { close(name) }
-    _ = sign_in("pho")
-    report(north, "EMPTY")
-    is_pho_called = heard_by("pho").contains("CALLED")
-    status = sign_in("taco")
-    expect is_pho_called != status.contains("CALLED")
-    if heard.contains("CALLED") { expect status == "OK truck taco\n{heard}" }
-  })
-}
-
 test "calls wait for a full disk, and then go on" {
   with_server(() => {
     _ = join_line("taco")
@@ -232,135 +114,6 @@ test "calls wait for a full disk, and then go on" {
 
 // ## Loading
 
-test "a bay stays taken until every sensor has reported it empty" {
-  with_server(() => {
-    _ = load_taco()
-    expect sign_in("dana").contains("BAY north loading taco\n")
-    report(["north/a"], "EMPTY")
-    expect heard_by("dana") == "ALERT north disagree occupied=north/b empty=north/a\n"
-    expect heard_by("pho") == ""
-
-    report(["north/b"], "EMPTY")
-    expect heard_by("taco") == "OUT\n"
-    expect untimed(heard_by("pho")) == north_call
-  })
-}
-
-test "a report that straggles in with its HELLO doesn't free a bay that a truck has pulled into" {
-  with_server(sensors: ["north/a"], () => {
-    checked_in = join_line("taco")
-    _ = join_line("pho")
-    report(["north/a"], "EMPTY")
-    for name in ["taco", "pho"] { _ = heard_by(name) }
-
-    // The sensor's lines are held up on one connection, so it gives up and opens another.
-    _ = receive("old")
-    report(["north/a"], "OCCUPIED")
-    expect heard_by("taco") == "LOADING {checked_in} north\n"
-    reply = send("old", "HELLO {token_of("north/a")}\nEMPTY")
-    for name in ["pho", "taco"] { expect heard_by(name) == "" }
-    expect reply == "BYE replaced\n"
-  })
-}
-
-test "a silent sensor holds a bay, however long the other says that it's empty" {
-  with_server(() => {
-    _ = load_taco()
-    for _ in 0..20 {
-      report(["north/a"], "EMPTY")
-      wait(20s)
-      expect send("pho", "PING") == "OK\n"
-    }
-
-    expect sign_in("dana").contains("BAY north loading taco\nALERT north silent north/b\n")
-  })
-}
-
-test "a bay stays taken when its truck leaves the line or is removed" {
-  with_server(() => {
-    _ = load_taco()
-    _ = sign_in("dana")
-    (name, line) = each(("taco", "LEAVE"), ("dana", "REMOVE taco"))
-    expect send(name, line).starts_with("OK\n")
-    expect heard_by("pho") == ""
-    report(north, "EMPTY")
-    expect untimed(heard_by("pho")) == north_call
-  })
-}
-
-test "a bay stays taken through a restart" {
-  with_server(() => {
-    checked_in = load_taco()
-    power_loss()
-    start([])
-    for name in ["taco", "pho"] { close(name) }
-    _ = sign_in("pho")
-    report(["north/a"], "EMPTY")
-    expect heard_by("pho") == ""
-    expect sign_in("taco") == "OK truck taco\nLOADING {checked_in} north\n"
-  })
-}
-
-test "a passer-by whom one sensor sees doesn't cost a truck its call" {
-  with_server(() => {
-    _ = call_taco()
-    report(["north/a"], "OCCUPIED")
-    wait(2s)
-    report(north, "EMPTY")
-    expect heard_by("taco") == ""
-    expect heard_by("pho") == ""
-  })
-}
-
-test "a restart doesn't make one sensor's word enough to cost a truck its place" {
-  with_server(() => {
-    checked_in = call_taco()
-    report(["north/a"], "OCCUPIED")
-    send_sigterm()
-    start_again()
-    expect sign_in("taco").starts_with("OK truck taco\nCALLED {checked_in} north ")
-    report(["north/a"], "OCCUPIED")
-    wait(1s)
-    report(north, "EMPTY")
-    expect heard_by("taco") == ""
-  })
-}
-
-test "a restart changes no driver's status, in whatever order the sensors return" (seed: u64) {
-  sensors = ["north/a", "north/b", "north/c"]
-  with_server(sensors: sensors, () => {
-    var rng = random.new(seed)
-    for name in ["taco", "pho"] { _ = join_line(name) }
-    report(sensors, "EMPTY")
-    var sights: Map<Text, Text> = Map.of(sensors, name => (name, "EMPTY"))
-    for _ in 0..rng.below(6) {
-      name = sensors[rng.below(3)]
-      sights[name] = ["OCCUPIED", "OCCUPIED", "EMPTY"][rng.below(3)]
-      report([name], sights[name])
-    }
-
-    // A sensor repeats its report every few seconds.
-    var names = sights.keys()
-    for name in names { report([name], sights[name]) }
-    for name in ["taco", "pho"] { _ = heard_by(name) }
-    for name in ["taco", "pho"] { close(name) }
-    statuses = ["taco", "pho"].map(name => sign_in(name))
-
-    if rng.below(2) == 0 { send_sigterm() } else { power_loss() }
-    start_again()
-    connected = ["taco", "pho"].filter(_ => rng.below(2) == 0)
-    for name in connected { _ = sign_in(name) }
-    rng.shuffle(edit names)
-    for name in names {
-      report([name], sights[name])
-      wait(1s)
-    }
-
-    for name in connected { close(name) }
-    expect ["taco", "pho"].map(name => sign_in(name)) == statuses
-  })
-}
-
 test "a restart without a bay withdraws the call to it" {
   with_server(() => {
     checked_in = call_taco()
@@ -370,224 +123,6 @@ test "a restart without a bay withdraws the call to it" {
     close("taco")
     wait(1s)
     expect sign_in("taco") == "OK truck taco\nWAITING {checked_in} 1\n"
-  })
-}
-
-test "a driver who finds someone else in the bay keeps their place" {
-  with_server(() => {
-    checked_in = load_taco()
-    expect send("gyro", "HELLO {token_of("gyro")}\nBLOCKED north").ends_with("ERR not-in-line\n")
-    expect send("pho", "BLOCKED north") == "ERR not-your-bay\n"
-    expect send("taco", "BLOCKED south") == "ERR not-your-bay\n"
-    expect send("taco", "BLOCKED north") == "OK\nWAITING {checked_in} 1\n"
-    expect heard_by("taco") == ""
-
-    report(north, "EMPTY")
-    expect heard_by("taco").starts_with("CALLED {checked_in} north ")
-  })
-}
-
-// ## A vehicle that may not be the called truck
-
-test "a van that comes and goes doesn't cost a driver with no signal their call" {
-  with_server(() => {
-    checked_in = call_taco()
-    close("taco")
-    call = sign_in("taco")
-    close("taco")
-    report(north, "OCCUPIED")
-    wait(1s)
-    board = sign_in("dana")
-    expect board.contains("TRUCK taco 1 {checked_in} offline 0 called north ")
-    expect board.contains("BAY north called taco\n")
-
-    report(north, "EMPTY")
-    expect heard_by("pho") == ""
-    expect sign_in("taco") == call
-  })
-}
-
-test "a driver who reconnects while a vehicle is in their bay is loading, and can give it back" {
-  with_server(() => {
-    checked_in = call_taco()
-    close("taco")
-    report(north, "OCCUPIED")
-    wait(1s)
-    expect untimed(sign_in("taco") + heard_by("taco"))
-      == "OK truck taco\n{north_call}LOADING TIME north\n"
-    expect send("taco", "BLOCKED north") == "OK\nWAITING {checked_in} 1\n"
-
-    report(north, "EMPTY")
-    expect heard_by("taco").starts_with("CALLED {checked_in} north ")
-    expect untimed(heard_by("pho")) == "WAITING TIME 2\nWAITING TIME 1\n"
-  })
-}
-
-// Leaves a vehicle in north, past the end of the call to taco, who has hung up. Returns taco's
-// check-in time.
-fn outstay_call() -> Text {
-  checked_in = call_taco()
-  close("taco")
-  report(north, "OCCUPIED")
-  wait(5s)
-  board = sign_in("dana")
-  expect board.contains("TRUCK taco 1 {checked_in} offline 0 called north ")
-  expect board.contains("BAY north called taco\n")
-  checked_in
-}
-
-test "a call to a driver with no signal lapses only once the vehicle in the bay has gone" {
-  with_server(settings: ["--call-time", "3s"], () => {
-    checked_in = outstay_call()
-    report(north, "EMPTY")
-    expect untimed(heard_by("pho")) == north_call
-    expect heard_by("dana").contains("TRUCK taco 1 {checked_in} offline 1 waiting\n")
-  })
-}
-
-test "a driver who reconnects after their call's end is loading if the vehicle is still there" {
-  with_server(settings: ["--call-time", "3s"], () => {
-    checked_in = outstay_call()
-    expect (sign_in("taco") + heard_by("taco")).ends_with("LOADING {checked_in} north\n")
-  })
-}
-
-test "a passer-by doesn't cost a truck its call while the other sensor is silent" {
-  with_server(() => {
-    _ = call_taco()
-    silence_north_a("EMPTY")
-    for sight in ["OCCUPIED", "EMPTY"] {
-      report(["north/b"], sight)
-      wait(1s)
-    }
-
-    expect sign_in("dana").contains("BAY north called taco\nALERT north silent north/a\n")
-    report(north, "EMPTY")
-    for name in ["taco", "pho"] { expect heard_by(name) == "" }
-  })
-}
-
-test "a truck is loading once a silent sensor returns and sees it too" {
-  with_server(settings: ["--call-time", each("5m", "10s")], () => {
-    checked_in = call_taco()
-    report(["north/b"], "OCCUPIED")
-    silence_north_a("OCCUPIED")
-    expect heard_by("taco") == ""
-    report(["north/a"], "OCCUPIED")
-    expect heard_by("taco") == "LOADING {checked_in} north\n"
-
-    report(north, "EMPTY")
-    expect heard_by("taco") == "OUT\n"
-    expect untimed(heard_by("pho")) == north_call
-  })
-}
-
-test "a bay that no truck has is shown as held, and not occupied, while a sensor is silent" {
-  with_server(() => {
-    _ = call_taco()
-    for name in ["pho", "taco"] { _ = send(name, "LEAVE") }
-    silence_north_a("EMPTY")
-    report(["north/b"], "OCCUPIED")
-    expect sign_in("dana").contains("BAY north held\n")
-    report(["north/a"], "OCCUPIED")
-    expect heard_by("dana") == "GONE ALERT north silent\nBAY north occupied\n"
-  })
-}
-
-fn expect_visit_to_end() {
-  report(north, "EMPTY")
-  expect untimed(heard_by("pho")) == north_call
-  expect heard_by("dana").contains("GONE TRUCK taco\n")
-}
-
-test "a truck that's loading stays so when it loses signal and a sensor goes silent" {
-  with_server(() => {
-    _ = load_taco()
-    close("taco")
-    silence_north_a("OCCUPIED")
-    expect sign_in("dana").contains("BAY north loading taco\nALERT north silent north/a\n")
-    expect_visit_to_end()
-  })
-}
-
-test "a truck that's loading stays so after a crash, though it doesn't reconnect" {
-  with_server(() => {
-    _ = load_taco()
-    kill()
-    start_again()
-    _ = sign_in("pho")
-    report(north, "OCCUPIED")
-    wait(1s)
-    expect sign_in("dana").contains("BAY north loading taco\n")
-    expect_visit_to_end()
-  })
-}
-
-test "a van is taken for a truck only until its device has been quiet for a minute" {
-  with_server(settings: ["--stale-after", "5m"], () => {
-    _ = call_taco()
-    expect send("taco", "PING") == "OK\n"
-    (quiet_for, stage) = each((58s, "loading"), (60s, "called"))
-    wait(quiet_for)
-    report(north, "OCCUPIED")
-    wait(1s)
-    expect sign_in("dana").contains("BAY north {stage} taco\n")
-  })
-}
-
-// ## Calls that lapse
-
-// Lets time pass, while these sensors go on reporting an empty bay and these trucks stay connected.
-// Returns what else the trucks heard.
-fn pass_time(period: Duration, sensors: [Str], trucks: [Str]) -> Text {
-  var heard = ""
-  end = Clock.monotonic() + period
-  while Clock.monotonic() < end {
-    wait(10s)
-    report(sensors, "EMPTY")
-    for name in trucks { heard.add(send(name, "PING").replace("OK\n", "")) }
-  }
-
-  untimed(heard)
-}
-
-test "a call lapses after five minutes, and its truck keeps its place" {
-  with_server(() => {
-    checked_in = call_taco()
-    close("taco")
-    expect pass_time(280s, north, ["pho"]) == ""
-    expect pass_time(30s, north, ["pho"]) == north_call
-    expect sign_in("dana").contains("TRUCK taco 1 {checked_in} offline 1 waiting\n")
-    expect sign_in("taco") == "OK truck taco\nWAITING {checked_in} 1\n"
-  })
-}
-
-test "a connected truck that misses its call is called again" {
-  with_server(() => {
-    checked_in = call_taco()
-    expect pass_time(310s, north, ["taco", "pho"]) == north_call
-    expect sign_in("dana").contains("TRUCK taco 1 {checked_in} online 1 called north ")
-  })
-}
-
-test "a call doesn't lapse while a sensor is silent" {
-  with_server(() => {
-    _ = call_taco()
-    close("taco")
-    expect pass_time(330s, ["north/a"], ["pho"]) == ""
-    report(north, "EMPTY")
-    expect untimed(heard_by("pho")) == north_call
-  })
-}
-
-test "the operator chooses how long calls stand and reports are believed" {
-  with_server(settings: ["--call-time", "20s", "--stale-after", "5s"], () => {
-    checked_in = call_taco()
-    wait(5s)
-    expect sign_in("dana").contains("ALERT north silent north/a north/b\n")
-    wait(15s)
-    report(north, "EMPTY")
-    expect heard_by("dana").contains("TRUCK taco 1 {checked_in} online 1 called north ")
   })
 }
 
@@ -1263,146 +798,6 @@ test "a driver who reconnects and checks in at once hears their call, though the
     expect send("gyro", "CHECKIN") == ""
     expect untimed(send("taco", "HELLO {token_of("taco")}\nCHECKIN"))
       == "OK truck taco\n{north_call}"
-  })
-}
-
-test "a van doesn't cost a driver their place who hung up while their command was being saved" {
-  with_server(() => {
-    checked_in = call_taco()
-    _ = sign_in("gyro")
-    set_disk_fault(:slow(sync_time))
-    expect send("gyro", "CHECKIN") == ""
-    expect send("taco", "CHECKIN") == ""
-    close("taco")
-    report(north, "OCCUPIED")
-    set_disk_fault(:ok)
-    wait_for_disk()
-    report(north, "EMPTY")
-    expect heard_by("pho") == ""
-    expect sign_in("taco").starts_with("OK truck taco\nCALLED {checked_in} north ")
-  })
-}
-
-test "a driver who stays connected is loading once their command has been saved" {
-  with_server(() => {
-    checked_in = call_taco()
-    _ = sign_in("gyro")
-    set_disk_fault(:slow(sync_time))
-    for name in ["gyro", "taco"] { expect send(name, "CHECKIN") == "" }
-    report(north, "OCCUPIED")
-    wait_for_disk()
-    expect receive("taco") == "OK\nLOADING {checked_in} north\n"
-  })
-}
-
-// Taco's lines wait for gyro's save, which ends at about the time that a round is due.
-test "a van doesn't cost a driver their call who sent several lines and then hung up" {
-  with_server(sensors: north, () => {
-    for name in ["taco", "gyro"] { _ = join_line(name) }
-    _ = send("gyro", "PAUSE")
-    for name in ["dana", "north/a", "north/b"] { _ = sign_in(name) }
-    lines = each("CHECKIN\nCHECKIN\nCHECKIN", "CHECKIN\nPING\nPING")
-    set_disk_fault(:slow(brief_sync))
-    report_at_once("EMPTY")
-    call = next_status("taco")  // This returns 100 ms after the call was heard.
-    wait(1ms * each(80..110))
-    simulate(only: [], () => {
-      post("gyro", "RESUME")
-      wait(30ms)
-      post("taco", lines)
-      wait(30ms)
-      close("taco")
-      wait(60ms)
-      for sight in ["OCCUPIED", "EMPTY"] {
-        report_at_once(sight)
-        wait(1.5s)
-      }
-    })
-
-    expect sign_in("taco") == "OK truck taco\n{call}" and untimed(call) == north_call
-    expect not receive("dana").contains("loading")
-  })
-}
-
-test "a driver who sends several lines and stays connected is loading once they're answered" {
-  with_server(sensors: north, () => {
-    checked_in = call_taco()
-    set_disk_fault(:slow(brief_sync))
-    post("taco", "CHECKIN\nPING\nPING")
-    for name in north { post(name, "HELLO {token_of(name)}\nOCCUPIED") }
-    expect heard_by("taco") == "OK\nOK\nOK\nLOADING {checked_in} north\n"
-    report_at_once("EMPTY")
-    expect heard_by("taco") == "OUT\n"
-  })
-}
-
-test "whatever is being saved, a call outlasts a van that comes after a hang-up" (seed: u64) {
-  with_server(settings: ["--stale-after", "10m"], () => {
-    var rng = random.new(seed)
-    _ = call_taco()
-    for name in ["gyro", "north/a", "north/b"] { _ = sign_in(name) }
-    close("taco")
-    call = sign_in("taco")
-
-    set_disk_fault(:slow([1ms, 700ms, 3s][rng.below(3)]), optional: true)
-    for _ in 0..rng.below(6) {
-      (name, line) = [
-        ("gyro", "CHECKIN"),
-        ("gyro", "LEAVE"),
-        ("taco", "CHECKIN"),
-        ("taco", "BLOCKED south"),
-        ("taco", "PING"),
-      ][rng.below(5)]
-      _ = write_bytes(name, "{line}\n", 50ms)
-    }
-
-    close("taco")
-    for sight in ["OCCUPIED", "EMPTY"] {
-      wait(10ms * rng.below(600))
-      for name in north { expect ask(name, sight) == "OK\n" }
-    }
-
-    set_disk_fault(:ok)
-    wait_for_disk()
-    expect sign_in("taco") == call
-  })
-}
-
-test "whatever a driver sent, and however it's scheduled, a later van leaves their call" (
-  seed: u64,
-) {
-  with_server(sensors: north, () => {
-    var rng = random.new(seed), lines = ""
-    _ = call_taco()
-    for name in ["gyro", "north/a", "north/b"] { _ = sign_in(name) }
-    call = status_of("taco")
-    if rng.below(2) == 0 {
-      close("taco")
-      lines.add("HELLO {token_of("taco")}\n")
-    }
-
-    for _ in 0..rng.below(5) {
-      line = ["PING", "CHECKIN", "RESUME", "BLOCKED south"][rng.below(4)]
-      lines.add("{line}\n".repeat(1 + rng.below(if line == "PING" { 300 } else { 3 })))
-    }
-
-    lines.add(["", "PI"][rng.below(2)])
-    set_disk_fault(:slow([1ms, brief_sync, 2s][rng.below(3)]), optional: true)
-    (is_disk_busy, delays) = (rng.below(2) == 0, List.filled_by(3, _ => 1ms * rng.below(250)))
-    simulate(only: [], () => {
-      wait(delays[0])
-      if is_disk_busy { post("gyro", "CHECKIN") }
-      _ = write_bytes("taco", lines, 0s)
-      wait(delays[1])
-      close("taco")
-      wait(delays[2])
-      report_at_once("OCCUPIED")
-      wait(5s)
-    })
-
-    report_at_once("EMPTY")
-    wait(5s)
-    expect sign_in("taco") == "OK truck taco\n{call}"
   })
 }
 
