@@ -190,6 +190,6 @@ A saved line is refused as it's read if a bay has two trucks, a ticket was never
 - The wording of the lines, the board's rows for trucks and their order, and that nothing else is sent.
 - That the line, its calls, its pauses, its counts and its exits survive crashes and a full disk, and that an older line opens.
 
-src/main.tests runs the whole server on a simulated network and disk, including random mornings on a slow one, and src/yard.tests compares the rules with a plain model. On the built server, test/run.py pauses and resumes 1,000 trucks, puts them through 250 bays and restores them, with kills in between, test/pause.py stops the whole server to hold up reports, test/stalled_link.py replaces a dispatcher's connection while it's stuck, and test/tls.py hides a hang-up behind a flood of lines. slow/compaction.py races a call against the store's stalls, and slow/hang_up.py races a van against a hang-up, with 900 trucks. Each needs strace and two minutes, so run them by hand:
+src/main.tests runs the whole server on a simulated network and disk, including random mornings on a slow one, and src/yard.tests compares the rules with a plain model. On the built server, test/largest_yard.py pauses and resumes 1,000 trucks, puts them through 250 bays and restores them, with kills in between, test/frozen_server.py stops the whole server to hold up reports, test/stalled_link.py replaces a dispatcher's connection while it's stuck, and test/tls.py hides a hang-up behind a flood of lines. slow/compaction.py races a call against the store's stalls, and slow/hang_up.py races a van against a hang-up, with 900 trucks. Each needs strace and two minutes, so run them by hand:
 
     stet build && for script in slow/*.py; do PROGRAM=tmp/main PORT=7600 $script; done
