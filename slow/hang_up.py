@@ -3,45 +3,24 @@
 
 strace slows every sync, and 900 other trucks make the server slow to get back to a connection. The
 driver's lines wait for a save that ends just as a round is due. This takes about two minutes.
-PROGRAM is the server's path, and PORT is a free port.
+PROGRAM is the server's path.
 """
-import os
 import random
-import resource
 import socket
-import subprocess
-import tempfile
+import sys
 import time
 
-PORT = int(os.environ["PORT"])
+sys.path.append(f"{sys.path[0]}/../test")
+from harness import allow_many_connections, running_server, server_folder
+
 OTHERS = [f"truck-{i}" for i in range(900)]
 SENSORS = ["north/a", "north/b"]
 TRIES = ["CHECKIN\nCHECKIN\nCHECKIN", "CHECKIN\nPING\nPING"] * 12
-SLOW_DISK = (
-    "strace --seccomp-bpf -f -o /dev/null -e trace=fsync,fdatasync"
-    " -e inject=fsync,fdatasync:delay_enter=300ms"
-).split()
+NO_DELAY = [(socket.IPPROTO_TCP, socket.TCP_NODELAY, 1)]
 
 
-class Device:
-    def __init__(self, name):
-        self.socket = socket.create_connection(("127.0.0.1", PORT), timeout=60)
-        self.socket.setsockopt(socket.IPPROTO_TCP, socket.TCP_NODELAY, 1)
-        self.lines = self.socket.makefile("r")
-        self.send(f"HELLO secret-token-of-{name}")
-        assert self.lines.readline().endswith(f" {name}\n")
-
-    def send(self, line):
-        self.socket.sendall(f"{line}\n".encode())
-
-    def read_until(self, start):
-        while not (line := self.lines.readline()).startswith(start):
-            assert line, "the server hung up"
-        return line
-
-    def close(self):
-        self.lines.close()
-        self.socket.close()
+def sign_in(server, name):
+    return server.connect(NO_DELAY).sign_in(name)
 
 
 def send_all(devices, line):
@@ -49,16 +28,16 @@ def send_all(devices, line):
         device.send(line)
 
 
-def race():
-    taco = Device("taco")
+def race(server):
+    taco = sign_in(server, "taco")
     taco.send("CHECKIN")
     taco.read_until("WAITING")
-    others = [Device(name) for name in OTHERS]
+    others = [sign_in(server, name) for name in OTHERS]
     send_all(others, "CHECKIN\nPAUSE")
     for other in others:
         other.read_until("PAUSED")
 
-    sensors = [Device(name) for name in SENSORS]
+    sensors = [sign_in(server, name) for name in SENSORS]
     send_all(sensors, "EMPTY")
     for attempt, lines in enumerate(TRIES):
         call = taco.read_until("CALLED")
@@ -73,8 +52,8 @@ def race():
             send_all(sensors, sight)
             time.sleep(1.5)
 
-        taco = Device("taco")
-        status = taco.lines.readline()
+        taco = sign_in(server, "taco")
+        status = taco.read()
         assert status == call, f"try {attempt + 1}, after {lines!r}: {status}"
 
         # This gets taco a new call for the next try.
@@ -82,27 +61,7 @@ def race():
         taco.send("BLOCKED north")
 
 
-def main():
-    _, most_files = resource.getrlimit(resource.RLIMIT_NOFILE)
-    resource.setrlimit(resource.RLIMIT_NOFILE, (min(most_files, 8192), most_files))
-    with tempfile.TemporaryDirectory() as folder:
-        with open(f"{folder}/devices", "w") as file:
-            for role, names in [(1, ["taco", *OTHERS]), (2, SENSORS)]:
-                for name in names:
-                    print(name, role, f"secret-token-of-{name}", file=file)
-
-        # timeout passes a signal on to the server, which strace doesn't.
-        command = ["timeout", "300", *SLOW_DISK, os.path.abspath(os.environ["PROGRAM"])]
-        command += ["--listen", f"127.0.0.1:{PORT}", "--devices", "devices"]
-        server = subprocess.Popen(
-            command, cwd=folder, stdout=subprocess.PIPE, stderr=subprocess.DEVNULL, text=True
-        )
-        try:
-            assert server.stdout.readline().startswith("listening on")
-            race()
-        finally:
-            server.terminate()
-            server.wait()
-
-
-main()
+allow_many_connections()
+with server_folder(["taco", *OTHERS], SENSORS) as folder:
+    with running_server(folder, timeout=60, sync_seconds=0.3) as server:
+        race(server)

@@ -5,6 +5,7 @@ PROGRAM is the server's path. This file has no #! line, so `stet test` doesn't r
 import contextlib
 import os
 import resource
+import signal
 import socket
 import subprocess
 import tempfile
@@ -93,17 +94,30 @@ def server_command(*options, port=0):
     return [program, "--listen", f"127.0.0.1:{port}", "--devices", "devices", *options]
 
 
+def slow_disk_command(sync_seconds):
+    return (
+        "strace --seccomp-bpf -f -o /dev/null -e trace=fsync,fdatasync"
+        f" -e inject=fsync,fdatasync:delay_enter={round(sync_seconds * 1000)}ms"
+    ).split()
+
+
 @contextlib.contextmanager
-def running_server(folder, *options, port=0, timeout=30, **popen_options):
-    """Runs the server, and then kills it. A device gives up on it after `timeout` seconds."""
+def running_server(folder, *options, port=0, timeout=30, sync_seconds=0, preexec_fn=None):
+    """Runs the server, and then stops it. A device gives up on it after `timeout` seconds, and
+    `sync_seconds` makes its disk slow."""
     command = server_command(*options, port=port)
+    if sync_seconds:
+        # timeout passes SIGTERM on to the server, which strace doesn't.
+        command = ["timeout", "300", *slow_disk_command(sync_seconds), *command]
+
+    errors = subprocess.DEVNULL if sync_seconds else None
     process = subprocess.Popen(
-        command, cwd=folder, stdout=subprocess.PIPE, text=True, **popen_options
+        command, cwd=folder, stdout=subprocess.PIPE, stderr=errors, text=True, preexec_fn=preexec_fn
     )
     try:
         yield Server(process, timeout)
     finally:
-        process.kill()
+        process.send_signal(signal.SIGTERM if sync_seconds else signal.SIGKILL)
         process.wait()
 
 
