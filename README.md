@@ -1,15 +1,58 @@
 # Commissary pickup call queue
 
-A TCP server that calls waiting food trucks to a commissary's loading bays. It keeps their places across reconnects and restarts, and frees a bay only when its sensors agree. NOTES.md has its rules.
+Food trucks line up each morning at a commissary, the shared kitchen where they collect supplies. This server keeps that line, and calls each truck to a loading bay when one is free. Drivers keep their places if they lose signal or the server restarts, and a bay is only given out when all of its sensors agree that it's empty.
+
+Three kinds of device connect to it over TCP. A driver's device checks a truck in and is told where to go. A sensor says whether it sees a vehicle in its bay. A dispatcher watches a board of the trucks and bays, and can remove, restore or pause a truck.
+
+## How a morning goes
+1. A driver checks in, and their truck waits at the end of the line.
+2. A bay is *clear* when every sensor there has freshly reported it empty. If no truck has that bay, the connected truck that has waited longest is called to it.
+3. The truck is loading once every sensor there freshly sees a vehicle while its device is connected. Until then its call stands, and the bay goes to nobody else. A truck that's loading stays so if it loses signal, a sensor goes silent or the server restarts.
+4. When the bay is clear again, the visit is over and the truck is out of line. To come back, it checks in again.
+
+A call *lapses* when its time is up and its bay is clear, so a truck can still pull in past the call's end if the bay wasn't clear by then. A lapse counts as one missed call, and the truck keeps its place. A sensor that's silent or disagrees holds its bay, and the dispatcher gets an alert. NOTES.md has the rules that must always hold, and the finer ones that this page leaves out.
 
 ## Running it
-`stet build` writes the server to tmp/main, beside a stet-tls file that has to be copied along with it. The server needs a file of devices, each with a name, a role (1 for a truck, 2 for a sensor, 3 for a dispatcher) and a secret token. A sensor is named BAY/SENSOR, and that's how the server learns its bays.
+`stet build` writes the server to tmp/main, beside a stet-tls file that has to be copied along with it.
 
+The server needs a file of devices. Each line has a name, a role (1 for a truck, 2 for a sensor, 3 for a dispatcher) and a secret token. A sensor is named BAY/SENSOR, and that's how the server learns its bays. These commands make a file with two trucks, one bay and a dispatcher, and start the server:
+
+    stet build
     for device in "taco 1" "pho 1" "north/floor 2" "north/beam 2" "dana 3"; do
       echo "$device $(openssl rand -hex 16)"
     done > devices
     tmp/main --listen 127.0.0.1:7000 --devices devices
 
+Open bash in a second terminal, in the same folder, and paste all of this at once, since the server hangs up on a device that stays quiet. It plays one truck's visit:
+
+    hello() { echo "HELLO $(awk -v name="$1" '$1 == name { print $3 }' devices)"; }
+    hear() { while read -r -t 1 line; do echo "$1: $line"; done; }
+    report() { echo "$1" >&3; echo "$1" >&4; }
+    server=/dev/tcp/127.0.0.1/7000
+    exec 3<>$server 4<>$server 5<>$server 6<>$server
+    hello north/floor >&3; hello north/beam >&4; hello taco >&5
+    echo CHECKIN >&5; hear taco <&5  # Taco checks in, and waits.
+    report EMPTY; hear taco <&5      # The bay is clear, so taco is called.
+    hello dana >&6; hear dana <&6    # The dispatcher looks at the board.
+    report OCCUPIED; hear taco <&5   # Taco pulls in.
+    report EMPTY; hear taco <&5      # Taco drives off.
+
+On a new server, it prints the following, though your times will differ:
+
+    taco: OK truck taco
+    taco: OUT
+    taco: OK
+    taco: WAITING 2027-01-07T06:00:00.120Z 1
+    taco: CALLED 2027-01-07T06:00:00.120Z north 2027-01-07T06:05:01.250Z
+    dana: OK dispatcher dana
+    dana: TRUCK taco 1 2027-01-07T06:00:00.120Z online 0 called north 2027-01-07T06:05:01.250Z
+    dana: BAY north called taco
+    taco: LOADING 2027-01-07T06:00:00.120Z north
+    taco: OUT
+
+Stop the server with Ctrl-C. The line is saved in the folder `data`, and is there again at the next start.
+
+### Options
 | Option | Meaning |
 |-|-|
 | `--data DIR` | where the line is saved (`data`) |
@@ -18,22 +61,15 @@ A TCP server that calls waiting food trucks to a commissary's loading bays. It k
 | `--stale-after 30s` | how long a sensor's report is believed |
 | `--cert FILE --key FILE` | use TLS. Without it, tokens travel in the clear |
 
-In a second shell (bash), both sensors report an empty bay, and a truck checks in and is called:
+The server exits with 2 for a bad option or devices file, 3 if another server is using its data, 4 if that data is damaged, and 1 for any other failure.
 
-    hello() { echo "HELLO $(awk -v name="$1" '$1 == name { print $3 }' devices)"; }
-    exec 3<>/dev/tcp/127.0.0.1/7000 4<>/dev/tcp/127.0.0.1/7000 5<>/dev/tcp/127.0.0.1/7000
-    { hello north/floor; echo EMPTY; } >&3
-    { hello north/beam; echo EMPTY; } >&4
-    { hello taco; echo CHECKIN; } >&5
-    head -5 <&5
+### Changing the devices
+To add or revoke a device, edit the devices file and restart the server. That's also how to retire a broken sensor, since nobody can override one. Each dispatcher's screen needs its own name and token.
 
-It prints:
+### Upgrading
+Copy the data folder before you upgrade, because an older build may refuse a line that this one has saved. A build from before RESTORE always refuses a line that has a truck to restore.
 
-    OK truck taco
-    OUT
-    OK
-    WAITING 2027-01-06T06:00:00.120Z 1
-    CALLED 2027-01-06T06:00:00.120Z north 2027-01-06T06:05:00.250Z
+A line that an older build saved opens as it was. If it's from before there were pauses, nobody is paused and no calls count as ignored. If it's from before RESTORE, there's nobody to restore. If an older build saved a truck's exit without noting whether its call was announced, that call can be given back either way.
 
 ## The protocol
 Each message is one line of words. A device begins with `HELLO token`, and is answered `OK role name`. After that, each command gets `OK` or `ERR reason`, in order, and news may arrive between the replies. Times are in UTC. A sensor should wait for that answer before it reports, since the server can't know how long a connection took to reach it.
@@ -89,10 +125,10 @@ A paused truck stays in line, with its ticket and check-in time, but is passed o
 
 A call that lapses while its truck is connected is *ignored*. One that lapses with no signal isn't. When an ignored call brings the truck's count of them to `--ignore-limit` or more, the truck is paused for `missed` instead of being called again. That count starts from 0 at check-in and whenever a pause ends. The board's missed calls count every lapse since check-in.
 
-Pauses, reasons and counts survive reconnects, restarts and crashes. A line that was saved before there were pauses opens as it was, with nobody paused and no calls ignored. An older build may refuse a line that this one has saved, so copy the data folder before you upgrade.
+Pauses, reasons and counts survive reconnects, restarts and crashes.
 
 ## Putting a truck back
-`RESTORE truck` gives a truck back its ticket, its check-in time, and its counts of missed and ignored calls.
+`RESTORE truck` gives a truck back its ticket, its check-in time, and its counts of missed and ignored calls. A call is *announced* when the driver and the board can see it, which is just after it's saved.
 
 | How it went out | How it comes back |
 |-|-|
@@ -102,35 +138,53 @@ Pauses, reasons and counts survive reconnects, restarts and crashes. A line that
 | REMOVE or LEAVE, while called | Waiting for a moment, and then called to the same bay until the same time, if that call is still right |
 | Its visit to a bay ended | Waiting |
 
-A call is still right if it hasn't ended, its bay is clear, no other truck has the bay, and no connected truck that has waited longer is due it. A truck with no signal gets its call back only if no connected truck is left waiting. Otherwise the truck waits in its old place, and that's no missed call. RESTORE never takes a bay, or an announced call, from another truck.
+A call is still right if it hasn't ended, its bay is clear, no other truck has the bay, and no connected truck that has waited longer is due it. A truck with no signal gets its call back only if no connected truck is left waiting. Otherwise RESTORE is still OK, but the truck waits in its old place, and that's no missed call. RESTORE never takes a bay, or an announced call, from another truck.
 
 A truck that's in line, or has never been in it, gets `ERR nothing-to-restore`. So a driver who checks in again gives up their old place for good.
 
-There's no time limit, and exits survive restarts and crashes. RESTORE counts only once it's saved. A line that was saved before there was RESTORE opens as it was, with nobody to restore. An older build refuses a line that has a truck to restore, so copy the data folder before you upgrade.
+There's no time limit, and exits survive restarts and crashes. RESTORE counts only once it's saved.
 
 ## Limits
-The sensors can't say whose vehicle they see. So a called truck is taken to have pulled in only when every sensor of its bay freshly sees a vehicle and its device is connected, both at once.
-- A truck that really loads with no signal, or with a sensor down, stays in line until its driver leaves or the dispatcher removes it.
-- A stranger is still taken for a truck whose device counts as connected, which it can for a minute after losing signal. That truck loses its place unless its driver's BLOCKED is saved before the stranger's visit ends, which a full or slow disk can prevent. A dispatcher can RESTORE it, so long as its driver hasn't checked in again.
+The devices file may list 1,000 trucks and 1,000 sensors. A name, or each half of a sensor's, has up to 32 characters from a-z, 0-9 and `-`.
 
-For the same minute, a call that lapses counts as ignored. So a driver who has just lost signal can come back to find their truck paused, in its old place.
+**The sensors can't say whose vehicle they see.**
+- A truck that really loads with no signal, with a sensor down or while the server is down isn't taken to have pulled in. Its call lapses, and it stays in line until its driver leaves or the dispatcher removes it.
+- A stranger is taken for a truck whose device counts as connected, which it can for a minute after losing signal. That truck loses its place unless its driver's BLOCKED is saved before the stranger's visit ends, which a full or slow disk can prevent. A dispatcher can RESTORE it, so long as its driver hasn't checked in again.
+- A sensor that has hung up is believed until its report goes stale, with no alert. Meanwhile a passer-by at the other sensor can cost a connected truck its place.
 
-The owner has accepted those limits, and these too:
+**RESTORE can't undo everything.**
 - Undoing the removal of a called truck seldom gives its call back in a busy line, since the next truck has the bay within a quarter of a second. If the call is dropped because the truck itself is in the bay, it's called again once it has driven off.
 - A truck with no signal can be restored to its call, even if it's gone from the devices file. One that checks in a second later waits out that call.
-- A truck that was loading is restored as loading, whatever is in the bay. If the bay is clear it's OUT again at once, and if another truck is there, that truck's visit is taken for its own.
-- A call that nobody heard stands after a crash, and holds the bay for a driver who may not be back.
+- A truck that was loading is restored as loading, whatever is in the bay. If the bay is clear it's OUT again at once, and a second RESTORE makes it wait. If another truck is there, that truck's visit is taken for its own.
+
+**Drivers are taken on trust.**
 - A driver can escape a dispatcher's pause by LEAVE and CHECKIN, at the cost of their place.
-- A sensor that has hung up is believed until its report goes stale, with no alert. Meanwhile a passer-by at the other sensor can cost a connected truck its place.
-- The first driver in line can keep an empty bay for as long as they like, by BLOCKED or by PAUSE and RESUME, and show no missed call.
-- Setting the clock back stretches every standing call by as much. Setting it forward ends calls at once, and they count as ignored.
+- The first driver in line can keep an empty bay for as long as they like, by BLOCKED or by PAUSE and RESUME, and show no missed call. A driver who has loaded can also use BLOCKED to keep their place.
+
+**A lost signal, a crash, a full disk or the clock can upset a call.**
+- For a minute after a driver loses signal, a call that lapses still counts as ignored. So they can come back to find their truck paused, in its old place.
+- A call that was saved but not announced stands after a crash, and holds the bay for a driver who may not be back.
 - A call that ran out while the server was down counts as ignored, if the driver is back before the sensors.
 - A truck that loads while the disk is full is called again afterward, with a missed call.
+- Setting the clock back stretches every standing call by as much. Setting it forward ends calls at once, and they count as ignored. Neither affects the order of the line, or how fresh a report is.
 
-## What's proved
-Four times a second, the server takes a *snapshot* of the sensors and connections, and applies its rules to that in a *round*. A call is saved first, and then *announced* to the driver and the board. A paused truck doesn't count as *waiting*.
+## What's proved, and what's only tested
+The rules of the line are proved, which means that they hold for every order of events, and not just for those that someone thought to try:
+- Two trucks never have the same bay.
+- A truck is only called to a bay that its sensors say is empty, and never ahead of a connected truck that's waiting and checked in earlier.
+- A truck keeps its ticket and check-in time while it's in line. It only goes out if it leaves, is removed or is taken to have been through a bay, and RESTORE gives it the same ticket and time back.
+- A paused truck is never called, and a driver can't resume a truck that a dispatcher has paused.
+- The board has an alert for a bay's silent sensors, and for those that disagree.
+- A device can only give the commands of its own role, and only a dispatcher sees the board.
 
-The rules for the line, pauses and restoring are proved of the saved line, where a truck can have a call that hasn't been announced.
+Those proofs start from what the server believes about the time, the sensors and who is connected. That it keeps those up to date is only tested. So is reading each line rightly, checking tokens, acting promptly, and keeping the line through a crash or a full disk.
+
+The rest of this page gives the details, for a programmer.
+
+### Proved
+Four times a second, the server takes a *snapshot* of the sensors and connections, and applies its rules to that in a *round*. A call is saved first, and is *unannounced* until the driver and the board can see it. A paused truck doesn't count as *waiting*.
+
+The rules for the line, pauses and restoring are proved of the saved line, where a truck can have an unannounced call.
 
 **The line.**
 - No bay is ever held by two trucks.
@@ -157,9 +211,9 @@ The rules for the line, pauses and restoring are proved of the saved line, where
 - A restored call is to a clear bay, and hasn't ended. No connected truck that checked in earlier is left waiting, nor any connected truck at all if the restored one has no signal.
 
 **A call that was slow to save.**
-- While the server runs, a new call is announced only after a save has succeeded, before its end and before any shutdown has begun.
+- While the server runs, a call is announced only after a save has succeeded, before its end and before any shutdown has begun.
 - It must also pass a check on a new snapshot: its bay is clear, its truck is connected and isn't being removed, and no earlier connected truck is waiting. A restored call's truck needn't be connected, if no connected truck is waiting.
-- A round that finds an unannounced call always goes on to that check, unless its save fails or the server is stopping. When the check is made and the new calls all pass, they're all announced.
+- A round that finds an unannounced call always goes on to that check, unless its save fails or the server is stopping. When the check is made and the unannounced calls all pass, they're all announced.
 - A call that has been announced is never withdrawn by that check, and a truck isn't taken to have pulled in on one that hasn't.
 
 **Sensors and alerts.**
@@ -176,10 +230,10 @@ The rules for the line, pauses and restoring are proved of the saved line, where
 
 The proofs take the libraries on trust, including the store, the listener and the check of a token. None says that anything happens on time.
 
-## What's checked as it runs
+### Checked as it runs
 A saved line is refused as it's read if a bay has two trucks, a ticket was never issued, or a truck is both in line and out.
 
-## What's only tested
+### Only tested
 - Tokens, TLS, timeouts, and which connections count as a driver's, live, replaced, behind with their lines or saving a command, in whatever order their lines arrive.
 - That the server keeps each of the roster's bays with all of its sensors, and that a snapshot has every connected driver. That it's up to date, even after a slow disk has stalled the server, and that a report goes stale on time even if it waited unread.
 - That each line is read as the right command, is carried out, and gets the right reply.
@@ -190,6 +244,18 @@ A saved line is refused as it's read if a bay has two trucks, a ticket was never
 - The wording of the lines, the board's rows for trucks and their order, and that nothing else is sent.
 - That the line, its calls, its pauses, its counts and its exits survive crashes and a full disk, and that an older line opens.
 
-src/main.tests runs the whole server on a simulated network and disk, including random mornings on a slow one, and src/yard.tests compares the rules with a plain model. On the built server, test/largest_yard.py pauses and resumes 1,000 trucks, puts them through 250 bays and restores them, with kills in between, test/frozen_server.py stops the whole server to hold up reports, test/stalled_link.py replaces a dispatcher's connection while it's stuck, and test/tls.py hides a hang-up behind a flood of lines. slow/compaction.py races a call against the store's stalls, and slow/hang_up.py races a van against a hang-up, with 900 trucks. Each needs strace and two minutes, so run them by hand:
+### Running the checks
+`stet prove --thorough` proves the claims, and `stet test --thorough --scripts` runs the tests. Those in src/main.tests and src/scenes/ run the whole server on a simulated network and disk, and src/yard.tests compares the rules with a plain model. These scripts run the built server:
 
-    stet build && for script in slow/*.py; do PROGRAM=tmp/main PORT=7600 $script; done
+| Script | What it does |
+|-|-|
+| test/largest_yard.py | It pauses and resumes 1,000 trucks, puts them through 250 bays and restores them, with kills in between. |
+| test/frozen_server.py | It freezes the whole server, to hold up reports. |
+| test/stalled_link.py | It replaces a dispatcher's connection while that's stuck. |
+| test/tls.py | It uses TLS, and hides a hang-up behind a flood of lines. |
+| slow/compaction.py | It races a call against the store's stalls. |
+| slow/hang_up.py | It races a van against a hang-up, with 900 trucks. |
+
+Each of the last two needs strace and two minutes, so run them by hand:
+
+    stet build && for script in slow/*.py; do PROGRAM=tmp/main $script; done
